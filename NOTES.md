@@ -1,0 +1,18 @@
+# Notes
+
+## Open questions
+SPEC.md is a short brief, so these were decided here.
+- **What does the export look like?** There's no sample. It's read as CSV with a header, and one range of serial numbers for each line.
+- **Has a part moved if its whole subassembly moved?** No. A part's place is the real subassembly that directly holds it, so only the subassembly is listed.
+- **What if a part both moves and changes in number?** It's listed once, as changed in number, with how much of it moved. Only the difference between its totals counts as extra.
+- **Are two lines for one part, with ranges that overlap, a mistake?** No. They add up, as when one screw is used at two positions.
+- **Should units be converted?** No. A list that gives one part two units is refused.
+
+## Rules that must always hold
+1. A line belongs under the nearest earlier line with a lower level number.
+2. When a line doesn't apply to my serial number, nothing beneath it does either.
+3. A paper grouping is never shown as a part or a place. What's in it still counts, multiplied by the grouping's quantity.
+4. Quantities multiply and total exactly. Nothing is rounded, however small or large.
+5. A part that only moved is never shown as something to buy.
+6. Every part that differs is listed once, and no other part is.
+7. A list that can't be understood is refused, with the line at fault. I never get a comparison of only some of it.
