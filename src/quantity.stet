@@ -1,0 +1,93 @@
+// Exact amounts of a part, such as 4 screws or 1/3 of a metre of wire.
+import big { Nat }
+
+// A fraction of any size, which is never negative. It's kept in lowest terms.
+pub type Quantity { numerator: Nat, denominator: Nat }
+  claim @denominator.value() > 0
+
+// The same thing in plain arithmetic, for claims to compare with.
+pub spec data Fraction { top: Int, bottom: Int }
+
+pub spec fn Quantity.value(self) -> Fraction {
+  claim result.top >= 0 and result.bottom > 0
+
+  Fraction { top: @numerator.value(), bottom: @denominator.value() }
+}
+
+pub spec fn is_equal(a: Fraction, b: Fraction) -> Bool { a.top * b.bottom == b.top * a.bottom }
+pub spec fn is_less(a: Fraction, b: Fraction) -> Bool { a.top * b.bottom < b.top * a.bottom }
+
+pub spec fn sum(a: Fraction, b: Fraction) -> Fraction {
+  Fraction { top: a.top * b.bottom + b.top * a.bottom, bottom: a.bottom * b.bottom }
+}
+
+pub spec fn difference(a: Fraction, b: Fraction) -> Fraction {
+  Fraction { top: a.top * b.bottom - b.top * a.bottom, bottom: a.bottom * b.bottom }
+}
+
+pub spec fn product(a: Fraction, b: Fraction) -> Fraction {
+  Fraction { top: a.top * b.top, bottom: a.bottom * b.bottom }
+}
+
+pub fn Quantity.whole(count: u64) -> Quantity {
+  claim result.value() == Fraction { top: count, bottom: 1 }
+
+  Quantity { numerator: Nat.from_u64(count), denominator: Nat.from_u64(1) }
+}
+
+// Returns none if the division leaves a remainder, or the divisor is zero.
+fn divide_exactly(number: Nat, divisor: Nat) -> Nat? {
+  claim if result is some(quotient) {
+    divisor.value() > 0 and quotient.value() * divisor.value() == number.value()
+  }
+
+  division = try number.div_rem(divisor)
+  if division.remainder.is_zero() { division.quotient } else { none }
+}
+
+fn in_lowest_terms(take numerator: Nat, take denominator: Nat) -> Quantity {
+  require not denominator.is_zero()
+  claim is_equal(result.value(), Fraction { top: numerator.value(), bottom: denominator.value() })
+
+  if denominator.to_u64() == 1 { return Quantity { numerator, denominator } }
+  common = numerator.gcd(denominator)
+  Quantity {
+    numerator: divide_exactly(numerator, common) else panic("a gcd divides both numbers"),
+    denominator: divide_exactly(denominator, common) else panic("a gcd divides both numbers"),
+  }
+}
+
+pub fn Quantity.is_zero(self) -> Bool {
+  claim result == (@value().top == 0)
+
+  @numerator.is_zero()
+}
+
+pub fn Quantity.is_below(self, other: Quantity) -> Bool {
+  claim result == is_less(@value(), other.value())
+
+  @numerator.mul(other.denominator).compare(other.numerator.mul(@denominator)) < 0
+}
+
+pub fn Quantity.plus(self, other: Quantity) -> Quantity {
+  claim is_equal(result.value(), sum(@value(), other.value()))
+
+  numerator = @numerator.mul(other.denominator).add(other.numerator.mul(@denominator))
+  in_lowest_terms(numerator, @denominator.mul(other.denominator))
+}
+
+pub fn Quantity.times(self, other: Quantity) -> Quantity {
+  claim is_equal(result.value(), product(@value(), other.value()))
+
+  in_lowest_terms(@numerator.mul(other.numerator), @denominator.mul(other.denominator))
+}
+
+// How much more this is than `other`, which is zero if it isn't more.
+pub fn Quantity.excess_over(self, other: Quantity) -> Quantity {
+  claim (result.value().top > 0) == is_less(other.value(), @value())
+  claim result.value().top == 0 or is_equal(result.value(), difference(@value(), other.value()))
+
+  numerator = @numerator.mul(other.denominator).checked_sub(other.numerator.mul(@denominator))
+    else return Quantity.whole(0)
+  in_lowest_terms(numerator, @denominator.mul(other.denominator))
+}
