@@ -91,3 +91,43 @@ pub fn Quantity.excess_over(self, other: Quantity) -> Quantity {
     else return Quantity.whole(0)
   in_lowest_terms(numerator, @denominator.mul(other.denominator))
 }
+
+fn parse_digits(digits: Str) -> Nat? { Nat.parse_decimal(digits, digits.size) }
+
+fn power_of_ten(exponent: Size) -> Nat { Nat.from_u64(10).pow(exponent) }
+
+fn parse_decimal(text: Str) -> Quantity? {
+  (whole, rest) = text.cut('.')
+  decimals = rest else ""
+  in_lowest_terms(try parse_digits(whole + decimals), power_of_ten(decimals.size))
+}
+
+fn parse_fraction(text: Str) -> Quantity? {
+  (top, bottom) = text.cut('/')
+  denominator = try parse_digits(try bottom)
+  if denominator.is_zero() { return none }
+  in_lowest_terms(try parse_digits(top), denominator)
+}
+
+// Reads 4, 0.35, 1/3 or 2 1/2.
+pub fn Quantity.parse(text: Str) -> Quantity? {
+  if not text.has('/') { return parse_decimal(text) }
+  (whole, some(fraction)) = text.cut(' ') else return parse_fraction(text)
+  in_lowest_terms(try parse_digits(whole), Nat.from_u64(1)).plus(try parse_fraction(fraction))
+}
+
+pub Quantity is Shown {
+  // Writes a decimal if one is exact, and otherwise a fraction such as 4/3.
+  fn text(self) -> Text {
+    if @denominator.to_u64() == 1 { return @numerator.decimal() }
+
+    // A decimal that ends needs a place for each 2 or 5 in the denominator, at most.
+    places = @denominator.bit_length()
+    scaled = divide_exactly(@numerator.mul(power_of_ten(places)), @denominator)
+      else return "{@numerator}/{@denominator}"
+    digits = scaled.decimal().pad_start(places + 1, '0')
+    point = digits.size - places
+    last_digit = digits.bytes.find_last_where(digit => digit != '0') else panic("zero is whole")
+    "{digits[..point]}.{digits[point..last_digit + 1]}"
+  }
+}

@@ -25,3 +25,26 @@ test "an excess undoes a sum" (a: u8, b: Denominator, c: u8, d: Denominator) {
   expect start.excess_over(total).is_zero()
   expect start.is_below(total) == (c > 0)
 }
+
+test "decimals, fractions and mixed numbers are read" {
+  expect Quantity.parse("4") == fraction(4, 1)
+  expect Quantity.parse("0.350") == fraction(7, 20)
+  expect Quantity.parse(".5") == fraction(1, 2)
+  expect Quantity.parse("2/6") == fraction(1, 3)
+  expect Quantity.parse("2 1/2") == fraction(5, 2)
+}
+
+test "anything else is refused" {
+  text =
+    each("", ".", "-1", "1,5", "1e3", "1.2.3", "1/0", "1/", "/2", "1/2/3", "1 2", "1-1/2", "AR")
+  expect Quantity.parse(text) is none
+}
+
+test "a decimal is written only if it's exact" {
+  expect "{fraction(0, 7)} {fraction(100, 1)} {fraction(201, 2)}" == "0 100 100.5"
+  expect "{fraction(1, 1024)} {fraction(4, 3)}" == "0.0009765625 4/3"
+}
+
+test "what's written reads back the same" (top: u64, bottom: Denominator) {
+  expect Quantity.parse("{fraction(top, bottom)}") == fraction(top, bottom)
+}
