@@ -1,0 +1,144 @@
+// Reads the CSV file that the maker exports, and refuses all of it if any line is wrong.
+import big { Nat }
+import csv
+import unicode
+import ./parts_list { Line, PartsList }
+import ./quantity { Quantity }
+import ./serial { Serial, SerialRange }
+
+pub data Export {
+  list: PartsList,
+  catalog: Map<Text, PartDetails>,  // by part number
+  serial_prefix: Text?,             // none if no line names a serial number
+}
+
+pub data PartDetails { description: Text, unit: Text }
+
+pub data InvalidLine { line: Int, problem: Problem }
+
+pub type Problem =
+  | not_csv(csv.ErrorKind)
+  | missing_column(Text)
+  | bad_level(Text)
+  | skipped_level(level: Int, deepest: Int)
+  | late_level_zero
+  | no_part
+  | bad_quantity(Text)
+  | bad_serial(Text)
+  | mixed_prefixes(serial: Text, earlier_prefix: Text)
+  | backwards_range
+  | bad_phantom(Text)
+  | mixed_units(part: Text, unit: Text, earlier_unit: Text)
+
+pub fn Problem.message(self) -> Text {
+  match self {
+    :not_csv(kind) => "{kind.message()}"
+    :missing_column(name) => "the header has no column named '{name}'"
+    :bad_level(text) => "the level '{text}' isn't a whole number"
+    :skipped_level(level, deepest) => "level {level} skips a level: {deepest} is the deepest here"
+    :late_level_zero => "only the first line can have level 0"
+    :no_part => "the part number is blank"
+    :bad_quantity(text) => "the quantity '{text}' isn't written like 4, 0.35, 1/3 or 2 1/2"
+    :bad_serial(text) => "the serial number '{text}' doesn't end in a digit"
+    :mixed_prefixes(serial, earlier) =>
+      "the serial number '{serial}' doesn't have the prefix of the earlier ones, '{earlier}'"
+    :backwards_range => "'from' is later than 'to'"
+    :bad_phantom(text) => "phantom is '{text}', and has to be yes, no or blank"
+    :mixed_units(part, unit, earlier) =>
+      "{part} has the unit '{unit}' here, and '{earlier}' on an earlier line"
+  }
+}
+
+// Even columns that may be blank are required. If a misspelled `from` were ignored, lines would
+// silently apply to units that they don't belong to.
+const required_columns: List<Text> = ["level", "part", "quantity", "unit", "from", "to", "phantom"]
+
+// What's been read so far.
+type Draft {
+  lines: List<Line> = [],
+  catalog: Map<Text, PartDetails> = Map(),
+  serial_prefix: Text? = none,
+}
+
+fn cell(row: csv.Reader, column: Str) -> Str {
+  unicode.trim(row.get(column) else panic("the header has every required column"))
+}
+
+// Some systems indent a level with dots, as in ..2.
+fn parse_level(text: Str, previous: Int?) -> Int {
+  level = text[text.bytes.skip(0, ".")..].parse_digits(10) else fail Problem.bad_level(text)
+  deepest = (previous else 0) + 1
+  if level > deepest { fail Problem.skipped_level(level, deepest) }
+  if level == 0 and previous is not none { fail Problem.late_level_zero }
+  level
+}
+
+fn parse_phantom(text: Str) -> Bool {
+  match text.lower_ascii() {
+    "yes" | "y" | "true" | "x" | "1" => true
+    "no" | "n" | "false" | "" | "0" => false
+    else => fail Problem.bad_phantom(text)
+  }
+}
+
+// Serial numbers with different prefixes have no order, so a list may only use one.
+fn Draft.parse_range_end(edit self, text: Str) -> Nat? {
+  if text.is_empty() { return none }
+  serial = Serial.parse(text) else fail Problem.bad_serial(text)
+  if @serial_prefix is some(earlier) and earlier != serial.prefix {
+    fail Problem.mixed_prefixes(text, earlier)
+  }
+
+  @serial_prefix = serial.prefix
+  serial.number
+}
+
+fn Draft.add_details(edit self, part: Str, description: Str, unit: Str) {
+  edit details = @catalog.get_or_insert(part, PartDetails { description, unit })
+  if not details.unit.equals_no_case_ascii(unit) {
+    fail Problem.mixed_units(part, unit, details.unit)
+  }
+
+  if details.description.is_empty() { details.description = description }
+}
+
+fn Draft.add_row(edit self, row: csv.Reader) {
+  level = parse_level(cell(row, "level"), @lines.last()?.level)
+  part = cell(row, "part")
+  if part.is_empty() { fail Problem.no_part }
+  amount = cell(row, "quantity")
+  quantity = Quantity.parse(amount) else fail Problem.bad_quantity(amount)
+
+  first = @parse_range_end(cell(row, "from"))
+  last = @parse_range_end(cell(row, "to"))
+  serials = SerialRange { first, last }
+  if serials.is_backwards() { fail Problem.backwards_range }
+
+  is_phantom = parse_phantom(cell(row, "phantom"))
+  @add_details(part, unicode.trim(row.get("description") else ""), cell(row, "unit"))
+  @lines.push(Line { level, part, quantity, serials, is_phantom })
+}
+
+fn read_rows(text: Str) -> Draft {
+  var rows = csv.named_reader(text, ',')
+  rows.rename_columns(name => unicode.trim(name).lower_ascii())
+  if required_columns.first_where(name => not rows.names.has(name)) is some(name) {
+    fail InvalidLine { line: rows.line, problem: :missing_column(name) }
+  }
+
+  var draft = Draft {}
+  while rows.next() {
+    if rows.row.all(each => each.is_blank()) { continue }
+    draft.add_row(rows) catch problem { fail InvalidLine { line: rows.line, problem } }
+  }
+
+  draft
+}
+
+pub fn parse(text: Str) -> Export {
+  Draft { lines, catalog, serial_prefix } = read_rows(text) catch csv.ParseError(e) {
+    fail InvalidLine { line: e.line, problem: :not_csv(e.kind) }
+  }
+
+  Export { list: PartsList.new(lines), catalog, serial_prefix }
+}

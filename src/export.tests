@@ -1,0 +1,63 @@
+const header = "level,part,quantity,unit,from,to,phantom\n"
+
+// The line number and the message with which these rows are refused.
+fn refusal(rows: Str) -> Text {
+  _ = parse(header + rows) catch e { return "{e.line}: {e.problem.message()}" }
+  "accepted"
+}
+
+test "an export is read, whatever its column order, spacing and line endings" {
+  export = parse(
+    [
+      "\u{feff}Part, Level ,Note,Description,Quantity,Unit,From,To,Phantom",
+      "KIT,.1,,,1,ea,GX-010,,Yes",
+      ",,,,,,,,",
+      "WIRE ,..2,ignored,,1/3,m,,GX-20,",
+      `WIRE,.1,,"Wire, 0.4 mm",0.5,M,,,no`,
+    ].join("\r\n")
+  )
+
+  expect export.list.parents == [none, 0, none]
+  expect export.list.lines.map(line => line.is_phantom) == [true, false, false]
+  expect export.list.lines.map(line => "{line.quantity} {line.part}").join(", ")
+    == "1 KIT, 1/3 WIRE, 0.5 WIRE"
+  expect export.list.lines[0].serials == SerialRange { first: Nat.from_u64(10) }
+  expect export.list.lines[1].serials == SerialRange { last: Nat.from_u64(20) }
+  expect export.catalog.get("WIRE") == PartDetails { description: "Wire, 0.4 mm", unit: "m" }
+  expect export.serial_prefix == "GX-"
+}
+
+test "every column but the description is required" {
+  missing = each("level", "part", "quantity", "unit", "from", "to", "phantom")
+  expect parse("\n" + header.replace(missing, "other")) fails InvalidLine { line: 2, .. }
+  expect parse("") fails InvalidLine { line: 1, problem: :missing_column("level") }
+}
+
+test "levels go down one at a time" {
+  expect refusal("0,A,1,,,,\n1,B,1,,,,\n2,C,1,,,,\n1,D,1,,,,") == "accepted"
+  expect refusal("2,A,1,,,,") == "2: level 2 skips a level: 1 is the deepest here"
+  expect refusal("1,A,1,,,,\n\n3,B,1,,,,") == "4: level 3 skips a level: 2 is the deepest here"
+  expect refusal("0,A,1,,,,\n0,B,1,,,,") == "3: only the first line can have level 0"
+  expect refusal("1.1,A,1,,,,") == "2: the level '1.1' isn't a whole number"
+  expect refusal("-1,A,1,,,,") == "2: the level '-1' isn't a whole number"
+}
+
+test "a range has to make sense" {
+  expect refusal("1,A,1,,9,10,\n1,A,1,,7,7,") == "accepted"
+  expect refusal("1,A,1,,10,9,") == "2: 'from' is later than 'to'"
+  expect refusal("1,A,1,,,up,") == "2: the serial number 'up' doesn't end in a digit"
+  expect refusal("1,A,1,,GX1,,\n1,B,1,,,HX9,")
+    == "3: the serial number 'HX9' doesn't have the prefix of the earlier ones, 'GX'"
+}
+
+test "other mistakes are refused with their line" {
+  expect refusal("1, ,1,,,,") == "2: the part number is blank"
+  expect refusal("1,A,,,,,") == "2: the quantity '' isn't written like 4, 0.35, 1/3 or 2 1/2"
+  expect refusal("1,A,1,,,,maybe") == "2: phantom is 'maybe', and has to be yes, no or blank"
+  expect refusal("1,A,1,m,,,\n1,A,1,mm,,,")
+    == "3: A has the unit 'mm' here, and 'm' on an earlier line"
+  expect parse(header + "1,A,1,,,,\n1,B,1") fails InvalidLine {
+    line: 3,
+    problem: :not_csv(:wrong_cell_count),
+  }
+}
