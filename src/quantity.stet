@@ -63,10 +63,10 @@ pub fn Quantity.is_zero(self) -> Bool {
   @numerator.is_zero()
 }
 
-pub fn Quantity.is_below(self, other: Quantity) -> Bool {
-  claim result == is_less(@value(), other.value())
+pub fn Quantity.equals(self, other: Quantity) -> Bool {
+  claim result == is_equal(@value(), other.value())
 
-  @numerator.mul(other.denominator).compare(other.numerator.mul(@denominator)) < 0
+  @numerator.mul(other.denominator).compare(other.numerator.mul(@denominator)) == 0
 }
 
 pub fn Quantity.plus(self, other: Quantity) -> Quantity {

@@ -23,7 +23,7 @@ test "an excess undoes a sum" (a: u8, b: Denominator, c: u8, d: Denominator) {
   total = start.plus(fraction(c, d))
   expect total.excess_over(start) == fraction(c, d)
   expect start.excess_over(total).is_zero()
-  expect start.is_below(total) == (c > 0)
+  expect start.equals(total) == (c == 0)
 }
 
 test "decimals, fractions and mixed numbers are read" {

@@ -26,8 +26,8 @@ pub fn total(usages: [Usage]) -> Quantity {
 // The usages that have one key, in each build.
 pub data Group<K> { key: K, before: List<Usage>, after: List<Usage> }
 
-// Returns a group for each key that either build has, in the order of the keys.
-pub inline fn side_by_side<K: Key + Ordered + Copy + Owned>(
+// Returns a group for each key that either build has, in the order that they first appear.
+pub inline fn side_by_side<K: Key + Copy + Owned>(
   before: [Usage],
   after: [Usage],
   key_of: fn(Usage) -> K,
@@ -41,11 +41,15 @@ pub inline fn side_by_side<K: Key + Ordered + Copy + Owned>(
     any group in result { group.key == key_of(usage) }
   }
 
+  claim every group in result {
+    any usage in before + after { key_of(usage) == group.key }
+  }
+
   claim result.all_distinct(group => group.key)
 
   before_groups = before.group_by(key_of)
   after_groups = after.group_by(key_of)
-  keys = Set.of(before_groups.keys() + after_groups.keys()).keys().sorted()
+  keys = Set.of(before_groups.keys() + after_groups.keys()).keys()
   keys.map(key => Group {
     key,
     before: before_groups.get(key) else [],

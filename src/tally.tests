@@ -8,10 +8,10 @@ test "thirds, decimals and whole numbers total exactly" {
     == "3"
 }
 
-test "every key of either build gets one group, in order" {
+test "every key of either build gets one group, in order of appearance" {
   before = [usage("C", "1"), usage("B", "2"), usage("C", "3")]
   after = [usage("B", "5"), usage("A", "6")]
   groups = side_by_side(before, after, each => each.part)
   expect groups.map(group => "{group.key} {total(group.before)} {total(group.after)}").join(", ")
-    == "A 0 6, B 2 5, C 4 0"
+    == "C 4 0, B 2 5, A 0 6"
 }

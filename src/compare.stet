@@ -1,0 +1,144 @@
+// Finds how two builds differ. A part's totals in the whole unit decide what kind of change it is,
+// so that where it sits can never make it look new.
+import ./build { Place, Usage }
+import ./quantity { Fraction, Quantity, is_equal, is_less }
+import ./tally { Group, exact_total, side_by_side, total }
+
+pub type Kind = added | removed | changed_in_number | moved
+
+// How much of a part one place holds in each build.
+pub data Shift { place: Place, before: Quantity, after: Quantity }
+
+pub data Change {
+  part: Text,
+  before: Quantity,
+  after: Quantity,
+  shifts: List<Shift>,  // only the places that differ
+}
+
+pub fn Change.kind(self) -> Kind {
+  spec before = @before.value()
+  spec after = @after.value()
+  claim (result is :moved) == is_equal(before, after)
+  claim (result is :added) == (before.top == 0 and after.top > 0)
+  claim (result is :removed) == (before.top > 0 and after.top == 0)
+
+  if @before.equals(@after) { return :moved }
+  if @before.is_zero() { :added } else if @after.is_zero() { :removed } else { :changed_in_number }
+}
+
+// How much more of the part the second build needs.
+pub fn Change.extra(self) -> Quantity { @after.excess_over(@before) }
+
+// How much less of the part the second build needs.
+pub fn Change.surplus(self) -> Quantity { @before.excess_over(@after) }
+
+// How much left one place and turned up in another.
+pub fn Change.moved(self) -> Quantity {
+  var arrived = Quantity.whole(0)
+  for shift in @shifts {
+    arrived = arrived.plus(shift.after.excess_over(shift.before))
+  }
+
+  arrived.excess_over(@extra())
+}
+
+pub spec fn of_part(usages: [Usage], part: Str) -> [Usage] {
+  usages.filter(usage => usage.part == part)
+}
+
+pub spec fn total_in(usages: [Usage], place: Place) -> Fraction {
+  exact_total(usages.filter(usage => usage.place == place))
+}
+
+// Whether one part's usages differ, in their total or in any place.
+pub spec fn differ(before: [Usage], after: [Usage]) -> Bool {
+  not is_equal(exact_total(before), exact_total(after)) or any usage in before + after {
+    not is_equal(total_in(before, usage.place), total_in(after, usage.place))
+  }
+}
+
+pub spec fn has_totals(change: Change, before: [Usage], after: [Usage]) -> Bool {
+  is_equal(change.before.value(), exact_total(before))
+    and is_equal(change.after.value(), exact_total(after))
+}
+
+pub spec fn is_real_shift(shift: Shift, before: [Usage], after: [Usage]) -> Bool {
+  not is_equal(total_in(before, shift.place), total_in(after, shift.place))
+    and is_equal(shift.before.value(), total_in(before, shift.place))
+    and is_equal(shift.after.value(), total_in(after, shift.place))
+}
+
+fn compare_place(group: Group<Place>) -> Shift? {
+  claim (result is none) == is_equal(exact_total(group.before), exact_total(group.after))
+  claim if result is some(shift) {
+    shift.place == group.key
+      and is_equal(shift.before.value(), exact_total(group.before))
+      and is_equal(shift.after.value(), exact_total(group.after))
+  }
+
+  shift = Shift { place: group.key, before: total(group.before), after: total(group.after) }
+  if shift.before.equals(shift.after) { none } else { shift }
+}
+
+fn find_shifts(before: [Usage], after: [Usage]) -> List<Shift> {
+  claim every shift in result { is_real_shift(shift, before, after) }
+  claim every shift in result {
+    any usage in before + after { usage.place == shift.place }
+  }
+
+  claim every usage in before + after {
+    is_equal(total_in(before, usage.place), total_in(after, usage.place))
+      or any shift in result { shift.place == usage.place }
+  }
+
+  side_by_side(before, after, usage => usage.place).filter_map(compare_place)
+}
+
+fn compare_part(group: Group<Text>) -> Change? {
+  claim (result is not none) == differ(group.before, group.after)
+  claim if result is some(change) {
+    change.part == group.key and has_totals(change, group.before, group.after)
+  }
+
+  change = Change {
+    part: group.key,
+    before: total(group.before),
+    after: total(group.after),
+    shifts: find_shifts(group.before, group.after),
+  }
+
+  prove if change.shifts.size > 0 { is_real_shift(change.shifts[0], group.before, group.after) }
+  if change.before.equals(change.after) and change.shifts.is_empty() { none } else { change }
+}
+
+// Returns the parts that differ, in the order of their part numbers.
+pub fn compare(before: [Usage], after: [Usage]) -> List<Change> {
+  claim every change in result {
+    differ(of_part(before, change.part), of_part(after, change.part))
+      and has_totals(change, of_part(before, change.part), of_part(after, change.part))
+  }
+
+  claim every usage in before + after {
+    if differ(of_part(before, usage.part), of_part(after, usage.part)) {
+      any change in result { change.part == usage.part }
+    }
+  }
+
+  claim result.all_distinct(change => change.part)
+
+  changes = side_by_side(before, after, usage => usage.part).filter_map(compare_part)
+  changes.sorted_by(change => change.part[..])
+}
+
+// Wherever a part sits in each build, it's only extra if the second needs more of it in all, and
+// it's only added if the first has none.
+pub proof fn moving_buys_nothing(before: [Usage], after: [Usage], change: Change) {
+  require has_totals(change, before, after)
+  claim if change.extra() returns extra {
+    (extra.value().top > 0) == is_less(exact_total(before), exact_total(after))
+  }
+
+  claim (change.kind() is :moved) == is_equal(exact_total(before), exact_total(after))
+  claim if any usage in before { usage.quantity.value().top > 0 } { change.kind() is not :added }
+}
