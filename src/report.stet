@@ -1,0 +1,59 @@
+// Lays out a comparison for a repair planner to read.
+import unicode
+import ./compare { Change, Kind, Shift }
+import ./export { PartDetails }
+
+table label(kind: Kind) -> Str {
+  :added             => "added"
+  :removed           => "removed"
+  :changed_in_number => "changed"
+  :moved             => "moved"
+}
+
+const headings: List<Text> = [
+  "CHANGE", "PART", "BEFORE", "AFTER", "NET", "MOVED", "UNIT", "DESCRIPTION",
+]
+
+const alignments: List<unicode.Align> = [:left, :left, :right, :right, :right, :right]
+
+fn net_change(change: Change) -> Text {
+  extra = change.extra()
+  surplus = change.surplus()
+  if not extra.is_zero() { "+{extra}" } else if not surplus.is_zero() { "-{surplus}" } else { "0" }
+}
+
+fn part_row(change: Change, details: PartDetails) -> List<Text> {
+  moved = change.moved()
+  [
+    label(change.kind()),
+    change.part,
+    "{change.before}",
+    "{change.after}",
+    net_change(change),
+    if moved.is_zero() { "" } else { "{moved}" },
+    details.unit,
+    details.description,
+  ]
+}
+
+fn place_row(shift: Shift) -> List<Text> {
+  place = if shift.place is some(holder) { "  in {holder}" } else { "  at the top" }
+  ["", place, "{shift.before}", "{shift.after}"]
+}
+
+pub fn render(changes: [Change], catalog: Map<Text, PartDetails>) -> Text {
+  if changes.is_empty() { return "The two builds are the same.\n" }
+
+  var rows: List<List<Text>> = [headings], counts = List<Text>()
+  for kind in Kind.all {
+    of_kind = changes.filter(change => change.kind() == kind)
+    counts.push("{of_kind.size} {label(kind)}")
+    for change in of_kind {
+      details = catalog.get(change.part) else panic("the catalog has every part of the list")
+      rows.push(part_row(change, details))
+      rows.append(change.shifts.map(place_row))
+    }
+  }
+
+  "{unicode.format_table(rows, alignments)}\n{counts.join(", ")}\n"
+}

@@ -1,0 +1,34 @@
+import big { Nat }
+import ./build
+import ./export
+
+// The report from serial number 1 to 2.
+fn report(rows: [Str]) -> Text {
+  parsed = export.parse("level,part,description,quantity,unit,from,to,phantom\n" + rows.join("\n"))
+  before = build.usages(parsed.list, Nat.from_u64(1))
+  after = build.usages(parsed.list, Nat.from_u64(2))
+  render(compare.compare(before, after), parsed.catalog)
+}
+
+test "each part is followed by the places that differ" {
+  rows = ["1,WIRE,Wire,1/3,m,,1,", "1,ARM,Arm,2,ea,2,,", "2,WIRE,,0.25,m,,,"]
+  expect report(rows).lines() == [
+    "CHANGE   PART          BEFORE  AFTER   NET  MOVED  UNIT  DESCRIPTION",
+    "added    ARM                0      2    +2         ea    Arm",
+    "           at the top       0      2",
+    "changed  WIRE             1/3    0.5  +1/6    1/3  m     Wire",
+    "           at the top     1/3      0",
+    "           in ARM           0    0.5",
+    "",
+    "1 added, 0 removed, 1 changed, 0 moved",
+  ]
+}
+
+test "regrouping on paper is no difference" {
+  expect report(["1,KIT,,2,,,1,yes", "2,PIN,,3,,,,", "1,PIN,,6,,2,,"])
+    == "The two builds are the same.\n"
+}
+
+test "a list can't send control characters to the terminal" {
+  expect not report(["1,A\u{1b}[2J,B\u{1b},1,C\u{1b},2,,"]).contains("\u{1b}")
+}
