@@ -17,6 +17,7 @@ pub data PartDetails { description: Text, unit: Text }
 pub data InvalidLine { line: Int, problem: Problem }
 
 pub type Problem =
+  | not_utf8
   | not_csv(csv.ErrorKind)
   | missing_column(Text)
   | bad_level(Text)
@@ -32,6 +33,7 @@ pub type Problem =
 
 pub fn Problem.message(self) -> Text {
   match self {
+    :not_utf8 => "the text isn't UTF-8"
     :not_csv(kind) => "{kind.message()}"
     :missing_column(name) => "the header has no column named '{name}'"
     :bad_level(text) => "the level '{text}' isn't a whole number"
@@ -141,4 +143,11 @@ pub fn parse(text: Str) -> Export {
   }
 
   Export { list: PartsList.new(lines), catalog, serial_prefix }
+}
+
+pub fn parse_bytes(bytes: [u8]) -> Export {
+  if bytes.utf8() is some(text) { return parse(text) }
+  index = bytes.split('\n').list().find_where(line => line.utf8() is none)
+    else panic("invalid UTF-8 is on some line")
+  fail InvalidLine { line: index + 1, problem: :not_utf8 }
 }

@@ -1,0 +1,17 @@
+CHANGE   PART          BEFORE  AFTER    NET  MOVED  UNIT  DESCRIPTION
+added    LED-4              0      2     +2         ea    LED module
+           in TIP-30        0      2
+removed  FIBER-1          3.2      0   -3.2         m     Fiber bundle
+           in GUIDE-2     3.2      0
+removed  GUIDE-2            2      0     -2         ea    Light guide
+           in TIP-30        2      0
+changed  SCR-M1             6      8     +2      2  ea    Screw M1 x 3
+           in GUIDE-2       2      0
+           in LED-4         0      4
+changed  WIRE-05          4.7   14/3  -1/30         m     Pull wire, 0.5 mm
+           in BODY-10     4.7   14/3
+moved    SEAL-7             2      2      0      2  ea    O-ring
+           in BODY-10       2      0
+           in PLUG-20       0      2
+
+1 added, 2 removed, 2 changed, 1 moved
