@@ -1,5 +1,6 @@
 // These tests run the real main on a simulated machine.
 import server/scenarios { CommandResult, run_command, start_command, write_file }
+import ./model { Row, SerialNumber }
 
 const sample: Str = embed "../samples/gastroscope.csv"
 const sample_report: Str = embed "../samples/gastroscope.out"
@@ -64,5 +65,19 @@ test "a reader that goes away ends the tool with 141" with scenarios {
     process = start_command("in GX-1042 GX-2310")
     process.close_output()
     expect process.wait_for_exit(1m) == 141
+  })
+}
+
+test "the report matches a plain model" (
+  drawn: List<Row>,
+  first: SerialNumber,
+  second: SerialNumber,
+) with scenarios {
+  rows = model.well_formed(drawn)
+  with_tool(() => {
+    ran = run_command("- {first} {second}", input: model.as_csv(rows))
+    expect ran.exit_code == 0 and ran.stderr == ""
+    expect ran.stdout.lines().map(line => line.words().list().join(" "))
+      == model.expected_lines(rows, first, second)
   })
 }
