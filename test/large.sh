@@ -1,0 +1,27 @@
+#!/bin/sh
+# Runs the built program, $PROGRAM, on lists that are far wider and deeper than a real one.
+set -eu
+
+header=level,part,quantity,unit,from,to,phantom
+
+# 200,000 lines, in which every one of 50,000 subassemblies is replaced and its wire moves.
+awk -v header=$header 'BEGIN {
+  print header
+  for (i = 0; i < 50000; i++) {
+    print "1,OLD" i ",3,ea,,1,\n2,WIRE,1/3,m,,,"
+    print "1,NEW" i ",10,ea,2,,\n2,WIRE,0.1,m,,,"
+  }
+}' > wide.csv
+"$PROGRAM" wide.csv 1 2 > out
+grep -qE '^moved +WIRE +50000 +50000 +0 +50000 +m$' out
+grep -qx '50000 added, 50000 removed, 0 changed, 1 moved' out
+
+# 100,000 nested paper groupings. The first 100 each double the quantity, which makes 2^100.
+awk -v header=$header 'BEGIN {
+  print header "\n1,LABEL,1,ea,,,"
+  for (i = 1; i <= 100000; i++) print i ",GROUP" i "," (i <= 100 ? 2 : 1) ",ea,,,yes"
+  print "100001,PIN,1,ea,2,,"
+}' > deep.csv
+"$PROGRAM" deep.csv 1 2 > out
+grep -qE '^added +PIN +0 +1267650600228229401496703205376 ' out
+grep -qx '1 added, 0 removed, 0 changed, 0 moved' out
