@@ -98,7 +98,9 @@ fn find_shifts(before: [Usage], after: [Usage]) -> List<Shift> {
 fn compare_part(group: Group<Text>) -> Change? {
   claim (result is not none) == differ(group.before, group.after)
   claim if result is some(change) {
-    change.part == group.key and has_totals(change, group.before, group.after)
+    change.part == group.key
+      and has_totals(change, group.before, group.after)
+      and every shift in change.shifts { is_real_shift(shift, group.before, group.after) }
   }
 
   change = Change {
@@ -122,6 +124,12 @@ pub fn compare(before: [Usage], after: [Usage]) -> List<Change> {
   claim every usage in before + after {
     if differ(of_part(before, usage.part), of_part(after, usage.part)) {
       any change in result { change.part == usage.part }
+    }
+  }
+
+  claim every change in result {
+    every shift in change.shifts {
+      is_real_shift(shift, of_part(before, change.part), of_part(after, change.part))
     }
   }
 
