@@ -16,3 +16,17 @@ SPEC.md is a short brief, so these were decided here.
 5. A part that only moved is never shown as something to buy.
 6. Every part that differs is listed once, and no other part is.
 7. A list that can't be understood is refused, with the line at fault. I never get a comparison of only some of it.
+
+## Other rules
+- Part numbers are compared exactly, apart from spaces around them, so `10m` and `10M` are two parts. Units ignore case.
+- Serial numbers compare as numbers, so 9 is before 10, and 042 is 42. All those in a list, and the two that are typed, must have the same prefix.
+- A serial number for which the list has no parts is refused, since otherwise every part would look new.
+- A mistake refuses the list even if it's on a line that neither unit uses. Only the first mistake is reported. Blank rows are skipped.
+- A level can be at most one deeper than the line before it.
+- A quantity of 0 leaves out the part and all that's beneath it. A blank, negative or "as required" quantity is refused.
+- Being a paper grouping belongs to a line, so one part can be on paper in one build and real in another. It's then added or removed, and its parts have moved.
+- When a subassembly is replaced by one with another part number, the parts that both have count as moved.
+- An added subassembly is listed along with the new parts inside it. The list doesn't say which of them are bought ready-made.
+- A part's description is the first that isn't blank.
+- Within each kind of change, parts are sorted by the bytes of their part numbers.
+- A quantity is printed as a decimal if that's exact, and otherwise as a fraction in lowest terms.
