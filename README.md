@@ -25,7 +25,7 @@ That prints:
 
     1 added, 2 removed, 2 changed, 1 moved
 
-BEFORE and AFTER are totals for the whole unit, in the order that you gave the serial numbers. A positive NET is what you'd have to buy. MOVED is how much left one subassembly and turned up in another. Under each part are the subassemblies whose share of it differs.
+BEFORE and AFTER are totals for the whole unit, in the order that you gave the serial numbers. A positive NET is how much more the second unit needs, so only those parts are ever something to buy. MOVED is how much left one subassembly and turned up in another. Under each part are the subassemblies whose share of it differs.
 
 The exit code is 0 after a comparison, 1 for a mistake in the list, 2 for a wrong argument or a file that can't be read, and 3 if the output couldn't be written.
 
