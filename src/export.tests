@@ -61,3 +61,42 @@ test "other mistakes are refused with their line" {
     problem: :not_csv(:wrong_cell_count),
   }
 }
+
+test "every spelling of phantom is read, in any case" {
+  (spelling, is_phantom) = each(
+    ("yes", true),
+    ("y", true),
+    ("true", true),
+    ("x", true),
+    ("1", true),
+    ("no", false),
+    ("n", false),
+    ("false", false),
+    ("", false),
+    ("0", false),
+  )
+  written = each("{spelling}", spelling.upper_ascii(), " {spelling} ")
+  expect parse(header + "1,A,1,,,,{written}").list.lines[0].is_phantom == is_phantom
+}
+
+test "what's only close to a spelling of phantom is refused" {
+  written = each("ye", "xx", "2", "00", "t", "none", "-")
+  expect parse(header + "1,A,1,,,,{written}") fails InvalidLine {
+    line: 2,
+    problem: :bad_phantom(_),
+  }
+}
+
+test "a part's description is the first that isn't blank" {
+  rows = " ,1,A,1,,,,\nFirst,1,A,1,,,,\nSecond,1,A,1,,,,\n,1,A,1,,,,"
+  expect parse("description," + header + rows).catalog.get("A")?.description == "First"
+}
+
+test "a header can't name a column twice, but may leave several unnamed" {
+  expect parse(each("from,", " FROM ,", "note,Note,") + header) fails InvalidLine {
+    line: 1,
+    problem: :not_csv(:duplicate_column),
+  }
+
+  expect parse(",," + header + ",,1,A,1,,,,").list.lines.size == 1
+}

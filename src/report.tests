@@ -32,3 +32,24 @@ test "regrouping on paper is no difference" {
 test "a list can't send control characters to the terminal" {
   expect not report(["1,A\u{1b}[2J,B\u{1b},1,C\u{1b},2,,"]).contains("\u{1b}")
 }
+
+test "10m and 10M are two parts, which are sorted by their bytes" {
+  expect report(["1,9,,1,,2,,", "1,10m,,2,m,2,,", "1,10M,,3,ea,2,,"]).lines() == [
+    "CHANGE  PART          BEFORE  AFTER  NET  MOVED  UNIT  DESCRIPTION",
+    "added   10M                0      3   +3         ea",
+    "          at the top       0      3",
+    "added   10m                0      2   +2         m",
+    "          at the top       0      2",
+    "added   9                  0      1   +1",
+    "          at the top       0      1",
+    "",
+    "3 added, 0 removed, 0 changed, 0 moved",
+  ]
+}
+
+test "only the spaces around a part number make no difference" {
+  expect report(["1,10m,,1,,,1,", "1,\u{a0}10m ,,1,,2,,"]) == "The two builds are the same.\n"
+  other = each("10M", "010m", "10 m")
+  expect report(["1,10m,,1,,,1,", "1,{other},,1,,2,,"])
+    .ends_with("1 added, 1 removed, 0 changed, 0 moved\n")
+}
