@@ -97,7 +97,7 @@ fn Draft.parse_range_end(edit self, text: Str) -> Nat? {
 
 fn Draft.add_details(edit self, part: Str, description: Str, unit: Str) {
   edit details = @catalog.get_or_insert(part, PartDetails { description, unit })
-  if not details.unit.equals_no_case_ascii(unit) {
+  if not unicode.equals_no_case(details.unit, unit) {
     fail Problem.mixed_units(part, unit, details.unit)
   }
 

@@ -100,3 +100,9 @@ test "a header can't name a column twice, but may leave several unnamed" {
 
   expect parse(",," + header + ",,1,A,1,,,,").list.lines.size == 1
 }
+
+test "units ignore case in any alphabet" {
+  expect refusal("1,A,1,Stück,,,\n1,A,1,STÜCK,,,\n1,B,1,шт,,,\n1,B,1,ШТ,,,") == "accepted"
+  expect refusal("1,A,1,µm,,,\n1,A,1,mm,,,")
+    == "3: A has the unit 'mm' here, and 'µm' on an earlier line"
+}
