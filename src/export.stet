@@ -101,13 +101,13 @@ fn Draft.add_details(edit self, part: Str, description: Str, unit: Str) {
     fail Problem.mixed_units(part, unit, details.unit)
   }
 
-  if details.description.is_empty() { details.description = description }
+  if details.description.is_blank() { details.description = description }
 }
 
 fn Draft.add_row(edit self, row: csv.Reader) {
   level = parse_level(cell(row, "level"), @lines.last()?.level)
   part = cell(row, "part")
-  if part.is_empty() { fail Problem.no_part }
+  if part.is_blank() { fail Problem.no_part }
   amount = cell(row, "quantity")
   quantity = Quantity.parse(amount) else fail Problem.bad_quantity(amount)
 

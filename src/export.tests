@@ -106,3 +106,9 @@ test "units ignore case in any alphabet" {
   expect refusal("1,A,1,µm,,,\n1,A,1,mm,,,")
     == "3: A has the unit 'mm' here, and 'µm' on an earlier line"
 }
+
+test "a part number or a description of zero-width spaces is blank" {
+  expect refusal("1,\u{200b},1,,,,") == "2: the part number is blank"
+  rows = "\u{200b},1,A,1,,,,\nArm,1,A,1,,,,"
+  expect parse("description," + header + rows).catalog.get("A")?.description == "Arm"
+}
