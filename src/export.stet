@@ -149,5 +149,12 @@ pub fn parse_bytes(bytes: [u8]) -> Export {
   if bytes.utf8() is some(text) { return parse(text) }
   index = bytes.split('\n').list().find_where(line => line.utf8() is none)
     else panic("invalid UTF-8 is on some line")
-  fail InvalidLine { line: index + 1, problem: :not_utf8 }
+  line = index + 1
+
+  // The first mistake is the one to report, and an earlier line may have one.
+  _ = parse(bytes.utf8_lossy()) catch mistake {
+    if mistake.line < line { fail mistake }
+  }
+
+  fail InvalidLine { line, problem: :not_utf8 }
 }

@@ -112,3 +112,22 @@ test "a part number or a description of zero-width spaces is blank" {
   rows = "\u{200b},1,A,1,,,,\nArm,1,A,1,,,,"
   expect parse("description," + header + rows).catalog.get("A")?.description == "Arm"
 }
+
+test "text that isn't UTF-8 is only reported if it's the first mistake" {
+  latin1 = concat(["1,A,", [0xbd], ",,,,\n"])
+  no_part = "1,,1,,,,\n"
+  expect parse_bytes(concat([header, no_part, latin1])) fails InvalidLine {
+    line: 2,
+    problem: :no_part,
+  }
+
+  expect parse_bytes(concat([header, latin1, no_part])) fails InvalidLine {
+    line: 2,
+    problem: :not_utf8,
+  }
+
+  expect parse_bytes(concat([[0xff, 0xfe], header])) fails InvalidLine {
+    line: 1,
+    problem: :not_utf8,
+  }
+}
