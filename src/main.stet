@@ -5,7 +5,7 @@ import cli
 import io
 import system
 import ./build { Usage }
-import ./compare
+import ./compare { Change }
 import ./export { Export }
 import ./report
 import ./serial { Serial }
@@ -26,8 +26,10 @@ fn read_export(file: cli.FileOrDash) -> Export {
   }
 }
 
+data Unit { serial: Serial, usages: List<Usage> }
+
 // A serial number that isn't this product's is refused, since it would make every part look new.
-fn rebuild(product: Export, typed: Str) -> List<Usage> {
+fn rebuild(product: Export, typed: Str) -> Unit {
   serial = Serial.parse(typed)
     else fail Failure.bad_serial("the serial number '{typed}' doesn't end in a digit")
   if product.serial_prefix is some(prefix) and prefix != serial.prefix {
@@ -41,12 +43,24 @@ fn rebuild(product: Export, typed: Str) -> List<Usage> {
     fail Failure.bad_serial("the list has no parts for '{typed}'")
   }
 
-  usages
+  Unit { serial, usages }
+}
+
+fn find_changes(product: Export, before: Str, after: Str) -> List<Change> {
+  first = rebuild(product, before)
+  second = rebuild(product, after)
+
+  // A list that names no serial number has no prefix to check them against.
+  if first.serial.prefix != second.serial.prefix {
+    fail Failure.bad_serial("the serial numbers '{before}' and '{after}' have different prefixes")
+  }
+
+  compare.compare(first.usages, second.usages)
 }
 
 fn run(options: Options) {
   product = read_export(options.file)
-  changes = compare.compare(rebuild(product, options.before), rebuild(product, options.after))
+  changes = find_changes(product, options.before, options.after)
   output = report.render(changes, product.catalog)
   io.with_stdout(printer => printer(output)) catch e {
     fail Failure.write_failed("the output is incomplete: {e.text()}")

@@ -43,6 +43,16 @@ test "a serial number that isn't this product's is refused" with scenarios {
   })
 }
 
+test "the two serial numbers need one prefix, even if the list names none" with scenarios {
+  list = header + "1,A,1,,,,\n"
+  with_tool(() => {
+    expect run_command("- GX1 HX2", input: list)
+      == refused(2, "the serial numbers 'GX1' and 'HX2' have different prefixes")
+    expect run_command("- GX1 GX2", input: list)
+      == CommandResult { stdout: "The two builds are the same.\n" }
+  })
+}
+
 test "a mistake is refused, even on a line that neither unit uses" with scenarios {
   with_tool(() => {
     expect run_command("- 1 2", input: header + "1,A,1,,,,\n1,,1,,50,,\n")
