@@ -62,8 +62,24 @@ type Draft {
   serial_prefix: Text? = none,
 }
 
-fn cell(row: csv.Reader, column: Str) -> Str {
-  unicode.trim(row.get(column) else panic("the header has every required column"))
+// A row of the file, with the name of each cell's column.
+type Row { names: [Text], cells: [Text] }
+
+// Returns the cell without the spaces around it. A column that was left out is blank.
+fn cell(row: Row, column: Str) -> Str {
+  at = row.names.find_where(name => name == column) else return ""
+  unicode.trim(row.cells[at])
+}
+
+fn parse_header(cells: [Text]) -> List<Text> {
+  names = cells.map(heading => unicode.trim(heading).lower_ascii())
+  named = names.filter(name => not name.is_empty())
+  if Set.of(named).size < named.size { fail Problem.not_csv(:duplicate_column) }
+  if required_columns.first_where(name => not names.has(name)) is some(name) {
+    fail Problem.missing_column(name)
+  }
+
+  names
 }
 
 // Some systems indent a level with dots, as in ..2.
@@ -104,7 +120,8 @@ fn Draft.add_details(edit self, part: Str, description: Str, unit: Str) {
   if details.description.is_blank() { details.description = description }
 }
 
-fn Draft.add_row(edit self, row: csv.Reader) {
+fn Draft.add_row(edit self, row: Row) {
+  if row.cells.size != row.names.size { fail Problem.not_csv(:wrong_cell_count) }
   level = parse_level(cell(row, "level"), @lines.last()?.level)
   part = cell(row, "part")
   if part.is_blank() { fail Problem.no_part }
@@ -117,21 +134,29 @@ fn Draft.add_row(edit self, row: csv.Reader) {
   if serials.is_backwards() { fail Problem.backwards_range }
 
   is_phantom = parse_phantom(cell(row, "phantom"))
-  @add_details(part, unicode.trim(row.get("description") else ""), cell(row, "unit"))
+  @add_details(part, cell(row, "description"), cell(row, "unit"))
   @lines.push(Line { level, part, quantity, serials, is_phantom })
 }
 
-fn read_rows(text: Str) -> Draft {
-  var rows = csv.named_reader(text, ',')
-  rows.rename_columns(name => unicode.trim(name).lower_ascii())
-  if required_columns.first_where(name => not rows.names.has(name)) is some(name) {
-    fail InvalidLine { line: rows.line, problem: :missing_column(name) }
+// Moves to the next row that isn't blank, and returns false if there's none.
+fn next_filled(edit rows: csv.Reader) -> Bool {
+  while rows.next() {
+    if not rows.row.all(each => each.is_blank()) { return true }
   }
 
+  false
+}
+
+// csv.named_reader won't do, since it refuses a blank row that has fewer cells than the header.
+fn read_rows(text: Str) -> Draft {
+  var rows = csv.reader(text, ',')
+  header: List<Text> = if next_filled(edit rows) { rows.row } else { [] }
+  names = parse_header(header) catch problem { fail InvalidLine { line: rows.line, problem } }
+
   var draft = Draft {}
-  while rows.next() {
-    if rows.row.all(each => each.is_blank()) { continue }
-    draft.add_row(rows) catch problem { fail InvalidLine { line: rows.line, problem } }
+  while next_filled(edit rows) {
+    row = Row { names, cells: rows.row }
+    draft.add_row(row) catch problem { fail InvalidLine { line: rows.line, problem } }
   }
 
   draft

@@ -131,3 +131,21 @@ test "text that isn't UTF-8 is only reported if it's the first mistake" {
     problem: :not_utf8,
   }
 }
+
+test "a blank row is skipped wherever it is, and however many cells it has" {
+  blank = each("", "  ", "\t", ",,", ",,,,,,", ", ,,,,,,,,", `""`, "\u{a0}") + "\n"
+  text = blank + header + blank + "1,A,1,,,,\n" + blank + "2,B,1,,,,\n" + blank
+  expect parse(text).list.lines.map(line => line.part) == ["A", "B"]
+  expect parse(text + "1,,1,,,,") fails InvalidLine { line: 8, problem: :no_part }
+}
+
+test "a row with anything in it is never skipped" {
+  at = each(0..9)
+  expect parse(
+    "note," + header + ",".repeat(at) + "1" + ",".repeat(max(7 - at, 0))
+  ) fails InvalidLine { line: 2, .. }
+}
+
+test "a row with a cell too many is refused" {
+  expect refusal("1,A,1,5,,,,") == "2: a row has a different number of cells than the header"
+}
