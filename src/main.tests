@@ -1,6 +1,6 @@
 // These tests run the real main on a simulated machine.
 import server/scenarios { CommandResult, run_command, start_command, write_file }
-import ./model { Row, SerialNumber }
+import ./model { SerialNumber, Sheet }
 
 const sample: Str = embed "../samples/gastroscope.csv"
 const sample_report: Str = embed "../samples/gastroscope.out"
@@ -78,16 +78,14 @@ test "a reader that goes away ends the tool with 141" with scenarios {
   })
 }
 
-test "the report matches a plain model" (
-  drawn: List<Row>,
-  first: SerialNumber,
-  second: SerialNumber,
-) with scenarios {
-  rows = model.well_formed(drawn)
+test "the report matches a plain model" (drawn: Sheet, first: SerialNumber, second: SerialNumber)
+    with scenarios {
+  sheet = drawn.for_every_serial()
+  prefix = sheet.prefix.letters
   with_tool(() => {
-    ran = run_command("- {first} {second}", input: model.as_csv(rows))
+    ran = run_command("- {prefix}{first} {prefix}00{second}", input: sheet.as_csv())
     expect ran.exit_code == 0 and ran.stderr == ""
     expect ran.stdout.lines().map(line => line.words().list().join(" "))
-      == model.expected_lines(rows, first, second)
+      == sheet.expected_lines(first, second)
   })
 }

@@ -1,11 +1,18 @@
-// A slow, plain reading of SPEC.md, which shares no code with the program. It counts in 1296ths,
-// which is exact for halves and thirds on four levels.
-const one = 6 * 6 * 6 * 6
+// A slow, plain reading of SPEC.md, which shares no code with the program. It counts in 7776ths,
+// which is exact for halves and thirds on levels 0 to 4.
+const one = 6 * 6 * 6 * 6 * 6
 const deepest = 4
 
-pub type Part = a | b | c | d
 pub type Level = Int where 1 <= it <= deepest
-pub type SerialNumber = Int where 1 <= it <= 3
+pub type SerialNumber = Int where 9 <= it <= 11  // As text, these would be out of order.
+
+// These are in the order of their bytes.
+pub table Part | number: Str | unit: Str | upper_unit: Str {
+  a            | "10M"       | "ea"      | "EA"
+  b            | "10m"       | "m"       | "M"
+  c            | "9"         | ""        | ""
+  d            | "Ø-2"       | "stück"   | "STÜCK"
+}
 
 pub table Amount | text: Str | sixths: Int {
   single         | "1"       | 6
@@ -16,33 +23,104 @@ pub table Amount | text: Str | sixths: Int {
   nothing        | "0"       | 0
 }
 
-pub table Span | cells: Str | first: Int | last: Int {
-  all          | ","        | 1          | 3
-  early        | ",1"       | 1          | 1
-  late         | "2,"       | 2          | 3
-  middle       | "2,2"      | 2          | 2
+// Each # stands for the list's prefix.
+pub table Span | from: Str | to: Str | first: Int | last: Int {
+  all          | ""        | ""      | 9          | 11
+  early        | ""        | "#9"    | 9          | 9
+  late         | "#010"    | ""      | 10         | 11
+  middle       | "#10"     | "#10"   | 10         | 10
+  first_two    | "#9"      | "#10"   | 9          | 10
 }
 
-pub data Row { level: Level, part: Part, amount: Amount, span: Span, on_paper: Bool }
+pub table Prefix | letters: Str {
+  bare           | ""
+  dashed         | "GX-"
+  with_digit     | "G2/"
+}
+
+pub table Description | cell: Str            | shown: Str {
+  blank               | ""                   | ""
+  plain               | " Lens "             | "Lens"
+  quoted              | `"Tube, 1/8"" bore"` | `Tube, 1/8" bore`
+  two_lines           | "\"Seal\nred\""      | "Seal\u{fffd}red"
+}
+
+pub table Spelling | yes: Str | no: Str {
+  word             | "yes"    | ""
+  letter           | "Y"      | "n"
+  truth            | "true"   | "FALSE"
+  cross            | "x"      | "No"
+  digit            | "1"      | "0"
+}
+
+// A line of the list, apart from its level.
+pub data Item {
+  part: Part,
+  amount: Amount,
+  span: Span,
+  on_paper: Bool,
+  description: Description = :blank,
+  spelling: Spelling = :word,
+  has_upper_unit: Bool = false,
+}
+
+pub data Sheet {
+  instrument: Item?,  // the line at level 0
+  items: List<(Level, Item)>,
+  prefix: Prefix,
+  has_dotted_levels: Bool,
+  has_reversed_columns: Bool,
+}
+
+data Row { level: Int, item: Item }
 
 // Raises each row as far as it takes for no level to be skipped.
-pub fn well_formed(rows: [Row]) -> List<Row> {
-  var mended = List<Row>()
-  for row in rows {
-    mended.push(Row { ..row, level: min(row.level, (mended.last()?.level else 0) + 1) })
+fn Sheet.rows(self) -> List<Row> {
+  var rows = List<Row>()
+  if @instrument is some(item) { rows.push(Row { level: 0, item }) }
+  for (level, item) in @items {
+    rows.push(Row { level: min(level, (rows.last()?.level else 0) + 1), item })
   }
 
-  mended
+  rows
 }
 
-// The first line is in every unit, so that no serial number is refused.
-pub fn as_csv(rows: [Row]) -> Text {
-  var text = "level,part,quantity,unit,from,to,phantom\n1,label,1,,,,\n"
-  for row in rows {
-    text.add("{row.level},{row.part},{row.amount.text},,{row.span.cells},{row.on_paper}\n")
-  }
+// Gives every unit a part, so that no serial number is refused.
+pub fn Sheet.for_every_serial(self) -> Sheet {
+  common: (Level, Item) = (1, Item { part: :c, amount: :single, span: :all, on_paper: false })
+  instrument = @instrument.map(item => Item {
+    ..item,
+    span: :all,
+    amount: if item.amount is :nothing { :single } else { item.amount },
+  })
 
-  text
+  Sheet { ..self, instrument, items: [common] + @items }
+}
+
+const columns: List<Text> = [
+  "level", "part", "description", "quantity", "unit", "from", "to", "phantom",
+]
+
+fn Sheet.cells(self, row: Row) -> List<Text> {
+  item = row.item
+  [
+    "{".".repeat(if @has_dotted_levels { row.level } else { 0 })}{row.level}",
+    item.part.number,
+    item.description.cell,
+    item.amount.text,
+    if item.has_upper_unit { item.part.upper_unit } else { item.part.unit },
+    item.span.from.replace("#", @prefix.letters),
+    item.span.to.replace("#", @prefix.letters),
+    if item.on_paper { item.spelling.yes } else { item.spelling.no },
+  ]
+}
+
+fn Sheet.csv_line(self, cells: [Text]) -> Text {
+  (if @has_reversed_columns { cells.reversed().join(",") } else { cells.join(",") }) + "\n"
+}
+
+pub fn Sheet.as_csv(self) -> Text {
+  @csv_line(columns) + @rows().map(row => @csv_line(@cells(row))).join("")
 }
 
 data Piece { part: Part, place: Text, count: Int }
@@ -57,12 +135,12 @@ fn pieces(rows: [Row], serial: Int) -> List<Piece> {
     }
 
     var count = one
-    for link in chain { count = count * link.amount.sixths / 6 }
-    if row.on_paper or count == 0 { continue }
-    if not chain.all(link => link.span.first <= serial <= link.span.last) { continue }
-    holder = chain[1..].first_where(link => not link.on_paper)
-    place = if holder is some(link) { "in {link.part}" } else { "at the top" }
-    found.push(Piece { part: row.part, place, count })
+    for link in chain { count = count * link.item.amount.sixths / 6 }
+    if row.item.on_paper or count == 0 { continue }
+    if not chain.all(link => link.item.span.first <= serial <= link.item.span.last) { continue }
+    holder = chain[1..].first_where(link => not link.item.on_paper)
+    place = if holder is some(link) { "in {link.item.part.number}" } else { "at the top" }
+    found.push(Piece { part: row.item.part, place, count })
   }
 
   found
@@ -70,12 +148,20 @@ fn pieces(rows: [Row], serial: Int) -> List<Piece> {
 
 fn written(count: Int) -> Text {
   if count % one == 0 { return "{count / one}" }
-  if count * 10_000 % one == 0 { return "{F64(count) / F64(one)}" }
+  if count * 100_000 % one == 0 { return "{F64(count) / F64(one)}" }
   "{count / count.gcd(one)}/{one / count.gcd(one)}"
 }
 
+// The unit and the description that end a part's line, each after a space.
+fn details(rows: [Row], part: Part) -> Text {
+  items = rows.map(row => row.item).filter(item => item.part == part)
+  unit = if items[0].has_upper_unit { part.upper_unit } else { part.unit }
+  description = items.first_where(item => item.description is not :blank)?.description else :blank
+  [unit, description.shown].map(text => if text == "" { "" } else { " {text}" }).join("")
+}
+
 // One part's lines of the report, which are none if it doesn't differ.
-fn part_lines(part: Part, before: [Piece], after: [Piece]) -> List<Text> {
+fn part_lines(rows: [Row], part: Part, before: [Piece], after: [Piece]) -> List<Text> {
   var places = List<Text>(), lines = List<Text>(), left = 0, arrived = 0
   for piece in before + after { _ = places.push_unique(piece.place) }
   for place in places {
@@ -100,18 +186,18 @@ fn part_lines(part: Part, before: [Piece], after: [Piece]) -> List<Text> {
 
   sign = if has > had { "+" } else if has < had { "-" } else { "" }
   moved = if min(left, arrived) > 0 { " {written(min(left, arrived))}" } else { "" }
-  lines.insert(
-    0,
-    "{kind} {part} {written(had)} {written(has)} {sign}{written((has - had).abs())}{moved}",
-  )
+  amounts = "{written(had)} {written(has)} {sign}{written((has - had).abs())}{moved}"
+  lines.insert(0, "{kind} {part.number} {amounts}{details(rows, part)}")
   lines
 }
 
 // The lines of the report, with one space between words.
-pub fn expected_lines(rows: [Row], first: Int, second: Int) -> List<Text> {
+pub fn Sheet.expected_lines(self, first: Int, second: Int) -> List<Text> {
+  rows = @rows()
   entries = Part.all
     .map(
       part => part_lines(
+        rows,
         part,
         pieces(rows, first).filter(piece => piece.part == part),
         pieces(rows, second).filter(piece => piece.part == part),
