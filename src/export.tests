@@ -149,3 +149,8 @@ test "a row with anything in it is never skipped" {
 test "a row with a cell too many is refused" {
   expect refusal("1,A,1,5,,,,") == "2: a row has a different number of cells than the header"
 }
+
+test "text that isn't CSV is refused at its line" {
+  expect refusal("1,A,1,,,,\n1,\"B,1,,,,\n1,C,1,,,,") == "3: a quote isn't closed"
+  expect refusal("1,A,1,,,,\r1,B,1,,,,") == "2: a CR isn't followed by an LF"
+}

@@ -1,6 +1,6 @@
 // These tests run the real main on a simulated machine.
 import server/scenarios { CommandResult, run_command, start_command, write_file }
-import ./model { SerialNumber, Sheet }
+import ./model { Mistake, SerialNumber, Sheet, Typed }
 
 const sample: Str = embed "../samples/gastroscope.csv"
 const sample_report: Str = embed "../samples/gastroscope.out"
@@ -78,6 +78,10 @@ test "a reader that goes away ends the tool with 141" with scenarios {
   })
 }
 
+fn without_padding(output: Str) -> List<Text> {
+  output.lines().map(line => line.words().list().join(" "))
+}
+
 test "the report matches a plain model" (drawn: Sheet, first: SerialNumber, second: SerialNumber)
     with scenarios {
   sheet = drawn.for_every_serial()
@@ -85,7 +89,38 @@ test "the report matches a plain model" (drawn: Sheet, first: SerialNumber, seco
   with_tool(() => {
     ran = run_command("- {prefix}{first} {prefix}00{second}", input: sheet.as_csv())
     expect ran.exit_code == 0 and ran.stderr == ""
-    expect ran.stdout.lines().map(line => line.words().list().join(" "))
-      == sheet.expected_lines(first, second)
+    expect without_padding(ran.stdout) == sheet.expected_lines(first, second)
+  })
+}
+
+test "serial numbers are refused just when the model refuses them" (
+  sheet: Sheet,
+  first: Typed,
+  second: Typed,
+) with scenarios {
+  with_tool(() => {
+    ran = run_command("- {sheet.argument(first)} {sheet.argument(second)}", input: sheet.as_csv())
+    if sheet.expected_refusal(first, second) is some(message) {
+      expect ran == refused(2, message)
+    } else {
+      expect ran.exit_code == 0 and ran.stderr == ""
+      expect without_padding(ran.stdout) == sheet.expected_lines(first.number, second.number)
+    }
+  })
+}
+
+test "the first mistake in any list is reported, and nothing is compared" (
+  drawn: Sheet,
+  position: u8,
+  second: Mistake?,
+) with scenarios {
+  sheet = drawn.for_every_serial()
+  prefix = sheet.prefix.letters
+  with_tool(() => {
+    for first in Mistake.all {
+      spoiled = sheet.spoiled(position, first, second)
+      expect run_command("- {prefix}9 {prefix}11", input: spoiled.csv)
+        == refused(1, spoiled.refusal)
+    }
   })
 }

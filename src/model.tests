@@ -53,6 +53,13 @@ pub table Spelling | yes: Str | no: Str {
   digit            | "1"      | "0"
 }
 
+pub table Gap | blank_rows: Str {
+  nothing     | ""
+  empty       | "\n"
+  spaces      | "  \r\n"
+  commas      | ",,,,,,,\n, ,\n"
+}
+
 // A line of the list, apart from its level.
 pub data Item {
   part: Part,
@@ -62,6 +69,7 @@ pub data Item {
   description: Description = :blank,
   spelling: Spelling = :word,
   has_upper_unit: Bool = false,
+  gap_after: Gap = :nothing,
 }
 
 pub data Sheet {
@@ -119,9 +127,11 @@ fn Sheet.csv_line(self, cells: [Text]) -> Text {
   (if @has_reversed_columns { cells.reversed().join(",") } else { cells.join(",") }) + "\n"
 }
 
-pub fn Sheet.as_csv(self) -> Text {
-  @csv_line(columns) + @rows().map(row => @csv_line(@cells(row))).join("")
+fn Sheet.csv_lines(self, rows: [Row]) -> Text {
+  rows.map(row => @csv_line(@cells(row)) + row.item.gap_after.blank_rows).join("")
 }
+
+pub fn Sheet.as_csv(self) -> Text { @csv_line(columns) + @csv_lines(@rows()) }
 
 data Piece { part: Part, place: Text, count: Int }
 
@@ -152,10 +162,15 @@ fn written(count: Int) -> Text {
   "{count / count.gcd(one)}/{one / count.gcd(one)}"
 }
 
+fn first_unit(rows: [Row], part: Part) -> Text {
+  first = rows.first_where(row => row.item.part == part) else panic("the part is in the list")
+  if first.item.has_upper_unit { part.upper_unit } else { part.unit }
+}
+
 // The unit and the description that end a part's line, each after a space.
 fn details(rows: [Row], part: Part) -> Text {
   items = rows.map(row => row.item).filter(item => item.part == part)
-  unit = if items[0].has_upper_unit { part.upper_unit } else { part.unit }
+  unit = first_unit(rows, part)
   description = items.first_where(item => item.description is not :blank)?.description else :blank
   [unit, description.shown].map(text => if text == "" { "" } else { " {text}" }).join("")
 }
@@ -215,4 +230,90 @@ pub fn Sheet.expected_lines(self, first: Int, second: Int) -> List<Text> {
   }
 
   lines + ["", counts.join(", ")]
+}
+
+// A serial number as it's typed. It has the list's prefix, unless another is given.
+pub data Typed { other_prefix: Prefix?, number: SerialNumber }
+
+fn Sheet.prefix_of(self, typed: Typed) -> Prefix { typed.other_prefix else @prefix }
+
+pub fn Sheet.argument(self, typed: Typed) -> Text { "{@prefix_of(typed).letters}{typed.number}" }
+
+// Why these serial numbers are refused, if they are.
+pub fn Sheet.expected_refusal(self, first: Typed, second: Typed) -> Text? {
+  names_a_serial = @rows().any(row => row.item.span is not :all)
+  for typed in [first, second] {
+    if names_a_serial and @prefix_of(typed) != @prefix {
+      wanted = @prefix.letters
+      return "the serial number '{@argument(typed)}' doesn't have the list's prefix, '{wanted}'"
+    }
+
+    if pieces(@rows(), typed.number).is_empty() {
+      return "the list has no parts for '{@argument(typed)}'"
+    }
+  }
+
+  if @prefix_of(first) == @prefix_of(second) { return none }
+  "the serial numbers '{@argument(first)}' and '{@argument(second)}' have different prefixes"
+}
+
+// A mistake replaces the cell in one column.
+pub table Mistake  | column: Str | cell: Str {
+  fractional_level | "level"     | "1.5"
+  no_level         | "level"     | ""
+  skipped_level    | "level"     | "6"
+  late_level_zero  | "level"     | "0"
+  no_part          | "part"      | " "
+  no_quantity      | "quantity"  | ""
+  negative         | "quantity"  | "-1"
+  as_required      | "quantity"  | "AR"
+  over_zero        | "quantity"  | "1/0"
+  decimal_comma    | "quantity"  | "1,5"
+  other_unit       | "unit"      | "kg"
+  no_digit         | "to"        | "up"
+  other_prefix     | "to"        | "ZZ11"
+  backwards        | "to"        | "#9"
+  unclear_phantom  | "phantom"   | "maybe"
+}
+
+fn Sheet.message(self, mistake: Mistake, previous: Row) -> Text {
+  part = previous.item.part
+  match mistake {
+    :fractional_level | :no_level => "the level '{mistake.cell}' isn't a whole number"
+    :skipped_level => "level 6 skips a level: {previous.level + 1} is the deepest here"
+    :late_level_zero => "only the first line can have level 0"
+    :no_part => "the part number is blank"
+    :no_quantity | :negative | :as_required | :over_zero =>
+      "the quantity '{mistake.cell}' isn't written like 4, 0.35, 1/3 or 2 1/2"
+    :decimal_comma => "a row has a different number of cells than the header"
+    :other_unit =>
+      "{part.number} has the unit 'kg' here, and '{first_unit(@rows(), part)}' on an earlier line"
+    :no_digit => "the serial number 'up' doesn't end in a digit"
+    :other_prefix =>
+      "the serial number 'ZZ11' doesn't have the prefix of the earlier ones, '{@prefix.letters}'"
+    :backwards => "'from' is later than 'to'"
+    :unclear_phantom => "phantom is 'maybe', and has to be yes, no or blank"
+  }
+}
+
+// A line for this item at level 1, from serial number 10 on, that has just this mistake.
+fn Sheet.faulty_line(self, item: Item, mistake: Mistake) -> Text {
+  var cells = @cells(Row { level: 1, item: Item { ..item, span: :late } })
+  at = columns.find_where(name => name == mistake.column) else panic("it names a column")
+  cells[at] = mistake.cell.replace("#", @prefix.letters)
+  @csv_line(cells)
+}
+
+pub data Spoiled { csv: Text, refusal: Text }
+
+// Adds a faulty line after any one row, and perhaps a second at the end, which isn't reported.
+pub fn Sheet.spoiled(self, position: u8, first: Mistake, second: Mistake?) -> Spoiled {
+  rows = @rows()
+  at = Int(position) % rows.size
+  start = @csv_line(columns) + @csv_lines(rows[..at + 1])
+  end = second.map(mistake => @faulty_line(rows[at].item, mistake)) else ""
+  Spoiled {
+    csv: start + @faulty_line(rows[at].item, first) + @csv_lines(rows[at + 1..]) + end,
+    refusal: "line {start.count("\n") + 1}: {@message(first, rows[at])}",
+  }
 }
