@@ -1,7 +1,8 @@
 // Works out what one unit is made of, from the parts list and its serial number.
 import big { Nat }
+import ./fractions { Fraction, is_equal, product }
 import ./parts_list { PartsList }
-import ./quantity { Fraction, Quantity, is_equal, product }
+import ./quantity { Quantity }
 import ./serial { is_within }
 
 // The part number of the real subassembly that directly holds a part, or none at the top.

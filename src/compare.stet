@@ -1,7 +1,8 @@
 // Finds how two builds differ. A part's totals in the whole unit decide what kind of change it is,
 // so that where it sits can never make it look new.
 import ./build { Place, Usage }
-import ./quantity { Fraction, Quantity, is_equal, is_less }
+import ./fractions { Fraction, is_equal, is_less }
+import ./quantity { Quantity }
 import ./tally { Group, exact_total, side_by_side, total }
 
 pub type Kind = added | removed | changed_in_number | moved

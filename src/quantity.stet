@@ -1,32 +1,15 @@
 // Exact amounts of a part, such as 4 screws or 1/3 of a metre of wire.
 import big { Nat }
+import ./fractions { Fraction, difference, is_equal, is_less, product, sum }
 
 // A fraction of any size, which is never negative. It's kept in lowest terms.
 pub type Quantity { numerator: Nat, denominator: Nat }
   claim @denominator.value() > 0
 
-// The same thing in plain arithmetic, for claims to compare with.
-pub spec data Fraction { top: Int, bottom: Int }
-
 pub spec fn Quantity.value(self) -> Fraction {
   claim result.top >= 0 and result.bottom > 0
 
   Fraction { top: @numerator.value(), bottom: @denominator.value() }
-}
-
-pub spec fn is_equal(a: Fraction, b: Fraction) -> Bool { a.top * b.bottom == b.top * a.bottom }
-pub spec fn is_less(a: Fraction, b: Fraction) -> Bool { a.top * b.bottom < b.top * a.bottom }
-
-pub spec fn sum(a: Fraction, b: Fraction) -> Fraction {
-  Fraction { top: a.top * b.bottom + b.top * a.bottom, bottom: a.bottom * b.bottom }
-}
-
-pub spec fn difference(a: Fraction, b: Fraction) -> Fraction {
-  Fraction { top: a.top * b.bottom - b.top * a.bottom, bottom: a.bottom * b.bottom }
-}
-
-pub spec fn product(a: Fraction, b: Fraction) -> Fraction {
-  Fraction { top: a.top * b.top, bottom: a.bottom * b.bottom }
 }
 
 pub fn Quantity.whole(count: u64) -> Quantity {

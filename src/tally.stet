@@ -1,6 +1,7 @@
 // Adds up the usages of two builds side by side.
 import ./build { Usage }
-import ./quantity { Fraction, Quantity, is_equal, sum }
+import ./fractions { Fraction, is_equal, sum }
+import ./quantity { Quantity }
 
 pub spec fn exact_total(usages: [Usage]) -> Fraction {
   claim result.top >= 0 and result.bottom > 0
