@@ -1,7 +1,7 @@
 // Finds how two builds differ. A part's totals in the whole unit decide what kind of change it is,
 // so that where it sits can never make it look new.
 import ./build { Place, Usage }
-import ./fractions { Fraction, is_equal, is_less }
+import ./fractions { Fraction, excess, is_equal, is_less, sum }
 import ./quantity { Quantity }
 import ./tally { Group, exact_total, side_by_side, total }
 
@@ -29,10 +29,18 @@ pub fn Change.kind(self) -> Kind {
 }
 
 // How much more of the part the second build needs.
-pub fn Change.extra(self) -> Quantity { @after.excess_over(@before) }
+pub fn Change.extra(self) -> Quantity {
+  claim is_equal(result.value(), excess(@after.value(), @before.value()))
+
+  @after.excess_over(@before)
+}
 
 // How much less of the part the second build needs.
-pub fn Change.surplus(self) -> Quantity { @before.excess_over(@after) }
+pub fn Change.surplus(self) -> Quantity {
+  claim is_equal(result.value(), excess(@before.value(), @after.value()))
+
+  @before.excess_over(@after)
+}
 
 // How much left one place and turned up in another.
 pub fn Change.moved(self) -> Quantity {
@@ -150,4 +158,26 @@ pub proof fn moving_buys_nothing(before: [Usage], after: [Usage], change: Change
 
   claim (change.kind() is :moved) == is_equal(exact_total(before), exact_total(after))
   claim if any usage in before { usage.quantity.value().top > 0 } { change.kind() is not :added }
+}
+
+// A planner who has the first build's parts, buys what's extra and sets aside the surplus has
+// exactly what the second build needs. No part is both bought and set aside.
+pub proof fn net_is_exact(before: [Usage], after: [Usage], change: Change) {
+  require has_totals(change, before, after)
+
+  spec had = exact_total(before)
+  spec needed = exact_total(after)
+  claim if change.extra() returns extra and change.surplus() returns surplus {
+    is_equal(sum(had, extra.value()), sum(needed, surplus.value()))
+      and (extra.value().top == 0 or surplus.value().top == 0)
+  }
+
+  if change.extra() returns extra and change.surplus() returns surplus {
+    (first, second) = (change.before.value(), change.after.value())
+    fractions.excesses_agree(second, first, needed, had)
+    fractions.excesses_agree(first, second, had, needed)
+    fractions.agree_through(extra.value(), excess(second, first), excess(needed, had))
+    fractions.agree_through(surplus.value(), excess(first, second), excess(had, needed))
+    fractions.excesses_even_out(had, needed, extra.value(), surplus.value())
+  }
 }
