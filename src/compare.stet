@@ -78,6 +78,14 @@ pub spec fn is_real_shift(shift: Shift, before: [Usage], after: [Usage]) -> Bool
     and is_equal(shift.after.value(), total_in(after, shift.place))
 }
 
+// Whether each place whose share of one part differs has a shift, and only one.
+pub spec fn lists_each_place_once(shifts: [Shift], before: [Usage], after: [Usage]) -> Bool {
+  shifts.all_distinct(shift => shift.place) and every usage in before + after {
+    is_equal(total_in(before, usage.place), total_in(after, usage.place))
+      or any shift in shifts { shift.place == usage.place }
+  }
+}
+
 fn compare_place(group: Group<Place>) -> Shift? {
   claim (result is none) == is_equal(exact_total(group.before), exact_total(group.after))
   claim if result is some(shift) {
@@ -96,10 +104,7 @@ fn find_shifts(before: [Usage], after: [Usage]) -> List<Shift> {
     any usage in before + after { usage.place == shift.place }
   }
 
-  claim every usage in before + after {
-    is_equal(total_in(before, usage.place), total_in(after, usage.place))
-      or any shift in result { shift.place == usage.place }
-  }
+  claim lists_each_place_once(result, before, after)
 
   side_by_side(before, after, usage => usage.place).filter_map(compare_place)
 }
@@ -110,6 +115,7 @@ fn compare_part(group: Group<Text>) -> Change? {
     change.part == group.key
       and has_totals(change, group.before, group.after)
       and every shift in change.shifts { is_real_shift(shift, group.before, group.after) }
+      and lists_each_place_once(change.shifts, group.before, group.after)
   }
 
   change = Change {
@@ -140,6 +146,10 @@ pub fn compare(before: [Usage], after: [Usage]) -> List<Change> {
     every shift in change.shifts {
       is_real_shift(shift, of_part(before, change.part), of_part(after, change.part))
     }
+  }
+
+  claim every change in result {
+    lists_each_place_once(change.shifts, of_part(before, change.part), of_part(after, change.part))
   }
 
   claim result.all_distinct(change => change.part)
