@@ -1,7 +1,9 @@
 // Finds how two builds differ. A part's totals in the whole unit decide what kind of change it is,
 // so that where it sits can never make it look new.
+part proofs/moved
+
 import ./build { Place, Usage }
-import ./fractions { Fraction, excess, is_equal, is_less, sum }
+import ./fractions { Fraction, agree, difference, excess, is_equal, is_less, smaller, sum }
 import ./quantity { Quantity }
 import ./tally { Group, exact_total, side_by_side, total }
 
@@ -42,14 +44,71 @@ pub fn Change.surplus(self) -> Quantity {
   @before.excess_over(@after)
 }
 
-// How much left one place and turned up in another.
-pub fn Change.moved(self) -> Quantity {
+// All that these places gain.
+pub spec fn total_arrived(shifts: [Shift]) -> Fraction {
+  claim result.top >= 0 and result.bottom > 0
+
+  last = shifts.last() else return Fraction { top: 0, bottom: 1 }
+  sum(total_arrived(shifts[..shifts.size - 1]), excess(last.after.value(), last.before.value()))
+}
+
+// All that these places lose.
+pub spec fn total_left(shifts: [Shift]) -> Fraction {
+  claim result.top >= 0 and result.bottom > 0
+
+  last = shifts.last() else return Fraction { top: 0, bottom: 1 }
+  sum(total_left(shifts[..shifts.size - 1]), excess(last.before.value(), last.after.value()))
+}
+
+fn add_up_arrivals(shifts: [Shift]) -> Quantity {
+  claim is_equal(result.value(), total_arrived(shifts))
+
   var arrived = Quantity.whole(0)
-  for shift in @shifts {
-    arrived = arrived.plus(shift.after.excess_over(shift.before))
+  for at, shift in shifts {
+    invariant is_equal(arrived.value(), total_arrived(shifts[..at]))
+
+    gain = shift.after.excess_over(shift.before)
+    spec together = sum(arrived.value(), gain.value())
+    proof fractions.sums_agree(
+      arrived.value(),
+      gain.value(),
+      total_arrived(shifts[..at]),
+      excess(shift.after.value(), shift.before.value()),
+    )
+    arrived = arrived.plus(gain)
+    proof fractions.agree_through(arrived.value(), together, total_arrived(shifts[..at + 1]))
   }
 
-  arrived.excess_over(@extra())
+  arrived
+}
+
+// How much left one place and turned up in another.
+pub fn Change.moved(self) -> Quantity {
+  spec exact_extra = excess(@after.value(), @before.value())
+  claim is_equal(result.value(), excess(total_arrived(@shifts), exact_extra))
+
+  (arrived, extra) = (add_up_arrivals(@shifts), @extra())
+  moved = arrived.excess_over(extra)
+  proof fractions.excesses_agree(
+    arrived.value(),
+    extra.value(),
+    total_arrived(@shifts),
+    exact_extra,
+  )
+  proof fractions.agree_through(
+    moved.value(),
+    excess(arrived.value(), extra.value()),
+    excess(total_arrived(@shifts), exact_extra),
+  )
+  moved
+}
+
+// What moved both left a place and arrived in one, so it's the smaller of those two totals. It's
+// never more than either build has.
+pub spec fn is_amount_moved(amount: Fraction, change: Change) -> Bool {
+  is_equal(amount, smaller(total_left(change.shifts), total_arrived(change.shifts)))
+    and not is_less(change.before.value(), amount)
+    and not is_less(change.after.value(), amount)
 }
 
 pub spec fn of_part(usages: [Usage], part: Str) -> [Usage] {
@@ -150,6 +209,12 @@ pub fn compare(before: [Usage], after: [Usage]) -> List<Change> {
 
   claim every change in result {
     lists_each_place_once(change.shifts, of_part(before, change.part), of_part(after, change.part))
+  }
+
+  claim every change in result {
+    if change.moved() returns moved { is_amount_moved(moved.value(), change) }
+  } by {
+    moved_is_exact(of_part(before, change.part), of_part(after, change.part), change)
   }
 
   claim result.all_distinct(change => change.part)

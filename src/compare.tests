@@ -34,3 +34,10 @@ test "how a place's parts are split into lines makes no difference" {
   before = [usage("1", "SCREW", "A"), usage("3", "SCREW", "A")]
   expect summary(before, [usage("4", "SCREW", "A")]) == ""
 }
+
+test "what moved is the smaller of all that left and all that arrived" {
+  before = [usage("1/3", "WIRE", "A"), usage("2", "WIRE", "B"), usage("5", "WIRE", "C")]
+  after = [usage("1.5", "WIRE", "B"), usage("5.25", "WIRE", "C"), usage("1", "WIRE", "D")]
+  expect summary(before, after) == "WIRE changed_in_number +5/12 -0 ~5/6"
+  expect summary(after, before) == "WIRE changed_in_number +0 -5/12 ~5/6"
+}

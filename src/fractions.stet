@@ -24,6 +24,15 @@ pub spec fn excess(a: Fraction, b: Fraction) -> Fraction {
   if is_less(b, a) { difference(a, b) } else { Fraction { top: 0, bottom: 1 } }
 }
 
+pub spec fn smaller(a: Fraction, b: Fraction) -> Fraction {
+  if is_less(b, a) { b } else { a }
+}
+
+// Whether taking these amounts from `a` and `b` leaves the same of each, and not less than none.
+pub spec fn leave_the_same(a: Fraction, from_a: Fraction, b: Fraction, from_b: Fraction) -> Bool {
+  agree(difference(a, from_a), difference(b, from_b)) and difference(a, from_a).top >= 0
+}
+
 // Whether `a` can stand in for `b`, as 1/2 can for 2/4. The lemmas below show where.
 pub spec fn agree(a: Fraction, b: Fraction) -> Bool {
   a.bottom > 0 and b.bottom > 0 and is_equal(a, b)
@@ -47,4 +56,86 @@ pub proof fn excesses_agree(a: Fraction, b: Fraction, like_a: Fraction, like_b: 
 pub proof fn excesses_even_out(a: Fraction, b: Fraction, gain: Fraction, loss: Fraction) {
   require a.bottom > 0, b.bottom > 0, agree(gain, excess(b, a)), agree(loss, excess(a, b))
   claim agree(sum(a, gain), sum(b, loss))
+}
+
+pub proof fn add_to_either(whole: Fraction, a: Fraction, b: Fraction, more: Fraction) {
+  require a.bottom > 0, b.bottom > 0, more.bottom > 0, agree(whole, sum(a, b))
+  claim agree(sum(whole, more), sum(sum(a, more), b))
+  claim agree(sum(whole, more), sum(a, sum(b, more)))
+}
+
+pub proof fn take_from_both(
+  whole: Fraction,
+  a: Fraction,
+  b: Fraction,
+  from_a: Fraction,
+  limit: Fraction,
+) {
+  require a.bottom > 0, b.bottom > 0, from_a.bottom > 0, limit.bottom > 0, agree(whole, sum(a, b))
+  claim agree(
+    difference(whole, sum(from_a, excess(b, limit))),
+    sum(difference(a, from_a), smaller(b, limit)),
+  )
+}
+
+pub proof fn same_parts_make_same_whole(
+  whole: Fraction,
+  a: Fraction,
+  b: Fraction,
+  other: Fraction,
+  like_a: Fraction,
+  like_b: Fraction,
+) {
+  require agree(whole, sum(a, b)),
+    agree(other, sum(like_a, like_b)),
+    agree(a, like_a),
+    agree(b, like_b)
+  claim agree(whole, other)
+  claim if a.top >= 0 and b.top >= 0 { whole.top >= 0 }
+
+  sums_agree(a, b, like_a, like_b)
+  agree_through(whole, sum(a, b), sum(like_a, like_b))
+  agree_through(whole, sum(like_a, like_b), other)
+}
+
+pub proof fn smaller_taking(
+  a: Fraction,
+  from_a: Fraction,
+  b: Fraction,
+  from_b: Fraction,
+  amount: Fraction,
+) {
+  require a.bottom > 0,
+    b.bottom > 0,
+    from_a.bottom > 0,
+    from_b.bottom > 0,
+    from_a.top >= 0,
+    from_b.top >= 0
+  require leave_the_same(a, from_a, b, from_b), agree(amount, excess(from_b, excess(b, a)))
+  claim agree(amount, smaller(from_a, from_b))
+  claim not is_less(a, amount) and not is_less(b, amount)
+
+  prove agree(difference(b, a), difference(from_b, from_a))
+  prove agree(excess(b, a), excess(from_b, from_a))
+
+  excesses_agree(from_b, excess(b, a), from_b, excess(from_b, from_a))
+  agree_through(amount, excess(from_b, excess(b, a)), excess(from_b, excess(from_b, from_a)))
+  agree_through(amount, excess(from_b, excess(from_b, from_a)), smaller(from_a, from_b))
+  prove not is_less(from_a, amount) and not is_less(from_b, amount)
+  prove not is_less(a, from_a) and not is_less(b, from_b)
+}
+
+pub proof fn still_leave_the_same(
+  a: Fraction,
+  from_a: Fraction,
+  b: Fraction,
+  from_b: Fraction,
+  like_a: Fraction,
+  like_b: Fraction,
+) {
+  require leave_the_same(a, from_a, b, from_b), agree(a, like_a), agree(b, like_b)
+  claim leave_the_same(like_a, from_a, like_b, from_b)
+
+  agree_through(difference(like_a, from_a), difference(a, from_a), difference(b, from_b))
+  agree_through(difference(like_a, from_a), difference(b, from_b), difference(like_b, from_b))
 }
