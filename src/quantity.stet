@@ -1,6 +1,7 @@
 // Exact amounts of a part, such as 4 screws or 1/3 of a metre of wire.
 import big { Nat }
 import ./fractions { Fraction, difference, is_equal, is_less, product, sum }
+import ./notation
 
 // A fraction of any size, which is never negative. It's kept in lowest terms.
 pub type Quantity { numerator: Nat, denominator: Nat }
@@ -79,13 +80,22 @@ fn parse_digits(digits: Str) -> Nat? { Nat.parse_decimal(digits, digits.size) }
 
 fn power_of_ten(exponent: Size) -> Nat { Nat.from_u64(10).pow(exponent) }
 
+spec fn is_exactly(quantity: Quantity?, meaning: Fraction?) -> Bool {
+  meant = meaning else return quantity is none
+  quantity is some(amount) and is_equal(amount.value(), meant)
+}
+
 fn parse_decimal(text: Str) -> Quantity? {
+  claim is_exactly(result, notation.decimal_meaning(text))
+
   (whole, rest) = text.cut('.')
   decimals = rest else ""
   in_lowest_terms(try parse_digits(whole + decimals), power_of_ten(decimals.size))
 }
 
 fn parse_fraction(text: Str) -> Quantity? {
+  claim is_exactly(result, notation.fraction_meaning(text))
+
   (top, bottom) = text.cut('/')
   denominator = try parse_digits(try bottom)
   if denominator.is_zero() { return none }
@@ -94,9 +104,20 @@ fn parse_fraction(text: Str) -> Quantity? {
 
 // Reads 4, 0.35, 1/3 or 2 1/2.
 pub fn Quantity.parse(text: Str) -> Quantity? {
+  claim (result is none) == (notation.meaning(text) is none)
+  claim if result is some(quantity) { notation.means(text, quantity.value()) }
+
   if not text.has('/') { return parse_decimal(text) }
   (whole, some(fraction)) = text.cut(' ') else return parse_fraction(text)
-  in_lowest_terms(try parse_digits(whole), Nat.from_u64(1)).plus(try parse_fraction(fraction))
+  ones = in_lowest_terms(try parse_digits(whole), Nat.from_u64(1))
+  rest = try parse_fraction(fraction)
+  proof fractions.sums_agree(
+    ones.value(),
+    rest.value(),
+    Fraction { top: notation.number_in(whole), bottom: 1 },
+    notation.fraction_meaning(fraction) else never,
+  )
+  ones.plus(rest)
 }
 
 pub Quantity is Shown {

@@ -48,3 +48,10 @@ test "a decimal is written only if it's exact" {
 test "what's written reads back the same" (top: u64, bottom: Denominator) {
   expect Quantity.parse("{fraction(top, bottom)}") == fraction(top, bottom)
 }
+
+test "a quantity can have more digits than the 5,000 that big reads by default" {
+  zeros = "0".repeat(6000)
+  huge = Quantity.parse("1{zeros}") else panic("it's valid")
+  tiny = Quantity.parse(each("0.{zeros}1", "1/10{zeros}")) else panic("it's valid")
+  expect huge.times(tiny) == fraction(1, 10)
+}
