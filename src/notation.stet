@@ -82,9 +82,53 @@ pub proof fn mixed_number_means(whole: [u8], top: [u8], bottom: [u8]) {
   fraction_means(top, bottom)
 }
 
-pub proof fn joined_digits(high: [u8], low: [u8]) {
+proof fn joined_digits(high: [u8], low: [u8]) {
   decreases low.size
   claim number_in(high + low) == number_in(high) * power(10, low.size) + number_in(low)
 
   if low.size > 0 { joined_digits(high, low[..low.size - 1]) }
+}
+
+proof fn only_zeros(digits: [u8]) {
+  require every digit in digits { digit == '0' }
+  claim number_in(digits) == 0
+}
+
+pub proof fn printed_fraction_means(amount: Fraction) {
+  require amount.top >= 0, amount.bottom > 0
+  claim means(decimal(amount.top) + ['/'] + decimal(amount.bottom), amount)
+  claim if amount.bottom == 1 { means(decimal(amount.top), amount) }
+
+  decimal_back(amount.top)
+  decimal_back(amount.bottom)
+  whole_number_means(decimal(amount.top))
+  fraction_means(decimal(amount.top), decimal(amount.bottom))
+}
+
+pub proof fn leading_zeros_add_nothing(number: Int, width: Int) {
+  require number >= 0
+
+  spec padded = decimal(number).pad_start(width, '0')
+  claim is_number(padded) and number_in(padded) == number
+
+  zeros = repeated_byte('0', width - decimal(number).char_count())
+  decimal_back(number)
+  only_zeros(zeros)
+  joined_digits(zeros, decimal(number))
+}
+
+pub proof fn trailing_zeros_add_nothing(digits: [u8], point: Int, end: Int) {
+  require are_digits(digits), 0 < point <= end <= digits.size
+  require every digit in digits[end..] { digit == '0' }
+
+  spec amount = Fraction { top: number_in(digits), bottom: power(10, digits.size - point) }
+  claim means(digits[..point] + ['.'] + digits[point..end], amount)
+
+  prove digits[..point] + digits[point..end] == digits[..end]
+  prove digits[..end] + digits[end..] == digits
+  decimal_means(digits[..point], digits[point..end])
+  joined_digits(digits[..point], digits[point..end])
+  only_zeros(digits[end..])
+  joined_digits(digits[..end], digits[end..])
+  big.exponents_add(10, end - point, digits.size - end)
 }

@@ -120,18 +120,38 @@ pub fn Quantity.parse(text: Str) -> Quantity? {
   ones.plus(rest)
 }
 
+// Writes a count of tenths, hundredths or the like, with no zeros at the end.
+fn with_point(scaled: Nat, places: Size) -> Text {
+  claim notation.means(result, Fraction { top: scaled.value(), bottom: big.power(10, places) })
+
+  digits = scaled.decimal().pad_start(places + 1, '0')
+  point = digits.size - places
+  last_digit = digits.bytes.find_last_where(digit => digit != '0') else panic("zero is whole")
+  proof notation.leading_zeros_add_nothing(scaled.value(), places + 1)
+  decimals = digits[point..last_digit + 1]
+  proof notation.trailing_zeros_add_nothing(digits, point, last_digit + 1)
+  "{digits[..point]}.{decimals}"
+}
+
 pub Quantity is Shown {
   // Writes a decimal if one is exact, and otherwise a fraction such as 4/3.
   fn text(self) -> Text {
+    claim notation.means(result, @value())
+
+    proof notation.printed_fraction_means(@value())
     if @denominator.to_u64() == 1 { return @numerator.decimal() }
 
     // A decimal that ends needs a place for each 2 or 5 in the denominator, at most.
     places = @denominator.bit_length()
     scaled = divide_exactly(@numerator.mul(power_of_ten(places)), @denominator)
       else return "{@numerator}/{@denominator}"
-    digits = scaled.decimal().pad_start(places + 1, '0')
-    point = digits.size - places
-    last_digit = digits.bytes.find_last_where(digit => digit != '0') else panic("zero is whole")
-    "{digits[..point]}.{digits[point..last_digit + 1]}"
+    with_point(scaled, places)
+  }
+}
+
+// A quantity that's copied from a report into a parts list is accepted, and is the same amount.
+pub proof fn what_is_written_reads_back(quantity: Quantity) {
+  claim if quantity.text() returns written and Quantity.parse(written) returns parsed {
+    parsed is some(again) and is_equal(again.value(), quantity.value())
   }
 }

@@ -49,6 +49,44 @@ test "what's written reads back the same" (top: u64, bottom: Denominator) {
   expect Quantity.parse("{fraction(top, bottom)}") == fraction(top, bottom)
 }
 
+// Writing panics on a whole number that isn't in lowest terms, and its claim leaves panics out.
+test "every small fraction can be written" {
+  for top in 0..=60 {
+    for bottom in 1..=60 {
+      written = "{fraction(u64(top), u64(bottom))}"
+      expect (written == "{top / bottom}") == (top % bottom == 0)
+    }
+  }
+}
+
+test "a fraction of any size reads back the same, and is in lowest terms" (
+  top: List<u64>,
+  bottom: List<u64>,
+) {
+  quantity = in_lowest_terms(Nat.from_limbs(top), Nat.from_limbs(bottom).add(Nat.from_u64(1)))
+  expect Quantity.parse("{quantity}") == quantity
+  expect quantity.numerator.gcd(quantity.denominator) == Nat.from_u64(1)
+}
+
+test "only twos and fives in a denominator make a decimal, however many" (
+  thirds: u32,
+  twos: u8,
+  fives: u8,
+) {
+  bottom = Nat.from_u64(5).pow(fives).shl(twos)
+  ending = in_lowest_terms(Nat.from_u64(3 * u64(thirds) + 1), bottom)
+  endless = ending.times(fraction(1, 3))
+  expect not "{ending}".has('/') and "{endless}".has('/')
+  expect not ("{ending}".has('.') and "{ending}".ends_with("0"))
+  expect Quantity.parse("{ending}") == ending and Quantity.parse("{endless}") == endless
+}
+
+test "a very long quantity is written just as it was read" {
+  zeros = "0".repeat(6000)
+  text = each("1{zeros}", "0.{zeros}1", "1{zeros}.{zeros}5", "1/3{zeros}", "1{zeros}/3")
+  expect Quantity.parse(text).map(quantity => "{quantity}") == text
+}
+
 test "a quantity can have more digits than the 5,000 that big reads by default" {
   zeros = "0".repeat(6000)
   huge = Quantity.parse("1{zeros}") else panic("it's valid")
