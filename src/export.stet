@@ -2,6 +2,7 @@
 import big { Nat }
 import csv
 import unicode
+import ./layout
 import ./parts_list { Line, PartsList }
 import ./quantity { Quantity }
 import ./serial { Serial, SerialRange }
@@ -67,6 +68,8 @@ type Row { names: [Text], cells: [Text] }
 
 // Returns the cell without the spaces around it. A column that was left out is blank.
 fn cell(row: Row, column: Str) -> Str {
+  claim result == layout.cell_under(row.names, row.cells, column)
+
   at = row.names.find_where(name => name == column) else return ""
   unicode.trim(row.cells[at])
 }
@@ -84,6 +87,8 @@ fn parse_header(cells: [Text]) -> List<Text> {
 
 // Some systems indent a level with dots, as in ..2.
 fn parse_level(text: Str, previous: Int?) -> Int {
+  claim if succeeds { layout.is_level(text, result) }
+
   level = text[text.bytes.skip(0, ".")..].parse_digits(10) else fail Problem.bad_level(text)
   deepest = (previous else 0) + 1
   if level > deepest { fail Problem.skipped_level(level, deepest) }
@@ -92,6 +97,8 @@ fn parse_level(text: Str, previous: Int?) -> Int {
 }
 
 fn parse_phantom(text: Str) -> Bool {
+  claim if succeeds { layout.is_answer(text, result) }
+
   match text.lower_ascii() {
     "yes" | "y" | "true" | "x" | "1" => true
     "no" | "n" | "false" | "" | "0" => false
@@ -101,6 +108,8 @@ fn parse_phantom(text: Str) -> Bool {
 
 // Serial numbers with different prefixes have no order, so a list may only use one.
 fn Draft.parse_range_end(edit self, text: Str) -> Nat? {
+  claim if succeeds { layout.is_range_end(text, result) }
+
   if text.is_empty() { return none }
   serial = Serial.parse(text) else fail Problem.bad_serial(text)
   if @serial_prefix is some(earlier) and earlier != serial.prefix {
@@ -121,6 +130,12 @@ fn Draft.add_details(edit self, part: Str, description: Str, unit: Str) {
 }
 
 fn Draft.add_row(edit self, row: Row) {
+  claim if succeeds {
+    @lines.last() is some(line)
+      and identical(@lines, old @lines + [line])
+      and layout.is_read_from(line, row.names, row.cells)
+  }
+
   if row.cells.size != row.names.size { fail Problem.not_csv(:wrong_cell_count) }
   level = parse_level(cell(row, "level"), @lines.last()?.level)
   part = cell(row, "part")

@@ -1,0 +1,51 @@
+// What the rows of an export mean, as README.md describes them, for claims to compare the reader
+// with.
+import big { Nat }
+import unicode
+import ./notation { is_number, number_in }
+import ./parts_list { Line }
+import ./serial { ends_in_digit }
+
+// A cell is always UTF-8 and fits in memory, but a spec function has to take any bytes.
+pub spec fn trimmed(text: [u8]) -> [u8] {
+  if is_utf8(text) and text.size <= Size.max_items() { unicode.trim(text).bytes } else { text }
+}
+
+pub spec fn cell_under(names: [List<u8>], cells: [List<u8>], column: [u8]) -> [u8] {
+  at = names.find_where(name => name == column) else return []
+  if at < cells.size { trimmed(cells[at]) } else { [] }
+}
+
+pub spec fn is_level(text: [u8], level: Int) -> Bool {
+  digits = text[text.find_where(byte => byte != '.') else text.size..]
+  is_number(digits) and number_in(digits) == level
+}
+
+pub spec fn is_range_end(text: [u8], end: Nat?) -> Bool {
+  number = end else return text.size == 0
+  any start in 0..text.size {
+    not ends_in_digit(text[..start])
+      and is_number(text[start..])
+      and number_in(text[start..]) == number.value()
+  }
+}
+
+pub spec fn is_answer(text: [u8], is_yes: Bool) -> Bool {
+  word = text.lower_ascii()
+  if is_yes {
+    word == "yes" or word == "y" or word == "true" or word == "x" or word == "1"
+  } else {
+    word == "" or word == "no" or word == "n" or word == "false" or word == "0"
+  }
+}
+
+// Whether every field of the line is what the row says.
+pub spec fn is_read_from(line: Line, names: [List<u8>], cells: [List<u8>]) -> Bool {
+  cells.size == names.size
+    and is_level(cell_under(names, cells, "level"), line.level)
+    and cell_under(names, cells, "part") == line.part
+    and notation.means(cell_under(names, cells, "quantity"), line.quantity.value())
+    and is_range_end(cell_under(names, cells, "from"), line.serials.first)
+    and is_range_end(cell_under(names, cells, "to"), line.serials.last)
+    and is_answer(cell_under(names, cells, "phantom"), line.is_phantom)
+}
