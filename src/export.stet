@@ -1,6 +1,7 @@
 // Reads the CSV file that the maker exports, and refuses all of it if any line is wrong.
 import big { Nat }
 import csv
+import system
 import unicode
 import ./layout
 import ./parts_list { Line, PartsList }
@@ -75,6 +76,8 @@ fn cell(row: Row, column: Str) -> Str {
 }
 
 fn parse_header(cells: [Text]) -> List<Text> {
+  claim if succeeds { cells.size > 0 and layout.column_names(cells) == result }
+
   names = cells.map(heading => unicode.trim(heading).lower_ascii())
   named = names.filter(name => not name.is_empty())
   if Set.of(named).size < named.size { fail Problem.not_csv(:duplicate_column) }
@@ -153,9 +156,30 @@ fn Draft.add_row(edit self, row: Row) {
   @lines.push(Line { level, part, quantity, serials, is_phantom })
 }
 
+spec fn is_plain(rows: csv.Reader) -> Bool {
+  rows.separator_byte() == ','
+    and not rows.is_exact()
+    and rows.names.size == 0
+    and rows.max_cells == system.no_limit
+}
+
 // Moves to the next row that isn't blank, and returns false if there's none.
 fn next_filled(edit rows: csv.Reader) -> Bool {
+  proved require is_plain(rows)
+  spec unread = layout.filled_rows((old rows).remaining())
+  claim if succeeds { is_plain(rows) }
+  claim if succeeds and layout.is_csv(rows.remaining()) { layout.is_csv((old rows).remaining()) }
+  claim if succeeds and not result { unread.size == 0 and rows.remaining() == "" }
+  claim if succeeds and result {
+    unread.size > 0
+      and unread[0] == rows.row
+      and unread[1..] == layout.filled_rows(rows.remaining())
+  }
+
   while rows.next() {
+    invariant is_plain(rows) and layout.filled_rows(rows.remaining()) == unread
+    invariant if layout.is_csv(rows.remaining()) { layout.is_csv((old rows).remaining()) }
+
     if not rows.row.all(each => each.is_blank()) { return true }
   }
 
@@ -164,12 +188,22 @@ fn next_filled(edit rows: csv.Reader) -> Bool {
 
 // csv.named_reader won't do, since it refuses a blank row that has fewer cells than the header.
 fn read_rows(text: Str) -> Draft {
+  claim if succeeds { layout.is_whole_list(result.lines, text) }
+
+  spec body = csv.without_bom(text, true)
+  spec filled = layout.filled_rows(body)
+
   var rows = csv.reader(text, ',')
   header: List<Text> = if next_filled(edit rows) { rows.row } else { [] }
   names = parse_header(header) catch problem { fail InvalidLine { line: rows.line, problem } }
 
   var draft = Draft {}
   while next_filled(edit rows) {
+    invariant is_plain(rows) and draft.lines.size < filled.size
+    invariant layout.filled_rows(rows.remaining()) == filled[draft.lines.size + 1..]
+    invariant layout.are_read_from(draft.lines, names, filled[1..draft.lines.size + 1])
+    invariant if layout.is_csv(rows.remaining()) { layout.is_csv(body) }
+
     row = Row { names, cells: rows.row }
     draft.add_row(row) catch problem { fail InvalidLine { line: rows.line, problem } }
   }
@@ -178,6 +212,8 @@ fn read_rows(text: Str) -> Draft {
 }
 
 pub fn parse(text: Str) -> Export {
+  claim if succeeds { layout.is_whole_list(result.list.lines, text) }
+
   Draft { lines, catalog, serial_prefix } = read_rows(text) catch csv.ParseError(e) {
     fail InvalidLine { line: e.line, problem: :not_csv(e.kind) }
   }
@@ -186,6 +222,8 @@ pub fn parse(text: Str) -> Export {
 }
 
 pub fn parse_bytes(bytes: [u8]) -> Export {
+  claim if succeeds { layout.is_whole_list(result.list.lines, bytes) }
+
   if bytes.utf8() is some(text) { return parse(text) }
   index = bytes.split('\n').list().find_where(line => line.utf8() is none)
     else panic("invalid UTF-8 is on some line")

@@ -1,6 +1,8 @@
 // What the rows of an export mean, as README.md describes them, for claims to compare the reader
 // with.
 import big { Nat }
+import csv
+import system
 import unicode
 import ./notation { is_number, number_in }
 import ./parts_list { Line }
@@ -48,4 +50,32 @@ pub spec fn is_read_from(line: Line, names: [List<u8>], cells: [List<u8>]) -> Bo
     and is_range_end(cell_under(names, cells, "from"), line.serials.first)
     and is_range_end(cell_under(names, cells, "to"), line.serials.last)
     and is_answer(cell_under(names, cells, "phantom"), line.is_phantom)
+}
+
+pub spec fn is_blank(cells: [List<u8>]) -> Bool {
+  every cell in cells {
+    every char in utf8_chars(cell) { is_blank_char(char) }
+  }
+}
+
+pub spec fn filled_rows(text: [u8]) -> [List<List<u8>>] {
+  csv.table_of(text, ',').filter(cells => not is_blank(cells))
+}
+
+pub spec fn is_csv(text: [u8]) -> Bool { csv.is_table(text, ',', system.no_limit) }
+
+pub spec fn column_names(header: [List<u8>]) -> [List<u8>] {
+  header.map(heading => trimmed(heading).lower_ascii())
+}
+
+// Whether each row has become one line, in the same order.
+pub spec fn are_read_from(lines: [Line], names: [List<u8>], rows: [List<List<u8>>]) -> Bool {
+  lines.size == rows.size and every at, line in lines { is_read_from(line, names, rows[at]) }
+}
+
+// Of the rows that aren't blank, the first is the header, and all of the others are the lines.
+pub spec fn is_whole_list(lines: [Line], file: [u8]) -> Bool {
+  text = csv.without_bom(file, true)
+  rows = filled_rows(text)
+  is_csv(text) and rows.size > 0 and are_read_from(lines, column_names(rows[0]), rows[1..])
 }
