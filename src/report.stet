@@ -2,6 +2,8 @@
 import unicode
 import ./compare { Change, Kind, Shift }
 import ./export { PartDetails }
+import ./fractions { difference, is_less }
+import ./notation { means }
 
 table label(kind: Kind) -> Str {
   :added             => "added"
@@ -16,13 +18,38 @@ const headings: List<Text> = [
 
 const alignments: List<unicode.Align> = [:left, :left, :right, :right, :right, :right]
 
+// Whether the text is the second total minus the first, with its sign.
+spec fn is_net(text: [u8], change: Change) -> Bool {
+  (before, after) = (change.before.value(), change.after.value())
+  if is_less(before, after) {
+    text.first() == '+' and means(text[1..], difference(after, before))
+  } else if is_less(after, before) {
+    text.first() == '-' and means(text[1..], difference(before, after))
+  } else {
+    text == "0"
+  }
+}
+
 fn net_change(change: Change) -> Text {
+  claim is_net(result, change)
+
   extra = change.extra()
   surplus = change.surplus()
   if not extra.is_zero() { "+{extra}" } else if not surplus.is_zero() { "-{surplus}" } else { "0" }
 }
 
 fn part_row(change: Change, details: PartDetails) -> List<Text> {
+  claim result is [kind, part, before, after, net, _, _, _]
+    and kind == label(change.kind())
+    and part == change.part
+    and means(before, change.before.value())
+    and means(after, change.after.value())
+    and is_net(net, change)
+  claim result is [_, _, _, _, _, cell, _, _]
+    and if change.moved() returns amount {
+      if amount.value().top == 0 { cell == "" } else { means(cell, amount.value()) }
+    }
+
   moved = change.moved()
   [
     label(change.kind()),
@@ -37,6 +64,10 @@ fn part_row(change: Change, details: PartDetails) -> List<Text> {
 }
 
 fn place_row(shift: Shift) -> List<Text> {
+  claim result is [_, _, before, after]
+    and means(before, shift.before.value())
+    and means(after, shift.after.value())
+
   place = if shift.place is some(holder) { "  in {holder}" } else { "  at the top" }
   ["", place, "{shift.before}", "{shift.after}"]
 }
