@@ -7,6 +7,7 @@ import system
 import ./build { Usage }
 import ./compare { Change }
 import ./export { Export }
+import ./layout
 import ./report
 import ./serial { Serial }
 
@@ -20,6 +21,10 @@ Options is cli.Cli { file as "FILE", before as "BEFORE", after as "AFTER" }
 type Failure = bad_list(Text) | bad_serial(Text) | read_failed(Text) | write_failed(Text)
 
 fn read_export(file: cli.FileOrDash) -> Export {
+  claim if succeeds {
+    any io.Reader.read_all returned contents { layout.is_whole_list(result.list.lines, contents) }
+  }
+
   bytes = io.reader_or_stdin(file.path()).read_all() catch e { fail Failure.read_failed("{e}") }
   export.parse_bytes(bytes) catch e {
     fail Failure.bad_list("line {e.line}: {e.problem.message()}")
@@ -47,6 +52,21 @@ fn rebuild(product: Export, typed: Str) -> Unit {
 }
 
 fn find_changes(product: Export, before: Str, after: Str) -> List<Change> {
+  // The two units are the ones that were typed, in that order, and have the list's prefix.
+  claim if succeeds {
+    Serial.parse(before) is some(one)
+      and Serial.parse(after) is some(other)
+      and one.prefix == other.prefix
+      and (product.serial_prefix is none or product.serial_prefix == one.prefix)
+      and identical(
+        result,
+        compare.compare(
+          build.usages(product.list, one.number),
+          build.usages(product.list, other.number),
+        ),
+      )
+  }
+
   first = rebuild(product, before)
   second = rebuild(product, after)
 
@@ -59,6 +79,10 @@ fn find_changes(product: Export, before: Str, after: Str) -> List<Change> {
 }
 
 fn run(options: Options) {
+  // Nothing is printed unless the whole list and both serial numbers were accepted.
+  claim before io.with_stdout(_) { read_export returned _ and find_changes returned _ }
+  claim never uses Stdout except [io.with_stdout]
+
   product = read_export(options.file)
   changes = find_changes(product, options.before, options.after)
   output = report.render(changes, product.catalog)
