@@ -68,7 +68,6 @@ fn add_up_arrivals(shifts: [Shift]) -> Quantity {
     invariant is_equal(arrived.value(), total_arrived(shifts[..at]))
 
     gain = shift.after.excess_over(shift.before)
-    spec together = sum(arrived.value(), gain.value())
     proof fractions.sums_agree(
       arrived.value(),
       gain.value(),
@@ -76,7 +75,6 @@ fn add_up_arrivals(shifts: [Shift]) -> Quantity {
       excess(shift.after.value(), shift.before.value()),
     )
     arrived = arrived.plus(gain)
-    proof fractions.agree_through(arrived.value(), together, total_arrived(shifts[..at + 1]))
   }
 
   arrived
@@ -94,11 +92,6 @@ pub fn Change.moved(self) -> Quantity {
     extra.value(),
     total_arrived(@shifts),
     exact_extra,
-  )
-  proof fractions.agree_through(
-    moved.value(),
-    excess(arrived.value(), extra.value()),
-    excess(total_arrived(@shifts), exact_extra),
   )
   moved
 }
@@ -247,6 +240,7 @@ pub proof fn net_is_exact(before: [Usage], after: [Usage], change: Change) {
       and (extra.value().top == 0 or surplus.value().top == 0)
   }
 
+  // Each amount is the excess of one exact total over the other, and those two even out.
   if change.extra() returns extra and change.surplus() returns surplus {
     (first, second) = (change.before.value(), change.after.value())
     fractions.excesses_agree(second, first, needed, had)

@@ -199,7 +199,6 @@ fn read_rows(text: Str) -> Draft {
 
   var draft = Draft {}
   while next_filled(edit rows) {
-    invariant is_plain(rows) and draft.lines.size < filled.size
     invariant layout.filled_rows(rows.remaining()) == filled[draft.lines.size + 1..]
     invariant layout.are_read_from(draft.lines, names, filled[1..draft.lines.size + 1])
     invariant if layout.is_csv(rows.remaining()) { layout.is_csv(body) }

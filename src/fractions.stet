@@ -64,6 +64,7 @@ pub proof fn add_to_either(whole: Fraction, a: Fraction, b: Fraction, more: Frac
   claim agree(sum(whole, more), sum(a, sum(b, more)))
 }
 
+// Taking what `b` has above a limit leaves the smaller of the two.
 pub proof fn take_from_both(
   whole: Fraction,
   a: Fraction,
@@ -94,10 +95,10 @@ pub proof fn same_parts_make_same_whole(
   claim if a.top >= 0 and b.top >= 0 { whole.top >= 0 }
 
   sums_agree(a, b, like_a, like_b)
-  agree_through(whole, sum(a, b), sum(like_a, like_b))
-  agree_through(whole, sum(like_a, like_b), other)
 }
 
+// If two takings leave the same, they differ by as much as `a` and `b` do. So the second taking,
+// less any excess of `b` over `a`, is the smaller of them.
 pub proof fn smaller_taking(
   a: Fraction,
   from_a: Fraction,
@@ -118,10 +119,7 @@ pub proof fn smaller_taking(
   prove agree(difference(b, a), difference(from_b, from_a))
   prove agree(excess(b, a), excess(from_b, from_a))
 
-  excesses_agree(from_b, excess(b, a), from_b, excess(from_b, from_a))
   agree_through(amount, excess(from_b, excess(b, a)), excess(from_b, excess(from_b, from_a)))
-  agree_through(amount, excess(from_b, excess(from_b, from_a)), smaller(from_a, from_b))
-  prove not is_less(from_a, amount) and not is_less(from_b, amount)
   prove not is_less(a, from_a) and not is_less(b, from_b)
 }
 
@@ -137,5 +135,4 @@ pub proof fn still_leave_the_same(
   claim leave_the_same(like_a, from_a, like_b, from_b)
 
   agree_through(difference(like_a, from_a), difference(a, from_a), difference(b, from_b))
-  agree_through(difference(like_a, from_a), difference(b, from_b), difference(like_b, from_b))
 }

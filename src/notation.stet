@@ -57,16 +57,12 @@ pub proof fn decimal_means(whole: [u8], decimals: [u8]) {
   claim meaning(whole + ['.'] + decimals)
     == Fraction { top: number_in(whole) * scale + number_in(decimals), bottom: scale }
 
-  prove are_digits(whole) and are_digits(decimals)
-  prove (whole + ['.'] + decimals).find('.') == whole.size
   joined_digits(whole, decimals)
 }
 
 pub proof fn fraction_means(top: [u8], bottom: [u8]) {
   require is_number(top), is_number(bottom), number_in(bottom) > 0
   claim meaning(top + ['/'] + bottom) == Fraction { top: number_in(top), bottom: number_in(bottom) }
-
-  prove (top + ['/'] + bottom).find('/') == top.size
 }
 
 pub proof fn mixed_number_means(whole: [u8], top: [u8], bottom: [u8]) {
@@ -75,11 +71,6 @@ pub proof fn mixed_number_means(whole: [u8], top: [u8], bottom: [u8]) {
     top: number_in(whole) * number_in(bottom) + number_in(top),
     bottom: number_in(bottom),
   }
-
-  text = whole + [' '] + top + ['/'] + bottom
-  prove text.find(' ') == whole.size
-  prove text[whole.size + 1..] == top + ['/'] + bottom
-  fraction_means(top, bottom)
 }
 
 proof fn joined_digits(high: [u8], low: [u8]) {
@@ -100,9 +91,6 @@ pub proof fn printed_fraction_means(amount: Fraction) {
   claim if amount.bottom == 1 { means(decimal(amount.top), amount) }
 
   decimal_back(amount.top)
-  decimal_back(amount.bottom)
-  whole_number_means(decimal(amount.top))
-  fraction_means(decimal(amount.top), decimal(amount.bottom))
 }
 
 pub proof fn leading_zeros_add_nothing(number: Int, width: Int) {
@@ -112,7 +100,6 @@ pub proof fn leading_zeros_add_nothing(number: Int, width: Int) {
   claim is_number(padded) and number_in(padded) == number
 
   zeros = repeated_byte('0', width - decimal(number).char_count())
-  decimal_back(number)
   only_zeros(zeros)
   joined_digits(zeros, decimal(number))
 }
@@ -124,10 +111,6 @@ pub proof fn trailing_zeros_add_nothing(digits: [u8], point: Int, end: Int) {
   spec amount = Fraction { top: number_in(digits), bottom: power(10, digits.size - point) }
   claim means(digits[..point] + ['.'] + digits[point..end], amount)
 
-  prove digits[..point] + digits[point..end] == digits[..end]
-  prove digits[..end] + digits[end..] == digits
-  decimal_means(digits[..point], digits[point..end])
-  joined_digits(digits[..point], digits[point..end])
   only_zeros(digits[end..])
   joined_digits(digits[..end], digits[end..])
   big.exponents_add(10, end - point, digits.size - end)

@@ -23,13 +23,6 @@ proof fn total_splits(usages: [Usage], place: Place) {
       total_in(rest, place),
       amount,
     )
-    if last.place == place {
-      prove exact_total(outside(usages, place)) == exact_total(outside(rest, place))
-      prove total_in(usages, place) == sum(total_in(rest, place), amount)
-    } else {
-      prove exact_total(outside(usages, place)) == sum(exact_total(outside(rest, place)), amount)
-      prove total_in(usages, place) == total_in(rest, place)
-    }
   }
 }
 
@@ -141,11 +134,6 @@ proof fn stayed_splits(
 
   total_splits(usages, place)
   fractions.sums_agree(elsewhere, total_in(usages, place), elsewhere, share)
-  fractions.agree_through(
-    exact_total(usages),
-    sum(elsewhere, total_in(usages, place)),
-    sum(elsewhere, share),
-  )
   fractions.take_from_both(exact_total(usages), elsewhere, share, gone_elsewhere, other_share)
 }
 
