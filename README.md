@@ -45,16 +45,35 @@ It's a UTF-8 file of comma-separated values for one product, or `-` for standard
 A serial number is digits, after a prefix such as `GX-` if the product has one. NOTES.md has the finer rules.
 
 ## What's proved, and what's tested
-Proved, for every list once it's been read:
+The proofs cover every run that doesn't panic. They rely on Stet's libraries for big numbers, CSV and trimming spaces.
+
+Proved of reading:
+- If a list is accepted, all of it is valid CSV, and every row after the header that isn't blank becomes one line, in order. The line has that row's level, part, quantity, range and phantom mark. That a correct list is accepted is only tested.
+- A whole number, decimal, fraction or mixed number is read as exactly that quantity, however long it is. No other text is read as a quantity.
+- A serial number is read as a prefix and the value of all its final digits. The units that are compared are those of the two serial numbers, whose prefixes are the same.
+- No report is printed if the list or a serial number was refused.
+
+Proved of comparing:
 - A line belongs under the nearest earlier line with a lower level.
 - When a line doesn't apply to a serial number, nothing beneath it does.
 - A unit has each real line that applies exactly once, unless its quantity comes to zero, and has no paper grouping. The line's place is the nearest real subassembly above it.
 - Quantities multiply down the levels and total exactly, for the whole unit and for each place that's listed.
-- A part is among the changes, once, exactly when its total or its amount in some place differs.
+- A part is among the changes, once, exactly when its total or its amount in some place differs. Its change has each place that differs, once, and no other.
 - A part whose total is the same counts as moved, with nothing extra. A part that the first unit has anywhere never counts as added.
+- If you have the first unit's parts, buy what's extra and set aside the surplus, you have exactly what the second needs. No part is both bought and set aside.
+- MOVED is the smaller of all that left a part's places and all that arrived in them. It's never more than either unit has.
+
+Proved of writing:
+- A quantity is written without rounding, and reads back as the same amount.
+- The BEFORE, AFTER and MOVED cells of a row hold those exact amounts, and NET is AFTER minus BEFORE, with its sign. Putting the rows into the printed table is only tested.
 
 Checked on every call: reducing a fraction leaves no remainder.
 
-Only tested: reading the file and the serial numbers, refusing mistakes, the MOVED amount, that every place that differs reaches the report, and turning the changes into text. The whole command is compared with a plain model on generated lists, and is run on lists of 200,000 lines and of 100,000 levels.
+Only tested:
+- Which lists and serial numbers are refused, with what message, line and exit code. That includes keeping a list to one prefix and a part to one unit.
+- That a fraction is in lowest terms, and that a decimal is written whenever one is exact.
+- Passing the arguments in, and printing every row in order, with its place, unit and description, and the counts below.
+
+The whole command is compared with a plain model on generated lists. They have level 0 lines, prefixes, units, descriptions, blank rows, mistakes, and serial numbers that are refused. It's also run on lists of 200,000 lines and of 100,000 levels.
 
 The list is held in memory. A million lines took about 6 seconds and 1.3 GB.
