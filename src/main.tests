@@ -43,6 +43,16 @@ test "a serial number that isn't this product's is refused" with scenarios {
   })
 }
 
+test "the instrument's own line isn't one of its parts" with scenarios {
+  list = header + "0,SCOPE,1,,,,\n1,BODY,1,,1000,,\n2,PIN,4,,,,\n"
+  with_tool(() => {
+    for serials in ["999 1000", "1000 999", "999 998"] {
+      expect run_command("- {serials}", input: list)
+        == refused(2, "the list has no parts for '999'")
+    }
+  })
+}
+
 test "the two serial numbers need one prefix, even if the list names none" with scenarios {
   list = header + "1,A,1,,,,\n"
   with_tool(() => {
