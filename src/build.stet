@@ -46,6 +46,11 @@ pub spec fn is_in_unit(list: PartsList, line: Int, serial: Nat) -> Bool {
     and multiplied(list, line).top > 0
 }
 
+// Whether the unit has anything in it. A line at level 0 is the instrument, and not a part of it.
+pub spec fn has_parts(list: PartsList, serial: Nat) -> Bool {
+  any at, line in list.lines { line.level > 0 and is_in_unit(list, at, serial) }
+}
+
 pub spec fn matches_its_line(list: PartsList, usage: Usage) -> Bool {
   usage.line < list.lines.size
     and usage.part == list.lines[usage.line].part

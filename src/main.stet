@@ -67,6 +67,15 @@ fn find_changes(product: Export, before: Str, after: Str) -> List<Change> {
       )
   }
 
+  // Two serial numbers with the right prefix are compared exactly when both units have parts.
+  claim if Serial.parse(before) is some(one)
+      and Serial.parse(after) is some(other)
+      and one.prefix == other.prefix
+      and (product.serial_prefix is none or product.serial_prefix == one.prefix) {
+    succeeds
+      == (build.has_parts(product.list, one.number) and build.has_parts(product.list, other.number))
+  }
+
   first = rebuild(product, before)
   second = rebuild(product, after)
 

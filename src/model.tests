@@ -133,7 +133,7 @@ fn Sheet.csv_lines(self, rows: [Row]) -> Text {
 
 pub fn Sheet.as_csv(self) -> Text { @csv_line(columns) + @csv_lines(@rows()) }
 
-data Piece { part: Part, place: Text, count: Int }
+data Piece { level: Int, part: Part, place: Text, count: Int }
 
 // Each row is worked out alone, by searching backward for the rows above it.
 fn pieces(rows: [Row], serial: Int) -> List<Piece> {
@@ -150,7 +150,7 @@ fn pieces(rows: [Row], serial: Int) -> List<Piece> {
     if not chain.all(link => link.item.span.first <= serial <= link.item.span.last) { continue }
     holder = chain[1..].first_where(link => not link.item.on_paper)
     place = if holder is some(link) { "in {link.item.part.number}" } else { "at the top" }
-    found.push(Piece { part: row.item.part, place, count })
+    found.push(Piece { level: row.level, part: row.item.part, place, count })
   }
 
   found
@@ -248,7 +248,7 @@ pub fn Sheet.expected_refusal(self, first: Typed, second: Typed) -> Text? {
       return "the serial number '{@argument(typed)}' doesn't have the list's prefix, '{wanted}'"
     }
 
-    if pieces(@rows(), typed.number).is_empty() {
+    if pieces(@rows(), typed.number).all(piece => piece.level == 0) {
       return "the list has no parts for '{@argument(typed)}'"
     }
   }
