@@ -20,7 +20,7 @@ SPEC.md is a short brief, so these were decided here.
 ## Other rules
 - Part numbers are compared exactly, apart from spaces around them, so `10m` and `10M` are two parts. Units ignore case.
 - Serial numbers compare as numbers, so 9 is before 10, and 042 is 42. All those in a list, and the two that are typed, must have the same prefix.
-- A serial number for which the list has no parts is refused, since otherwise every part would look new.
+- A serial number for which the list has no parts is refused, since otherwise every part would look new. The instrument's own line, at level 0, doesn't count as a part.
 - A mistake refuses the list even if it's on a line that neither unit uses. Only the first mistake is reported. Blank rows are skipped, even above the header, and however many cells they have.
 - Any other row must have as many cells as the header. The header can't name a column twice, even one that's ignored.
 - A level can be at most one deeper than the line before it.

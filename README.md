@@ -51,6 +51,7 @@ Proved of reading:
 - If a list is accepted, all of it is valid CSV, and every row after the header that isn't blank becomes one line, in order. The line has that row's level, part, quantity, range and phantom mark. That a correct list is accepted is only tested.
 - A whole number, decimal, fraction or mixed number is read as exactly that quantity, however long it is. No other text is read as a quantity.
 - A serial number is read as a prefix and the value of all its final digits. The units that are compared are those of the two serial numbers, whose prefixes are the same.
+- Two serial numbers with the right prefix are compared exactly when both units have a part, not counting the instrument itself.
 - No report is printed if the list or a serial number was refused.
 
 Proved of comparing:
@@ -70,7 +71,7 @@ Proved of writing:
 Checked on every call: reducing a fraction leaves no remainder.
 
 Only tested:
-- Which lists and serial numbers are refused, with what message, line and exit code. That includes keeping a list to one prefix and a part to one unit.
+- Which lists are refused, and the message, line and exit code of any refusal. That includes keeping a list to one prefix and a part to one unit.
 - That a fraction is in lowest terms, and that a decimal is written whenever one is exact.
 - Passing the arguments in, and printing every row in order, with its place, unit and description, and the counts below.
 

@@ -44,7 +44,7 @@ fn rebuild(product: Export, typed: Str) -> Unit {
   }
 
   usages = build.usages(product.list, serial.number)
-  if usages.is_empty() {
+  if not usages.any(usage => product.list.lines[usage.line].level > 0) {
     fail Failure.bad_serial("the list has no parts for '{typed}'")
   }
 
