@@ -107,9 +107,15 @@ test "units ignore case in any alphabet" {
     == "3: A has the unit 'mm' here, and 'µm' on an earlier line"
 }
 
-test "a part number or a description of zero-width spaces is blank" {
-  expect refusal("1,\u{200b},1,,,,") == "2: the part number is blank"
-  rows = "\u{200b},1,A,1,,,,\nArm,1,A,1,,,,"
+test "two units that look the same are one unit" {
+  expect refusal("1,A,1,Stück,,,\n1,A,1,Stu\u{308}ck,,,") == "accepted"
+  expect refusal("1,A,1,,,,\n1,A,1,\u{200b},,,") == "accepted"
+}
+
+test "a part number or a description that can't be seen is blank" {
+  hidden = each("\u{200b}", "\u{200e}")
+  expect refusal("1,{hidden},1,,,,") == "2: the part number is blank"
+  rows = "{hidden},1,A,1,,,,\nArm,1,A,1,,,,"
   expect parse("description," + header + rows).catalog.get("A")?.description == "Arm"
 }
 

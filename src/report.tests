@@ -53,3 +53,16 @@ test "only the spaces around a part number make no difference" {
   expect report(["1,10m,,1,,,1,", "1,{other},,1,,2,,"])
     .ends_with("1 added, 1 removed, 0 changed, 0 moved\n")
 }
+
+test "a part that moved isn't new because of something that nobody can see" {
+  (plain, pasted) = each(
+    ("SEAL-7", "SEAL-7\u{200b}"),
+    ("SEAL-7", "\u{200e}SEAL-7"),
+    ("SEAL-7", "\u{feff} SEAL-7"),
+    ("SEAL-7", "SEAL\u{2011}7"),
+    ("SEAL 7", "SEAL\u{a0}7"),
+    ("DÜSE", "DU\u{308}SE"),
+  )
+  rows = ["1,A,,1,,,,", "2,{plain},,2,,,1,", "1,B,,1,,,,", "2,{pasted},,2,,2,,"]
+  expect report(rows).ends_with("0 added, 0 removed, 0 changed, 1 moved\n")
+}
