@@ -11,7 +11,7 @@ pub table Part | number: Str | unit: Str | upper_unit: Str {
   a            | "10M"       | "ea"      | "EA"
   b            | "10m"       | "m"       | "M"
   c            | "9"         | ""        | ""
-  d            | "Ø-2"       | "stück"   | "STÜCK"
+  d            | "Ö-2 L"     | "stück"   | "STÜCK"
 }
 
 pub table Amount | text: Str | sixths: Int {
@@ -60,6 +60,21 @@ pub table Gap | blank_rows: Str {
   commas      | ",,,,,,,\n, ,\n"
 }
 
+// Ways to write a cell that a reader can't tell from the plain one.
+pub type Disguise = plain | marked | soft_hyphens | unbroken | tabs | split_accents
+
+fn Disguise.apply(self, text: Str) -> Text {
+  match self {
+    :plain => text
+    :marked => "\u{feff}\u{200e} {text} \u{200b}\u{7f}"
+    :soft_hyphens => text.char_list().map(char => "{char}\u{ad}").join("")
+    :unbroken => text.replace(" ", "\u{a0}").replace("-", "\u{2011}")
+    :tabs => text.replace(" ", "\u{2060}\t")
+    :split_accents =>
+      text.replace("Ö", "O\u{308}").replace("ü", "u\u{308}").replace("Ü", "U\u{34f}\u{308}")
+  }
+}
+
 // A line of the list, apart from its level.
 pub data Item {
   part: Part,
@@ -70,6 +85,7 @@ pub data Item {
   spelling: Spelling = :word,
   has_upper_unit: Bool = false,
   gap_after: Gap = :nothing,
+  disguise: Disguise = :plain,
 }
 
 pub data Sheet {
@@ -113,10 +129,10 @@ fn Sheet.cells(self, row: Row) -> List<Text> {
   item = row.item
   [
     "{".".repeat(if @has_dotted_levels { row.level } else { 0 })}{row.level}",
-    item.part.number,
-    item.description.cell,
+    item.disguise.apply(item.part.number),
+    if item.description is :blank { item.disguise.apply("") } else { item.description.cell },
     item.amount.text,
-    if item.has_upper_unit { item.part.upper_unit } else { item.part.unit },
+    item.disguise.apply(if item.has_upper_unit { item.part.upper_unit } else { item.part.unit }),
     item.span.from.replace("#", @prefix.letters),
     item.span.to.replace("#", @prefix.letters),
     if item.on_paper { item.spelling.yes } else { item.spelling.no },

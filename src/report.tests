@@ -66,3 +66,15 @@ test "a part that moved isn't new because of something that nobody can see" {
   rows = ["1,A,,1,,,,", "2,{plain},,2,,,1,", "1,B,,1,,,,", "2,{pasted},,2,,2,,"]
   expect report(rows).ends_with("0 added, 0 removed, 0 changed, 1 moved\n")
 }
+
+test "no kind of space, and no character that takes up no room, makes a new part" {
+  for code in 0..=0x10ffff {
+    char = Char.of(u32(code)) else continue
+    is_hidden = unicode.category(char) is :control | :format and unicode.char_width(char) == 0
+    if not (char.is_space() or is_hidden) { continue }
+
+    gap = if char.is_space() { "{char}" } else { " {char}" }
+    rows = ["1,M1 X,,1,,,1,", "1,\"{char}M1{gap}X{char}\",,1,,2,,"]
+    expect (code, report(rows)) == (code, "The two builds are the same.\n")
+  }
+}
