@@ -18,7 +18,7 @@ SPEC.md is a short brief, so these were decided here.
 7. A list that can't be understood is refused, with the line at fault. I never get a comparison of only some of it.
 
 ## Other rules
-- Part numbers are compared exactly, apart from spaces around them, so `10m` and `10M` are two parts. Units ignore case.
+- Part numbers and units ignore what can't be seen: spaces around them, invisible characters, the kind of space, a no-break hyphen, and how an accent is encoded. Otherwise part numbers are compared exactly, so `10m` and `10M` are two parts. Units ignore case.
 - Serial numbers compare as numbers, so 9 is before 10, and 042 is 42. All those in a list, and the two that are typed, must have the same prefix.
 - A serial number for which the list has no parts is refused, since otherwise every part would look new. The instrument's own line, at level 0, doesn't count as a part.
 - A mistake refuses the list even if it's on a line that neither unit uses. Only the first mistake is reported. Blank rows are skipped, even above the header, and however many cells they have.
@@ -28,6 +28,6 @@ SPEC.md is a short brief, so these were decided here.
 - Being a paper grouping belongs to a line, so one part can be on paper in one build and real in another. It's then added or removed, and its parts have moved.
 - When a subassembly is replaced by one with another part number, the parts that both have count as moved.
 - An added subassembly is listed along with the new parts inside it. The list doesn't say which of them are bought ready-made.
-- A part's description is the first that isn't blank.
+- A part's description is the first that isn't blank or invisible.
 - Within each kind of change, parts are sorted by the bytes of their part numbers.
 - A quantity is printed as a decimal if that's exact, and otherwise as a fraction in lowest terms.

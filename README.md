@@ -72,9 +72,10 @@ Checked on every call: reducing a fraction leaves no remainder.
 
 Only tested:
 - Which lists are refused, and the message, line and exit code of any refusal. That includes keeping a list to one prefix and a part to one unit.
+- That part numbers which differ only invisibly are one part. A part number in plain ASCII is proved to be kept as it's written.
 - That a fraction is in lowest terms, and that a decimal is written whenever one is exact.
 - Passing the arguments in, and printing every row in order, with its place, unit and description, and the counts below.
 
-The whole command is compared with a plain model on generated lists. They have level 0 lines, prefixes, units, descriptions, blank rows, mistakes, and serial numbers that are refused. It's also run on lists of 200,000 lines and of 100,000 levels.
+The whole command is compared with a plain model on generated lists. They have level 0 lines, prefixes, units, descriptions, invisible characters, blank rows, mistakes, and serial numbers that are refused. It's also run on lists of 200,000 lines and of 100,000 levels.
 
 The list is held in memory. A million lines took about 6 seconds and 1.3 GB.

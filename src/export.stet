@@ -7,6 +7,7 @@ import ./layout
 import ./parts_list { Line, PartsList }
 import ./quantity { Quantity }
 import ./serial { Serial, SerialRange }
+import ./visible
 
 pub data Export {
   list: PartsList,
@@ -124,12 +125,14 @@ fn Draft.parse_range_end(edit self, text: Str) -> Nat? {
 }
 
 fn Draft.add_details(edit self, part: Str, description: Str, unit: Str) {
-  edit details = @catalog.get_or_insert(part, PartDetails { description, unit })
+  edit details = @catalog.get_or_insert(part, PartDetails { description: "", unit })
   if not unicode.equals_no_case(details.unit, unit) {
     fail Problem.mixed_units(part, unit, details.unit)
   }
 
-  if details.description.is_blank() { details.description = description }
+  if details.description.is_empty() and not visible.form(description).is_empty() {
+    details.description = description
+  }
 }
 
 fn Draft.add_row(edit self, row: Row) {
@@ -141,8 +144,8 @@ fn Draft.add_row(edit self, row: Row) {
 
   if row.cells.size != row.names.size { fail Problem.not_csv(:wrong_cell_count) }
   level = parse_level(cell(row, "level"), @lines.last()?.level)
-  part = cell(row, "part")
-  if part.is_blank() { fail Problem.no_part }
+  part = visible.form(cell(row, "part"))
+  if part.is_empty() { fail Problem.no_part }
   amount = cell(row, "quantity")
   quantity = Quantity.parse(amount) else fail Problem.bad_quantity(amount)
 
@@ -152,7 +155,7 @@ fn Draft.add_row(edit self, row: Row) {
   if serials.is_backwards() { fail Problem.backwards_range }
 
   is_phantom = parse_phantom(cell(row, "phantom"))
-  @add_details(part, cell(row, "description"), cell(row, "unit"))
+  @add_details(part, cell(row, "description"), visible.form(cell(row, "unit")))
   @lines.push(Line { level, part, quantity, serials, is_phantom })
 }
 

@@ -117,6 +117,7 @@ test "a part number or a description that can't be seen is blank" {
   expect refusal("1,{hidden},1,,,,") == "2: the part number is blank"
   rows = "{hidden},1,A,1,,,,\nArm,1,A,1,,,,"
   expect parse("description," + header + rows).catalog.get("A")?.description == "Arm"
+  expect parse("description," + header + "{hidden},1,A,1,,,,").catalog.get("A")?.description == ""
 }
 
 test "text that isn't UTF-8 is only reported if it's the first mistake" {

@@ -7,6 +7,7 @@ import unicode
 import ./notation { is_number, number_in }
 import ./parts_list { Line }
 import ./serial { ends_in_digit }
+import ./visible
 
 // A cell is always UTF-8 and fits in memory, but a spec function has to take any bytes.
 pub spec fn trimmed(text: [u8]) -> [u8] {
@@ -21,6 +22,10 @@ pub spec fn cell_under(names: [List<u8>], cells: [List<u8>], column: [u8]) -> [u
 pub spec fn is_level(text: [u8], level: Int) -> Bool {
   digits = text[text.find_where(byte => byte != '.') else text.size..]
   is_number(digits) and number_in(digits) == level
+}
+
+pub spec fn is_part_number(text: [u8], part: Str) -> Bool {
+  is_utf8(text) and text.size <= Size.max_items() and visible.form(text) == part
 }
 
 pub spec fn is_range_end(text: [u8], end: Nat?) -> Bool {
@@ -45,7 +50,7 @@ pub spec fn is_answer(text: [u8], is_yes: Bool) -> Bool {
 pub spec fn is_read_from(line: Line, names: [List<u8>], cells: [List<u8>]) -> Bool {
   cells.size == names.size
     and is_level(cell_under(names, cells, "level"), line.level)
-    and cell_under(names, cells, "part") == line.part
+    and is_part_number(cell_under(names, cells, "part"), line.part)
     and notation.means(cell_under(names, cells, "quantity"), line.quantity.value())
     and is_range_end(cell_under(names, cells, "from"), line.serials.first)
     and is_range_end(cell_under(names, cells, "to"), line.serials.last)
