@@ -48,7 +48,7 @@ A serial number is digits, after a prefix such as `GX-` if the product has one. 
 The proofs cover every run that doesn't panic. They rely on Stet's libraries for big numbers, CSV and trimming spaces.
 
 Proved of reading:
-- If a list is accepted, all of it is valid CSV, and every row after the header that isn't blank becomes one line, in order. The line has that row's level, part, quantity, range and phantom mark. That a correct list is accepted is only tested.
+- If a list is accepted, all of it is valid CSV, and every row after the header that isn't blank becomes one line, in order. The line has that row's level, part, quantity, range and phantom mark. A row is what CSV says it is, so all the lines between two quotes are one cell. That a correct list is accepted is only tested.
 - A whole number, decimal, fraction or mixed number is read as exactly that quantity, however long it is. No other text is read as a quantity.
 - A serial number is read as a prefix and the value of all its final digits. The units that are compared are those of the two serial numbers, whose prefixes are the same.
 - Two serial numbers with the right prefix are compared exactly when both units have a part, not counting the instrument itself.
@@ -57,7 +57,7 @@ Proved of reading:
 Proved of comparing:
 - A line belongs under the nearest earlier line with a lower level.
 - When a line doesn't apply to a serial number, nothing beneath it does.
-- A unit has each real line that applies exactly once, unless its quantity comes to zero, and has no paper grouping. The line's place is the nearest real subassembly above it.
+- A unit has each real line that applies exactly once, unless its quantity comes to zero, and has no paper grouping. The line's place is the part number of the nearest real subassembly above it, so two copies of a subassembly are one place.
 - Quantities multiply down the levels and total exactly, for the whole unit and for each place that's listed.
 - A part is among the changes, once, exactly when its total or its amount in some place differs. Its change has each place that differs, once, and no other.
 - A part whose total is the same counts as moved, with nothing extra. A part that the first unit has anywhere never counts as added.
@@ -71,10 +71,10 @@ Proved of writing:
 Checked on every call: reducing a fraction leaves no remainder.
 
 Only tested:
-- Which lists are refused, and the message, line and exit code of any refusal. That includes keeping a list to one prefix and a part to one unit.
+- Which lists are refused, and the message, line and exit code of any refusal. That includes refusing a header that lacks a column, and keeping a list to one prefix and a part to one unit.
 - That part numbers which differ only invisibly are one part. A part number in plain ASCII is proved to be kept as it's written.
 - That a fraction is in lowest terms, and that a decimal is written whenever one is exact.
-- Passing the arguments in, and printing every row in order, with its place, unit and description, and the counts below.
+- Passing the arguments in, and printing every row in order, with its word under CHANGE, its place, unit and description, and the counts below.
 
 The whole command is compared with a plain model on generated lists. They have level 0 lines, prefixes, units, descriptions, invisible characters, blank rows, mistakes, and serial numbers that are refused. It's also run on lists of 200,000 lines and of 100,000 levels.
 
