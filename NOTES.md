@@ -7,6 +7,12 @@ SPEC.md is a short brief, so these were decided here.
 - **What if a part both moves and changes in number?** It's listed once, as changed in number, with how much of it moved. Only the difference between its totals counts as extra.
 - **Are two lines for one part, with ranges that overlap, a mistake?** No. They add up, as when one screw is used at two positions.
 - **Should units be converted?** No. A list that gives one part two units is refused.
+- **Are exports ever edited by hand?** They're taken to be properly quoted. Two stray quotes in one column, such as ditto marks, make all the lines between them one cell, and those parts are missed with no warning. Refusing line breaks in cells would stop that, but would also refuse a description of two lines.
+- **Can two copies of one subassembly have different contents?** They're taken to be one place. If a pin goes from the left copy to the right one, the builds are reported as the same. The alternative is to name a place by its whole path.
+- **What does the quantity at level 0 mean?** It multiplies everything, as on any line, so 5 gives the totals for five instruments, and a blank is refused. It could be ignored, or have to be 1.
+- **Should part numbers that only resemble each other be one part?** No. With a dash for a hyphen, a doubled space, another case or a Cyrillic А for an A, one is added and the other removed. Such a list could be refused instead.
+- **Does a real header repeat a column that's ignored?** It's refused, though it could safely be allowed.
+- **Does an export mark its end, or its first and last serial numbers?** It's taken not to. So a file that's cut off after a row is compared as it is, and a serial number that was never built is accepted if any part's range covers it.
 
 ## Rules that must always hold
 1. A line belongs under the nearest earlier line with a lower level number.
