@@ -14,6 +14,8 @@ fn refused(exit_code: u8, message: Str) -> CommandResult {
   CommandResult { exit_code, stderr: "partsdiff: {message}\n" }
 }
 
+fn printed(lines: [Str]) -> CommandResult { CommandResult { stdout: lines.join("\n") + "\n" } }
+
 test "the sample is compared, from a file or standard input" with scenarios {
   with_tool(() => {
     expect run_command("in GX-1042 GX-2310") == CommandResult { stdout: sample_report }
@@ -69,6 +71,34 @@ test "a mistake is refused, even on a line that neither unit uses" with scenario
       == refused(1, "line 3: the part number is blank")
     write_file("latin1", concat([header, "1,A,1,,,,\n1,", [0xd8], ",1,,50,,\n"]))
     expect run_command("latin1 1 2") == refused(1, "line 3: the text isn't UTF-8")
+  })
+}
+
+test "two ignored columns may share a name" with scenarios {
+  list = """
+    note,level,part,description,quantity,unit,from,to,phantom,Note
+    x,0,GX,Gastroscope,1.000,ea,,,,y
+    ,1,WIRE,Wire,1/3,m,,1,,old
+    new,1,WIRE,Wire,0.5,m,2,,,
+    """
+  with_tool(() => {
+    expect run_command("- 1 2", input: list) == printed([
+      "CHANGE   PART     BEFORE  AFTER   NET  MOVED  UNIT  DESCRIPTION",
+      "changed  WIRE        1/3    0.5  +1/6         m     Wire",
+      "           in GX     1/3    0.5",
+      "",
+      "0 added, 0 removed, 1 changed, 0 moved",
+    ])
+  })
+}
+
+test "two descriptions are refused, though that column is optional" with scenarios {
+  list = """
+    level,part,description,quantity,unit,from,to,phantom,Description
+    1,BODY,Body,1,ea,,,,Housing
+    """
+  with_tool(() => {
+    expect run_command("- 1 2", input: list) == refused(1, "line 1: two columns have the same name")
   })
 }
 
