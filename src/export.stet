@@ -78,6 +78,7 @@ fn cell(row: Row, column: Str) -> Str {
 
 fn parse_header(cells: [Text]) -> List<Text> {
   claim if succeeds { cells.size > 0 and layout.column_names(cells) == result }
+  claim succeeds == layout.has_each_column_once(layout.column_names(cells))
 
   names = cells.map(heading => unicode.trim(heading).lower_ascii())
   named = names.filter(name => not name.is_empty())

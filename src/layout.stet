@@ -73,6 +73,18 @@ pub spec fn column_names(header: [List<u8>]) -> [List<u8>] {
   header.map(heading => trimmed(heading).lower_ascii())
 }
 
+// The description may be left out. Any other name may be there any number of times.
+pub spec fn has_each_column_once(names: [List<u8>]) -> Bool {
+  names.count(name => name == "level") == 1
+    and names.count(name => name == "part") == 1
+    and names.count(name => name == "description") <= 1
+    and names.count(name => name == "quantity") == 1
+    and names.count(name => name == "unit") == 1
+    and names.count(name => name == "from") == 1
+    and names.count(name => name == "to") == 1
+    and names.count(name => name == "phantom") == 1
+}
+
 // Whether each row has become one line, in the same order.
 pub spec fn are_read_from(lines: [Line], names: [List<u8>], rows: [List<List<u8>>]) -> Bool {
   lines.size == rows.size and every at, line in lines { is_read_from(line, names, rows[at]) }

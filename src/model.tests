@@ -60,6 +60,14 @@ pub table Gap | blank_rows: Str {
   commas      | ",,,,,,,\n, ,\n"
 }
 
+// Columns that the program ignores. Some are nearly the name of one that it reads.
+pub table Ignored | heading: Str {
+  note            | "note"
+  upper_note      | " NOTE "
+  unnamed         | ""
+  parts           | "parts"
+}
+
 // Ways to write a cell that a reader can't tell from the plain one.
 pub type Disguise = plain | marked | soft_hyphens | unbroken | tabs | split_accents
 
@@ -94,6 +102,7 @@ pub data Sheet {
   prefix: Prefix,
   has_dotted_levels: Bool,
   has_reversed_columns: Bool,
+  ignored: List<(u8, Ignored)>,  // each with a number that chooses its position
 }
 
 data Row { level: Int, item: Item }
@@ -139,9 +148,14 @@ fn Sheet.cells(self, row: Row) -> List<Text> {
   ]
 }
 
-fn Sheet.csv_line(self, cells: [Text]) -> Text {
-  (if @has_reversed_columns { cells.reversed().join(",") } else { cells.join(",") }) + "\n"
+// Puts the cells in the sheet's order. An ignored column has its own heading on every line.
+fn Sheet.arranged(self, cells: [Text]) -> List<Text> {
+  var all = if @has_reversed_columns { cells.reversed() } else { copy cells }
+  for (position, column) in @ignored { all.insert(Int(position) % (all.size + 1), column.heading) }
+  all
 }
+
+fn Sheet.csv_line(self, cells: [Text]) -> Text { @arranged(cells).join(",") + "\n" }
 
 fn Sheet.csv_lines(self, rows: [Row]) -> Text {
   rows.map(row => @csv_line(@cells(row)) + row.item.gap_after.blank_rows).join("")
