@@ -11,7 +11,6 @@ SPEC.md is a short brief, so these were decided here.
 - **Can two copies of one subassembly have different contents?** They're taken to be one place. If a pin goes from the left copy to the right one, the builds are reported as the same. The alternative is to name a place by its whole path.
 - **What does the quantity at level 0 mean?** It multiplies everything, as on any line, so 5 gives the totals for five instruments, and a blank is refused. It could be ignored, or have to be 1.
 - **Should part numbers that only resemble each other be one part?** No. With a dash for a hyphen, a doubled space, another case or a Cyrillic А for an A, one is added and the other removed. Such a list could be refused instead.
-- **Does a real header repeat a column that's ignored?** It's refused, though it could safely be allowed.
 - **Does an export mark its end, or its first and last serial numbers?** It's taken not to. So a file that's cut off after a row is compared as it is, and a serial number that was never built is accepted if any part's range covers it.
 
 ## Rules that must always hold
@@ -22,13 +21,14 @@ SPEC.md is a short brief, so these were decided here.
 5. A part that only moved is never shown as something to buy.
 6. Every part that differs is listed once, and no other part is.
 7. A list that can't be understood is refused, with the line at fault. I never get a comparison of only some of it.
+8. A list is never refused because ignored columns share a name.
 
 ## Other rules
 - Part numbers and units ignore what can't be seen: spaces around them, invisible characters, the kind of space, a no-break hyphen, and how an accent is encoded. Otherwise part numbers are compared exactly, so `10m` and `10M` are two parts. Units ignore case.
 - Serial numbers compare as numbers, so 9 is before 10, and 042 is 42. All those in a list, and the two that are typed, must have the same prefix.
 - A serial number for which the list has no parts is refused, since otherwise every part would look new. The instrument's own line, at level 0, doesn't count as a part.
 - A mistake refuses the list even if it's on a line that neither unit uses. Only the first mistake is reported. Blank rows are skipped, even above the header, and however many cells they have.
-- Any other row must have as many cells as the header. The header can't name a column twice, even one that's ignored.
+- Any other row must have as many cells as the header.
 - A level can be at most one deeper than the line before it.
 - A quantity of 0 leaves out the part and all that's beneath it. A blank, negative or "as required" quantity is refused.
 - Being a paper grouping belongs to a line, so one part can be on paper in one build and real in another. It's then added or removed, and its parts have moved.

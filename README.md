@@ -30,7 +30,7 @@ BEFORE and AFTER are totals for the whole unit, in the order that you gave the s
 The exit code is 0 after a comparison, 1 for a mistake in the list, 2 for a wrong argument or a file that can't be read, and 3 if the output couldn't be written.
 
 ## The parts list
-It's a UTF-8 file of comma-separated values for one product, or `-` for standard input. The header names these columns, in any order and any case. Only `description` may be left out, and other columns are ignored.
+It's a UTF-8 file of comma-separated values for one product, or `-` for standard input. The header names each of these columns once, in any order and any case. Only `description` may be left out. Other columns are ignored, and may share a name.
 
 | Column | What it holds |
 |-|-|
@@ -49,6 +49,7 @@ The proofs cover every run that doesn't panic. They rely on Stet's libraries for
 
 Proved of reading:
 - If a list is accepted, all of it is valid CSV, and every row after the header that isn't blank becomes one line, in order. The line has that row's level, part, quantity, range and phantom mark. A row is what CSV says it is, so all the lines between two quotes are one cell. That a correct list is accepted is only tested.
+- The check of a header's names passes exactly when each of the eight columns is there once, or just `description` is left out. Other names make no difference, even if they repeat.
 - A whole number, decimal, fraction or mixed number is read as exactly that quantity, however long it is. No other text is read as a quantity.
 - A serial number is read as a prefix and the value of all its final digits. The units that are compared are those of the two serial numbers, whose prefixes are the same.
 - Two serial numbers with the right prefix are compared exactly when both units have a part, not counting the instrument itself.
@@ -71,11 +72,11 @@ Proved of writing:
 Checked on every call: reducing a fraction leaves no remainder.
 
 Only tested:
-- Which lists are refused, and the message, line and exit code of any refusal. That includes refusing a header that lacks a column, and keeping a list to one prefix and a part to one unit.
+- Which lists are refused, and the message, line and exit code of any refusal. That includes keeping a list to one prefix and a part to one unit.
 - That part numbers which differ only invisibly are one part. A part number in plain ASCII is proved to be kept as it's written.
 - That a fraction is in lowest terms, and that a decimal is written whenever one is exact.
 - Passing the arguments in, and printing every row in order, with its word under CHANGE, its place, unit and description, and the counts below.
 
-The whole command is compared with a plain model on generated lists. They have level 0 lines, prefixes, units, descriptions, invisible characters, blank rows, mistakes, and serial numbers that are refused. It's also run on lists of 200,000 lines and of 100,000 levels.
+The whole command is compared with a plain model on generated lists. They have level 0 lines, prefixes, units, descriptions, invisible characters, ignored columns, blank rows, mistakes, and serial numbers that are refused. It's also run on lists of 200,000 lines and of 100,000 levels.
 
 The list is held in memory. A million lines took about 6 seconds and 1.3 GB.

@@ -57,6 +57,7 @@ pub fn Problem.message(self) -> Text {
 // Even columns that may be blank are required. If a misspelled `from` were ignored, lines would
 // silently apply to units that they don't belong to.
 const required_columns: List<Text> = ["level", "part", "quantity", "unit", "from", "to", "phantom"]
+const known_columns: List<Text> = required_columns + ["description"]
 
 // What's been read so far.
 type Draft {
@@ -81,12 +82,20 @@ fn parse_header(cells: [Text]) -> List<Text> {
   claim succeeds == layout.has_each_column_once(layout.column_names(cells))
 
   names = cells.map(heading => unicode.trim(heading).lower_ascii())
-  named = names.filter(name => not name.is_empty())
-  if Set.of(named).size < named.size { fail Problem.not_csv(:duplicate_column) }
+  if known_columns.any(known => names.count(name => name == known) > 1) {
+    fail Problem.not_csv(:duplicate_column)
+  }
+
   if required_columns.first_where(name => not names.has(name)) is some(name) {
     fail Problem.missing_column(name)
   }
 
+  prove every at in 0..known_columns.size { names.count(name => name == known_columns[at]) <= 1 }
+  prove every at in 0..required_columns.size {
+    names.count(name => name == required_columns[at]) == 1
+  }
+
+  prove layout.has_each_column_once(names)
   names
 }
 

@@ -92,13 +92,17 @@ test "a part's description is the first that isn't blank" {
   expect parse("description," + header + rows).catalog.get("A")?.description == "First"
 }
 
-test "a header can't name a column twice, but may leave several unnamed" {
-  expect parse(each("from,", " FROM ,", "note,Note,") + header) fails InvalidLine {
+test "a header can't name a known column twice, in any case" {
+  name = each("level", "part", "description", "quantity", "unit", "from", "to", "phantom")
+  again = each("{name}", " {name.upper_ascii()} ")
+  expect parse("{again},description," + header) fails InvalidLine {
     line: 1,
     problem: :not_csv(:duplicate_column),
   }
+}
 
-  expect parse(",," + header + ",,1,A,1,,,,").list.lines.size == 1
+test "ignored columns may have one name, or none" {
+  expect parse(each("note,Note,", ",,") + header + ",,1,A,1,,,,").list.lines.size == 1
 }
 
 test "units ignore case in any alphabet" {
