@@ -5,6 +5,7 @@ import ./model { Mistake, SerialNumber, Sheet, Typed }
 const sample: Str = embed "../samples/gastroscope.csv"
 const sample_report: Str = embed "../samples/gastroscope.out"
 const header = "level,part,quantity,unit,from,to,phantom\n"
+const described = "level,part,description,quantity,unit,from,to,phantom\n"
 
 fn with_tool(scene: fn()) {
   scenarios.run(main, autostart: false, files: [("in", sample)], scene)
@@ -71,6 +72,27 @@ test "a mistake is refused, even on a line that neither unit uses" with scenario
       == refused(1, "line 3: the part number is blank")
     write_file("latin1", concat([header, "1,A,1,,,,\n1,", [0xd8], ",1,,50,,\n"]))
     expect run_command("latin1 1 2") == refused(1, "line 3: the text isn't UTF-8")
+  })
+}
+
+test "a blank quantity at level 0 means one instrument" with scenarios {
+  list = described + "0,GX,Gastroscope,,,,,\n1,BODY,Body,1,ea,,,\n1,PIN,Pin,2,ea,2,,\n"
+  with_tool(() => {
+    expect run_command("- 1 2", input: list) == printed([
+      "CHANGE  PART     BEFORE  AFTER  NET  MOVED  UNIT  DESCRIPTION",
+      "added   PIN           0      2   +2         ea    Pin",
+      "          in GX       0      2",
+      "",
+      "1 added, 0 removed, 0 changed, 0 moved",
+    ])
+  })
+}
+
+test "a list for five instruments is refused" with scenarios {
+  list = described + "0,GX,Gastroscope,5,ea,,,\n1,BODY,Body,1,ea,,,\n1,PIN,Pin,2,ea,2,,\n"
+  with_tool(() => {
+    expect run_command("- 1 2", input: list)
+      == refused(1, "line 2: the instrument's own quantity is '5', and has to be 1 or blank")
   })
 }
 
