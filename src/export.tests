@@ -42,6 +42,28 @@ test "levels go down one at a time" {
   expect refusal("-1,A,1,,,,") == "2: the level '-1' isn't a whole number"
 }
 
+test "the instrument's quantity has to equal 1, even if it's on paper" {
+  (whole, top, bottom) = (each(0..3), each(0..4), each(1..4))
+  written = "{whole} {top}/{bottom}"
+  answer = refusal("0,A,{written},,,,{each("", "yes")}\n1,B,1,,,,")
+  if whole * bottom + top == bottom {
+    expect answer == "accepted"
+  } else {
+    expect answer == "2: the instrument's own quantity is '{written}', and has to be 1 or blank"
+  }
+}
+
+test "no other quantity will do for the instrument, however close" {
+  written = each("0", "0.0", "2", "10", "0.5", "1.00000000000000000000001", "-1", "AR", "0/0")
+  expect refusal("0,A,{written},,,,\n1,B,1,,,,")
+    == "2: the instrument's own quantity is '{written}', and has to be 1 or blank"
+}
+
+test "only the instrument's quantity may be blank" {
+  expect refusal("0,A,,,,,\n1,B,1,,,,\n{each(1, 2)},C,,,,,")
+    == "4: the quantity '' isn't written like 4, 0.35, 1/3 or 2 1/2"
+}
+
 test "a range has to make sense" {
   expect refusal("1,A,1,,9,10,\n1,A,1,,7,7,") == "accepted"
   expect refusal("1,A,1,,10,9,") == "2: 'from' is later than 'to'"

@@ -23,6 +23,16 @@ pub table Amount | text: Str | sixths: Int {
   nothing        | "0"       | 0
 }
 
+// The ways to write the instrument's own quantity.
+pub table One | text: Str {
+  digit       | "1"
+  blank       | ""
+  spaces      | "  "
+  decimal     | "01.000"
+  thirds      | "3/3"
+  mixed       | "0 2/2"
+}
+
 // Each # stands for the list's prefix.
 pub table Span | from: Str | to: Str | first: Int | last: Int {
   all          | ""        | ""      | 9          | 11
@@ -97,7 +107,8 @@ pub data Item {
 }
 
 pub data Sheet {
-  instrument: Item?,  // the line at level 0
+  instrument: Item?,         // the line at level 0
+  instrument_quantity: One,  // in place of that item's amount
   items: List<(Level, Item)>,
   prefix: Prefix,
   has_dotted_levels: Bool,
@@ -110,7 +121,10 @@ data Row { level: Int, item: Item }
 // Raises each row as far as it takes for no level to be skipped.
 fn Sheet.rows(self) -> List<Row> {
   var rows = List<Row>()
-  if @instrument is some(item) { rows.push(Row { level: 0, item }) }
+  if @instrument is some(item) {
+    rows.push(Row { level: 0, item: Item { ..item, amount: :single } })
+  }
+
   for (level, item) in @items {
     rows.push(Row { level: min(level, (rows.last()?.level else 0) + 1), item })
   }
@@ -121,12 +135,7 @@ fn Sheet.rows(self) -> List<Row> {
 // Gives every unit a part, so that no serial number is refused.
 pub fn Sheet.for_every_serial(self) -> Sheet {
   common: (Level, Item) = (1, Item { part: :c, amount: :single, span: :all, on_paper: false })
-  instrument = @instrument.map(item => Item {
-    ..item,
-    span: :all,
-    amount: if item.amount is :nothing { :single } else { item.amount },
-  })
-
+  instrument = @instrument.map(item => Item { ..item, span: :all })
   Sheet { ..self, instrument, items: [common] + @items }
 }
 
@@ -140,7 +149,7 @@ fn Sheet.cells(self, row: Row) -> List<Text> {
     "{".".repeat(if @has_dotted_levels { row.level } else { 0 })}{row.level}",
     item.disguise.apply(item.part.number),
     if item.description is :blank { item.disguise.apply("") } else { item.description.cell },
-    item.amount.text,
+    if row.level == 0 { @instrument_quantity.text } else { item.amount.text },
     item.disguise.apply(if item.has_upper_unit { item.part.upper_unit } else { item.part.unit }),
     item.span.from.replace("#", @prefix.letters),
     item.span.to.replace("#", @prefix.letters),

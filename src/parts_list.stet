@@ -11,11 +11,21 @@ pub data Line {
   is_phantom: Bool,  // whether it's a grouping that exists only on paper
 }
 
+// Every total is for exactly one instrument. Only the first line can be the instrument itself, and
+// there's one of it.
+pub spec fn is_one_instrument(lines: [Line]) -> Bool {
+  every at, line in lines {
+    line.level > 0 or (at == 0 and line.quantity.value().top == line.quantity.value().bottom)
+  }
+}
+
 pub type PartsList { pub readonly lines: List<Line>, pub readonly parents: List<Size?> }
   claim @parents.size == @lines.size
   claim outline.are_parents(@lines.map(line => line.level), @parents)
+  claim is_one_instrument(@lines)
 
 pub fn PartsList.new(take lines: List<Line>) -> PartsList {
+  proved require is_one_instrument(lines)
   claim identical(result.lines, lines)
 
   parents = outline.find_parents(lines.map(line => line.level))
