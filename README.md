@@ -37,7 +37,7 @@ It's a UTF-8 file of comma-separated values for one product, or `-` for standard
 | `level` | 1 for a part of the instrument, 2 for a part of that, and so on. `..2` also works. The first line may be the instrument itself, at level 0. |
 | `part` | The part number. |
 | `description` | Any text. |
-| `quantity` | How much goes into one of the part above, as `4`, `0.35`, `1/3` or `2 1/2`. |
+| `quantity` | How much goes into one of the part above, as `4`, `0.35`, `1/3` or `2 1/2`. At level 0 it has to equal 1, or be blank, which means 1. |
 | `unit` | Such as `ea` or `m`, or blank. A part has the same unit on all of its lines. |
 | `from`, `to` | The first and last serial numbers that the line applies to. A blank leaves that end open. |
 | `phantom` | `yes` (or `y`, `true`, `x`, `1`) for a paper grouping. Otherwise blank (or `no`, `n`, `false`, `0`). |
@@ -50,6 +50,7 @@ The proofs cover every run that doesn't panic. They rely on Stet's libraries for
 Proved of reading:
 - If a list is accepted, all of it is valid CSV, and every row after the header that isn't blank becomes one line, in order. The line has that row's level, part, quantity, range and phantom mark. A row is what CSV says it is, so all the lines between two quotes are one cell. That a correct list is accepted is only tested.
 - The check of a header's names passes exactly when each of the eight columns is there once, or just `description` is left out. Other names make no difference, even if they repeat.
+- An accepted list is for exactly one instrument. Only its first line can be at level 0, and that line's quantity is 1, or a blank that's read as 1. No other blank quantity is accepted.
 - A whole number, decimal, fraction or mixed number is read as exactly that quantity, however long it is. No other text is read as a quantity.
 - A serial number is read as a prefix and the value of all its final digits. The units that are compared are those of the two serial numbers, whose prefixes are the same.
 - Two serial numbers with the right prefix are compared exactly when both units have a part, not counting the instrument itself.

@@ -28,6 +28,7 @@ pub type Problem =
   | late_level_zero
   | no_part
   | bad_quantity(Text)
+  | not_one_instrument(quantity: Text)
   | bad_serial(Text)
   | mixed_prefixes(serial: Text, earlier_prefix: Text)
   | backwards_range
@@ -44,6 +45,8 @@ pub fn Problem.message(self) -> Text {
     :late_level_zero => "only the first line can have level 0"
     :no_part => "the part number is blank"
     :bad_quantity(text) => "the quantity '{text}' isn't written like 4, 0.35, 1/3 or 2 1/2"
+    :not_one_instrument(text) =>
+      "the instrument's own quantity is '{text}', and has to be 1 or blank"
     :bad_serial(text) => "the serial number '{text}' doesn't end in a digit"
     :mixed_prefixes(serial, earlier) =>
       "the serial number '{serial}' doesn't have the prefix of the earlier ones, '{earlier}'"
@@ -65,6 +68,7 @@ type Draft {
   catalog: Map<Text, PartDetails> = Map(),
   serial_prefix: Text? = none,
 }
+  claim parts_list.is_one_instrument(@lines)
 
 // A row of the file, with the name of each cell's column.
 type Row { names: [Text], cells: [Text] }
@@ -108,6 +112,20 @@ fn parse_level(text: Str, previous: Int?) -> Int {
   if level > deepest { fail Problem.skipped_level(level, deepest) }
   if level == 0 and previous is not none { fail Problem.late_level_zero }
   level
+}
+
+// A comparison is of one instrument with one other, so at level 0 the quantity can only be 1.
+fn parse_quantity(text: Str, level: Int) -> Quantity {
+  claim if succeeds { layout.is_quantity(text, level, result) }
+
+  if level != 0 {
+    return Quantity.parse(text) else fail Problem.bad_quantity(text)
+  }
+
+  one = Quantity.whole(1)
+  is_one = text.is_empty() or (Quantity.parse(text) is some(quantity) and quantity.equals(one))
+  if not is_one { fail Problem.not_one_instrument(text) }
+  one
 }
 
 fn parse_phantom(text: Str) -> Bool {
@@ -156,8 +174,7 @@ fn Draft.add_row(edit self, row: Row) {
   level = parse_level(cell(row, "level"), @lines.last()?.level)
   part = visible.form(cell(row, "part"))
   if part.is_empty() { fail Problem.no_part }
-  amount = cell(row, "quantity")
-  quantity = Quantity.parse(amount) else fail Problem.bad_quantity(amount)
+  quantity = parse_quantity(cell(row, "quantity"), level)
 
   first = @parse_range_end(cell(row, "from"))
   last = @parse_range_end(cell(row, "to"))

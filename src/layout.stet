@@ -6,6 +6,7 @@ import system
 import unicode
 import ./notation { is_number, number_in }
 import ./parts_list { Line }
+import ./quantity { Quantity }
 import ./serial { ends_in_digit }
 import ./visible
 
@@ -26,6 +27,11 @@ pub spec fn is_level(text: [u8], level: Int) -> Bool {
 
 pub spec fn is_part_number(text: [u8], part: Str) -> Bool {
   is_utf8(text) and text.size <= Size.max_items() and visible.form(text) == part
+}
+
+// A blank is only allowed at level 0, where it means 1.
+pub spec fn is_quantity(text: [u8], level: Int, quantity: Quantity) -> Bool {
+  notation.means(if level == 0 and text.size == 0 { "1" } else { text }, quantity.value())
 }
 
 pub spec fn is_range_end(text: [u8], end: Nat?) -> Bool {
@@ -51,7 +57,7 @@ pub spec fn is_read_from(line: Line, names: [List<u8>], cells: [List<u8>]) -> Bo
   cells.size == names.size
     and is_level(cell_under(names, cells, "level"), line.level)
     and is_part_number(cell_under(names, cells, "part"), line.part)
-    and notation.means(cell_under(names, cells, "quantity"), line.quantity.value())
+    and is_quantity(cell_under(names, cells, "quantity"), line.level, line.quantity)
     and is_range_end(cell_under(names, cells, "from"), line.serials.first)
     and is_range_end(cell_under(names, cells, "to"), line.serials.last)
     and is_answer(cell_under(names, cells, "phantom"), line.is_phantom)
