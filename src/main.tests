@@ -75,6 +75,47 @@ test "a mistake is refused, even on a line that neither unit uses" with scenario
   })
 }
 
+fn refused_as_joined(line: Int) -> CommandResult {
+  cause = "a cell has a line break and a whole row's worth of commas"
+  refused(1, "line {line}: {cause}, so a stray quote may have joined several lines")
+}
+
+test "two ditto marks don't hide the part between them" with scenarios {
+  rows = """
+    1,BODY,Screwed body,1,ea,,,
+    1,S1,",2,ea,,,
+    1,LED,LED module,1,ea,2,,
+    1,S2,",4,ea,,,
+    """
+  with_tool(() => {
+    expect run_command("- 1 2", input: described + rows) == refused_as_joined(3)
+  })
+}
+
+test "stray quotes in an ignored column are refused where their row begins" with scenarios {
+  list = [
+    "level,part,description,quantity,unit,from,to,phantom,note",
+    `1,BODY,"Body,`,
+    `black",1,ea,,,,`,
+    `1,T1,Tube,1,m,,,,"bore 1/4`,
+    `1,T2,Tube,1,m,2,,,bore 3/8"`,
+  ].join("\r\n")
+  with_tool(() => {
+    expect run_command("- 1 2", input: list) == refused_as_joined(4)
+  })
+}
+
+test "a stray quote in the header doesn't hide the first part" with scenarios {
+  list = """
+    level,part,description,quantity,unit,from,to,phantom,"note
+    1,LED,LED module,1,ea,2,,,bore 1/4"
+    1,BODY,Body,1,ea,,,,
+    """
+  with_tool(() => {
+    expect run_command("- 1 2", input: list) == refused_as_joined(1)
+  })
+}
+
 test "a blank quantity at level 0 means one instrument" with scenarios {
   list = described + "0,GX,Gastroscope,,,,,\n1,BODY,Body,1,ea,,,\n1,PIN,Pin,2,ea,2,,\n"
   with_tool(() => {
