@@ -1,10 +1,14 @@
+import ./model { Sheet, StrayQuotes }
+
 const header = "level,part,quantity,unit,from,to,phantom\n"
 
-// The line number and the message with which these rows are refused.
-fn refusal(rows: Str) -> Text {
-  _ = parse(header + rows) catch e { return "{e.line}: {e.problem.message()}" }
+// The line number and the message with which this list is refused.
+fn list_refusal(list: Str) -> Text {
+  _ = parse(list) catch e { return "{e.line}: {e.problem.message()}" }
   "accepted"
 }
+
+fn refusal(rows: Str) -> Text { list_refusal(header + rows) }
 
 test "an export is read, whatever its column order, spacing and line endings" {
   export = parse(
@@ -181,6 +185,41 @@ test "a row with anything in it is never skipped" {
 
 test "a row with a cell too many is refused" {
   expect refusal("1,A,1,5,,,,") == "2: a row has a different number of cells than the header"
+}
+
+test "a cell is refused just when it has a line break, and as many commas as the header" {
+  (unnamed, commas, line_break) = (each(0, 3), each(6..12), each("", "\n", "\r\n"))
+  text = each(
+    "a{",".repeat(commas)}{line_break}b",
+    "{line_break}{",".repeat(commas)}",
+    "{",".repeat(commas)}{line_break}",
+  )
+
+  // The cell is the last heading, or the part, the description or an ignored cell of a row.
+  (heading, row, line) = each(
+    ("\"{text}\"", "A,,", 1),
+    ("note", "\"{text}\",,", 2),
+    ("note", "A,\"{text}\",", 2),
+    ("note", "A,,\"{text}\"", 2),
+  )
+  padding = ",".repeat(unnamed)
+  list = "{padding}level,quantity,unit,from,to,phantom,part,description,{heading}\n"
+    + "{padding}1,1,,,,,{row}\n"
+  answer = list_refusal(list)
+  if line_break != "" and commas >= 8 + unnamed {
+    expect answer.starts_with("{line}: ") and answer.contains("a stray quote")
+  } else {
+    expect answer == "accepted"
+  }
+}
+
+test "two stray quotes are refused, whichever rows and columns they're in" (
+  sheet: Sheet,
+  quotes: StrayQuotes,
+) {
+  for list in sheet.for_every_serial().with_stray_quotes(quotes) {
+    expect parse(list) fails InvalidLine { .. }
+  }
 }
 
 test "text that isn't CSV is refused at its line" {

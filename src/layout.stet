@@ -52,9 +52,17 @@ pub spec fn is_answer(text: [u8], is_yes: Bool) -> Bool {
   }
 }
 
+// Whether no cell could be several lines that stray quotes have joined, in a list of this width.
+pub spec fn has_no_joined_lines(cells: [List<u8>], width: Int) -> Bool {
+  every cell in cells {
+    not cell.has('\n') or cell.count(byte => byte == ',') < width - 1
+  }
+}
+
 // Whether every field of the line is what the row says.
 pub spec fn is_read_from(line: Line, names: [List<u8>], cells: [List<u8>]) -> Bool {
   cells.size == names.size
+    and has_no_joined_lines(cells, names.size)
     and is_level(cell_under(names, cells, "level"), line.level)
     and is_part_number(cell_under(names, cells, "part"), line.part)
     and is_quantity(cell_under(names, cells, "quantity"), line.level, line.quantity)
@@ -100,5 +108,8 @@ pub spec fn are_read_from(lines: [Line], names: [List<u8>], rows: [List<List<u8>
 pub spec fn is_whole_list(lines: [Line], file: [u8]) -> Bool {
   text = csv.without_bom(file, true)
   rows = filled_rows(text)
-  is_csv(text) and rows.size > 0 and are_read_from(lines, column_names(rows[0]), rows[1..])
+  is_csv(text)
+    and rows.size > 0
+    and has_no_joined_lines(rows[0], rows[0].size)
+    and are_read_from(lines, column_names(rows[0]), rows[1..])
 }

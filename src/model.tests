@@ -356,3 +356,28 @@ pub fn Sheet.spoiled(self, position: u8, first: Mistake, second: Mistake?) -> Sp
     refusal: "line {start.count("\n") + 1}: {@message(first, rows[at])}",
   }
 }
+
+// Two rows that have a stray quote, counting the header. Each number chooses among those there.
+pub data StrayQuotes { first_row: u8, rows_later: u8, has_crlf: Bool }
+
+// One list for each cell that the first quote can start, and each that the second can end. A sound
+// row follows them both.
+pub fn Sheet.with_stray_quotes(self, quotes: StrayQuotes) -> List<Text> {
+  rows = @rows()
+  grid = [@arranged(columns)] + (rows + rows.last_items(1)).map(row => @arranged(@cells(row)))
+  first = Int(quotes.first_row) % rows.size
+  second = first + 1 + Int(quotes.rows_later) % (rows.size - first)
+  line_end = if quotes.has_crlf { "\r\n" } else { "\n" }
+
+  var lists = List<Text>()
+  for opening in 0..grid[0].size {
+    for closing in 0..grid[0].size {
+      var spoiled = copy grid
+      spoiled[first][opening].insert(0, "\"")
+      spoiled[second][closing].add("\"")
+      lists.push(spoiled.map(cells => cells.join(",") + line_end).join(""))
+    }
+  }
+
+  lists
+}
