@@ -7,7 +7,6 @@ SPEC.md is a short brief, so these were decided here.
 - **What if a part both moves and changes in number?** It's listed once, as changed in number, with how much of it moved. Only the difference between its totals counts as extra.
 - **Are two lines for one part, with ranges that overlap, a mistake?** No. They add up, as when one screw is used at two positions.
 - **Should units be converted?** No. A list that gives one part two units is refused.
-- **Are exports ever edited by hand?** They're taken to be properly quoted. Two stray quotes in one column, such as ditto marks, make all the lines between them one cell, and those parts are missed with no warning. Refusing line breaks in cells would stop that, but would also refuse a description of two lines.
 - **Can two copies of one subassembly have different contents?** They're taken to be one place. If a pin goes from the left copy to the right one, the builds are reported as the same. The alternative is to name a place by its whole path.
 - **Should part numbers that only resemble each other be one part?** No. With a dash for a hyphen, a doubled space, another case or a Cyrillic А for an A, one is added and the other removed. Such a list could be refused instead.
 - **Does an export mark its end, or its first and last serial numbers?** It's taken not to. So a file that's cut off after a row is compared as it is, and a serial number that was never built is accepted if any part's range covers it.
@@ -22,6 +21,7 @@ SPEC.md is a short brief, so these were decided here.
 7. A list that can't be understood is refused, with the line at fault. I never get a comparison of only some of it.
 8. A list is never refused because ignored columns share a name.
 9. Every total is for exactly one instrument.
+10. Two stray quotes never make rows of my list vanish. I get a refusal, not a comparison of the rest.
 
 ## Other rules
 - Part numbers and units ignore what can't be seen: spaces around them, invisible characters, the kind of space, a no-break hyphen, and how an accent is encoded. Otherwise part numbers are compared exactly, so `10m` and `10M` are two parts. Units ignore case.
@@ -29,6 +29,7 @@ SPEC.md is a short brief, so these were decided here.
 - A serial number for which the list has no parts is refused, since otherwise every part would look new. The instrument's own line, at level 0, doesn't count as a part.
 - A mistake refuses the list even if it's on a line that neither unit uses. Only the first mistake is reported. Blank rows are skipped, even above the header, and however many cells they have.
 - Any other row must have as many cells as the header.
+- A row of several lines is refused at the line where it begins. If it may have been joined by stray quotes, that's reported before any other mistake in its cells.
 - A level can be at most one deeper than the line before it.
 - Below level 0, a quantity of 0 leaves out the part and all that's beneath it, and a blank, negative or "as required" quantity is refused.
 - Being a paper grouping belongs to a line, so one part can be on paper in one build and real in another. It's then added or removed, and its parts have moved.

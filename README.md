@@ -42,14 +42,17 @@ It's a UTF-8 file of comma-separated values for one product, or `-` for standard
 | `from`, `to` | The first and last serial numbers that the line applies to. A blank leaves that end open. |
 | `phantom` | `yes` (or `y`, `true`, `x`, `1`) for a paper grouping. Otherwise blank (or `no`, `n`, `false`, `0`). |
 
+A quoted cell may run to several lines. But in any column, and in the header, a cell is refused if it holds a line break and also at least as many commas as separate the header's cells (seven, for eight columns). Two stray quotes, such as ditto or inch marks, may have joined several lines into it.
+
 A serial number is digits, after a prefix such as `GX-` if the product has one. NOTES.md has the finer rules.
 
 ## What's proved, and what's tested
 The proofs cover every run that doesn't panic. They rely on Stet's libraries for big numbers, CSV and trimming spaces.
 
 Proved of reading:
-- If a list is accepted, all of it is valid CSV, and every row after the header that isn't blank becomes one line, in order. The line has that row's level, part, quantity, range and phantom mark. A row is what CSV says it is, so all the lines between two quotes are one cell. That a correct list is accepted is only tested.
-- The check of a header's names passes exactly when each of the eight columns is there once, or just `description` is left out. Other names make no difference, even if they repeat.
+- If a list is accepted, all of it is valid CSV, and every row after the header that isn't blank becomes one line, in order. The line has that row's level, part, quantity, range and phantom mark. That a correct list is accepted is only tested.
+- No cell of an accepted list, even in the header or an ignored column, has both a line break and as many commas as separate the header's cells. That this stops any two stray quotes from hiding a row is only tested.
+- Apart from that rule, a header passes its check exactly when each of the eight columns is there once, or just `description` is left out. Other names make no difference, even if they repeat.
 - An accepted list is for exactly one instrument. Only its first line can be at level 0, and that line's quantity is 1, or a blank that's read as 1. No other blank quantity is accepted.
 - A whole number, decimal, fraction or mixed number is read as exactly that quantity, however long it is. No other text is read as a quantity.
 - A serial number is read as a prefix and the value of all its final digits. The units that are compared are those of the two serial numbers, whose prefixes are the same.

@@ -22,6 +22,7 @@ pub data InvalidLine { line: Int, problem: Problem }
 pub type Problem =
   | not_utf8
   | not_csv(csv.ErrorKind)
+  | joined_lines
   | missing_column(Text)
   | bad_level(Text)
   | skipped_level(level: Int, deepest: Int)
@@ -39,6 +40,8 @@ pub fn Problem.message(self) -> Text {
   match self {
     :not_utf8 => "the text isn't UTF-8"
     :not_csv(kind) => "{kind.message()}"
+    :joined_lines => "a cell has a line break and a whole row's worth of commas, "
+      + "so a stray quote may have joined several lines"
     :missing_column(name) => "the header has no column named '{name}'"
     :bad_level(text) => "the level '{text}' isn't a whole number"
     :skipped_level(level, deepest) => "level {level} skips a level: {deepest} is the deepest here"
@@ -79,6 +82,16 @@ fn cell(row: Row, column: Str) -> Str {
 
   at = row.names.find_where(name => name == column) else return ""
   unicode.trim(row.cells[at])
+}
+
+// Two stray quotes are valid CSV, and make one cell of all that's between them. If the row still
+// has `width` cells, that cell has swallowed at least one row's commas.
+fn refuse_joined_lines(cells: [Text], width: Size) {
+  claim succeeds == layout.has_no_joined_lines(cells, width)
+
+  if cells.any(text => text.has('\n') and text.bytes.count(byte => byte == ',') >= width - 1) {
+    fail Problem.joined_lines
+  }
 }
 
 fn parse_header(cells: [Text]) -> List<Text> {
@@ -170,6 +183,7 @@ fn Draft.add_row(edit self, row: Row) {
       and layout.is_read_from(line, row.names, row.cells)
   }
 
+  refuse_joined_lines(row.cells, row.names.size)
   if row.cells.size != row.names.size { fail Problem.not_csv(:wrong_cell_count) }
   level = parse_level(cell(row, "level"), @lines.last()?.level)
   part = visible.form(cell(row, "part"))
@@ -225,7 +239,12 @@ fn read_rows(text: Str) -> Draft {
 
   var rows = csv.reader(text, ',')
   header: List<Text> = if next_filled(edit rows) { rows.row } else { [] }
-  names = parse_header(header) catch problem { fail InvalidLine { line: rows.line, problem } }
+  names = {
+    refuse_joined_lines(header, header.size)
+    parse_header(header)
+  } catch problem {
+    fail InvalidLine { line: rows.line, problem }
+  }
 
   var draft = Draft {}
   while next_filled(edit rows) {
