@@ -116,6 +116,28 @@ test "a stray quote in the header doesn't hide the first part" with scenarios {
   })
 }
 
+test "an honest description may have a line break, or many commas" with scenarios {
+  rows = [
+    "1,BODY,Body,1,ea,,,",
+    "1,CAP,\"C1,C2,C3,C4,\r\nC5,C6,C7\",7,ea,2,,",
+    "1,RES,\"R1,R2,R3,R4,R5,R6,R7,R8,R9\",9,ea,2,,",
+    "1,TIP,\"Distal\ntip\",1,ea,,1,",
+  ]
+  with_tool(() => {
+    expect run_command("- 1 2", input: described + rows.join("\n")) == printed([
+      "CHANGE   PART          BEFORE  AFTER  NET  MOVED  UNIT  DESCRIPTION",
+      "added    CAP                0      7   +7         ea    C1,C2,C3,C4, C5,C6,C7",
+      "           at the top       0      7",
+      "added    RES                0      9   +9         ea    R1,R2,R3,R4,R5,R6,R7,R8,R9",
+      "           at the top       0      9",
+      "removed  TIP                1      0   -1         ea    Distal tip",
+      "           at the top       1      0",
+      "",
+      "2 added, 1 removed, 0 changed, 0 moved",
+    ])
+  })
+}
+
 test "a blank quantity at level 0 means one instrument" with scenarios {
   list = described + "0,GX,Gastroscope,,,,,\n1,BODY,Body,1,ea,,,\n1,PIN,Pin,2,ea,2,,\n"
   with_tool(() => {

@@ -48,11 +48,12 @@ pub table Prefix | letters: Str {
   with_digit     | "G2/"
 }
 
-pub table Description | cell: Str            | shown: Str {
-  blank               | ""                   | ""
-  plain               | " Lens "             | "Lens"
-  quoted              | `"Tube, 1/8"" bore"` | `Tube, 1/8" bore`
-  two_lines           | "\"Seal\nred\""      | "Seal\u{fffd}red"
+pub table Description | cell: Str               | shown: Str {
+  blank               | ""                      | ""
+  plain               | " Lens "                | "Lens"
+  quoted              | `"Tube, 1/8"" bore"`    | `Tube, 1/8" bore`
+  two_lines           | "\"Seal\nred\""         | "Seal red"
+  crlf                | "\"1,2,3,4,\r\n5,6,7\"" | "1,2,3,4, 5,6,7"
 }
 
 pub table Spelling | yes: Str | no: Str {
