@@ -36,7 +36,7 @@ It's a UTF-8 file of comma-separated values for one product, or `-` for standard
 |-|-|
 | `level` | 1 for a part of the instrument, 2 for a part of that, and so on. `..2` also works. The first line may be the instrument itself, at level 0. |
 | `part` | The part number. |
-| `description` | Any text. |
+| `description` | Any text. Each line break (LF or CRLF) inside it is printed as one space. |
 | `quantity` | How much goes into one of the part above, as `4`, `0.35`, `1/3` or `2 1/2`. At level 0 it has to equal 1, or be blank, which means 1. |
 | `unit` | Such as `ea` or `m`, or blank. A part has the same unit on all of its lines. |
 | `from`, `to` | The first and last serial numbers that the line applies to. A blank leaves that end open. |

@@ -59,7 +59,7 @@ fn part_row(change: Change, details: PartDetails) -> List<Text> {
     net_change(change),
     if moved.is_zero() { "" } else { "{moved}" },
     details.unit,
-    details.description,
+    details.description.replace("\r\n", " ").replace("\n", " "),
   ]
 }
 
