@@ -2,14 +2,12 @@
 
 ## Open questions
 SPEC.md is a short brief, so these were decided here.
-- **What does the export look like?** There's no sample. It's read as CSV with a header, and one range of serial numbers for each line.
+- **Is a CR with no LF a line break?** No. It's refused outside quotes. Inside them it prints as a replacement mark, and doesn't count toward the rule on stray quotes. So in a file where only some rows end that way, two stray quotes around those rows could still hide them.
+- **What if a row with a stray quote also has the wrong number of cells?** The joined cell may then have too few commas to be refused, and can't be told from an honest description of two lines. It's accepted if the joined row has no other mistake.
 - **Has a part moved if its whole subassembly moved?** No. A part's place is the real subassembly that directly holds it, so only the subassembly is listed.
 - **What if a part both moves and changes in number?** It's listed once, as changed in number, with how much of it moved. Only the difference between its totals counts as extra.
 - **Are two lines for one part, with ranges that overlap, a mistake?** No. They add up, as when one screw is used at two positions.
 - **Should units be converted?** No. A list that gives one part two units is refused.
-- **Can two copies of one subassembly have different contents?** They're taken to be one place. If a pin goes from the left copy to the right one, the builds are reported as the same. The alternative is to name a place by its whole path.
-- **Should part numbers that only resemble each other be one part?** No. With a dash for a hyphen, a doubled space, another case or a Cyrillic А for an A, one is added and the other removed. Such a list could be refused instead.
-- **Does an export mark its end, or its first and last serial numbers?** It's taken not to. So a file that's cut off after a row is compared as it is, and a serial number that was never built is accepted if any part's range covers it.
 
 ## Rules that must always hold
 1. A line belongs under the nearest earlier line with a lower level number.

@@ -42,9 +42,14 @@ It's a UTF-8 file of comma-separated values for one product, or `-` for standard
 | `from`, `to` | The first and last serial numbers that the line applies to. A blank leaves that end open. |
 | `phantom` | `yes` (or `y`, `true`, `x`, `1`) for a paper grouping. Otherwise blank (or `no`, `n`, `false`, `0`). |
 
-A quoted cell may run to several lines. But in any column, and in the header, a cell is refused if it holds a line break and also at least as many commas as separate the header's cells (seven, for eight columns). Two stray quotes, such as ditto or inch marks, may have joined several lines into it.
-
 A serial number is digits, after a prefix such as `GX-` if the product has one. NOTES.md has the finer rules.
+
+## Limits
+- **A cell of several lines can't have many commas.** Two stray quotes, such as ditto or inch marks, make one cell of all the lines between them. So a cell is refused if it holds a line break and also at least as many commas as separate the header's cells (seven, for eight columns). That goes for every column, even an ignored one, and for the header. An honest cell of that shape is refused too, so take out its line breaks or some of its commas. Stray quotes can still get through if the rows that they join also have the wrong number of cells, or end in a CR with no LF.
+- **Two copies of a subassembly are one place.** A place is the part number of the subassembly that holds a part. If a pin goes from the left copy to the right one, that's no difference.
+- **Part numbers that differ visibly are different parts,** even by a dash for a hyphen, a doubled space, case or alphabet, such as a Cyrillic А for an A. One is shown as added, and the other as removed.
+- **A file that's cut off after a row can't be detected.** The rows that are there are compared.
+- **A serial number that was never built can't be detected.** It's compared like any other, if the list has parts for it.
 
 ## What's proved, and what's tested
 The proofs cover every run that doesn't panic. They rely on Stet's libraries for big numbers, CSV and trimming spaces.

@@ -29,6 +29,17 @@ test "regrouping on paper is no difference" {
     == "The two builds are the same.\n"
 }
 
+test "going from one copy of a subassembly to another is no difference" {
+  expect report(["1,ARM,,1,,,,", "2,PIN,,1,,,1,", "1,ARM,,1,,,,", "2,PIN,,1,,2,,"])
+    == "The two builds are the same.\n"
+}
+
+test "part numbers that differ by a dash, a doubled space, case or alphabet are two parts" {
+  other = each("A\u{2013}1 L", "A-1  L", "a-1 L", "\u{410}-1 L")
+  expect report(["1,A-1 L,,1,,,1,", "1,{other},,1,,2,,"])
+    .ends_with("1 added, 1 removed, 0 changed, 0 moved\n")
+}
+
 test "a list can't send control characters to the terminal" {
   expect not report(["1,A\u{1b}[2J,B\u{1b},1,C\u{1b},2,,"]).contains("\u{1b}")
 }
