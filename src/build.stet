@@ -92,12 +92,14 @@ pub fn usages(list: PartsList, serial: Nat) -> List<Usage> {
 
   var resolved = List<Usage?>(), real = List<Usage>()
   for at, line in list.lines {
+    // Every earlier line is resolved, so this line's parent is.
     invariant resolved.size == at
-    invariant every done, item in resolved { is_resolved(list, done, serial, item) }
+      and every done, item in resolved { is_resolved(list, done, serial, item) }
     invariant every usage in real {
       usage.line < at and is_in_unit(list, usage.line, serial) and matches_its_line(list, usage)
     }
 
+    // Each earlier line that's in the unit has been counted once.
     invariant every done in 0..at {
       real.count(usage => usage.line == done) == if is_in_unit(list, done, serial) { 1 } else { 0 }
     }
