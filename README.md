@@ -58,7 +58,7 @@ Proved of reading:
 - If a list is accepted, all of it is valid CSV, and every row after the header that isn't blank becomes one line, in order. The line has that row's level, part, quantity, range and phantom mark. That a correct list is accepted is only tested.
 - No cell of an accepted list, even in the header or an ignored column, has both a line break and as many commas as separate the header's cells. That this stops any two stray quotes from hiding a row is only tested.
 - Apart from that rule, a header passes its check exactly when each of the eight columns is there once, or just `description` is left out. Other names make no difference, even if they repeat.
-- An accepted list is for exactly one instrument. Only its first line can be at level 0, and that line's quantity is 1, or a blank that's read as 1. No other blank quantity is accepted.
+- An accepted list is for exactly one instrument. Only its first line can be at level 0, and that line's quantity equals 1, or is a blank that's read as 1. No other blank quantity is accepted.
 - A whole number, decimal, fraction or mixed number is read as exactly that quantity, however long it is. No other text is read as a quantity.
 - A serial number is read as a prefix and the value of all its final digits. The units that are compared are those of the two serial numbers, whose prefixes are the same.
 - Two serial numbers with the right prefix are compared exactly when both units have a part, not counting the instrument itself.
@@ -81,7 +81,7 @@ Proved of writing:
 Checked on every call: reducing a fraction leaves no remainder.
 
 Only tested:
-- Which lists are refused, and the message, line and exit code of any refusal. That includes keeping a list to one prefix and a part to one unit.
+- Which other lists are refused, and the message, line and exit code of any refusal. That includes keeping a list to one prefix and a part to one unit.
 - That part numbers which differ only invisibly are one part. A part number in plain ASCII is proved to be kept as it's written.
 - That a fraction is in lowest terms, and that a decimal is written whenever one is exact.
 - Passing the arguments in, and printing every row in order, with its word under CHANGE, its place, unit and description, and the counts below.
