@@ -128,7 +128,8 @@ test "a header can't name a known column twice, in any case" {
 }
 
 test "ignored columns may have one name, or none" {
-  expect parse(each("note,Note,", ",,") + header + ",,1,A,1,,,,").list.lines.size == 1
+  extra = each("note,Note,", ",,").repeat(each(1, 250))
+  expect parse(extra + header + extra + "1,A,1,,,,").list.lines.size == 1
 }
 
 test "units ignore case in any alphabet" {

@@ -79,6 +79,10 @@ pub table Ignored | heading: Str {
   parts           | "parts"
 }
 
+// Each has a number that chooses its position. They're few, since a test tries every pair of
+// columns.
+pub type IgnoredColumns = List<(u8, Ignored)> where it.size <= 5
+
 // Ways to write a cell that a reader can't tell from the plain one.
 pub type Disguise = plain | marked | soft_hyphens | unbroken | tabs | split_accents
 
@@ -114,7 +118,7 @@ pub data Sheet {
   prefix: Prefix,
   has_dotted_levels: Bool,
   has_reversed_columns: Bool,
-  ignored: List<(u8, Ignored)>,  // each with a number that chooses its position
+  ignored: IgnoredColumns,
 }
 
 data Row { level: Int, item: Item }
