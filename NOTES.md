@@ -2,8 +2,8 @@
 
 ## Open questions
 SPEC.md is a short brief, so these were decided here.
-- **Is a CR with no LF a line break?** No. It's refused outside quotes. Inside them it prints as a replacement mark, and doesn't count toward the rule on stray quotes. So in a file where only some rows end that way, two stray quotes around those rows could still hide them.
-- **What if a row with a stray quote also has the wrong number of cells?** The joined cell may then have too few commas to be refused, and can't be told from an honest description of two lines. It's accepted if the joined row has no other mistake.
+- **Should `--csv` guard against spreadsheet formulas?** No. It writes the table's cells, so a description that starts with `=` is written as it is, and a spreadsheet may run it.
+- **Does `--csv` keep a control character, such as a tab, in a description?** No. It's a replacement mark, as in the table.
 - **Has a part moved if its whole subassembly moved?** No. A part's place is the real subassembly that directly holds it, so only the subassembly is listed.
 - **What if a part both moves and changes in number?** It's listed once, as changed in number, with how much of it moved. Only the difference between its totals counts as extra.
 - **Are two lines for one part, with ranges that overlap, a mistake?** No. They add up, as when one screw is used at two positions.
@@ -19,7 +19,10 @@ SPEC.md is a short brief, so these were decided here.
 7. A list that can't be understood is refused, with the line at fault. I never get a comparison of only some of it.
 8. A list is never refused because ignored columns share a name.
 9. Every total is for exactly one instrument.
-10. Two stray quotes never make rows of my list vanish. I get a refusal, not a comparison of the rest.
+10. Two stray quotes never make rows of my list vanish. I get a refusal, not a comparison of the rest. README.md gives the one limit, for rows that also have the wrong number of cells.
+11. The first unit's parts, with what I buy, what arrives inside it and what I build, always cover all that the second unit needs.
+12. I never buy or build what already arrives inside something else: no QUANTITY could be smaller without leaving me short.
+13. No QUANTITY exceeds its part's NET, so a part that only moved is never ordered.
 
 ## Other rules
 - Part numbers and units ignore what can't be seen: spaces around them, invisible characters, the kind of space, a no-break hyphen, and how an accent is encoded. Otherwise part numbers are compared exactly, so `10m` and `10M` are two parts. Units ignore case.
@@ -32,7 +35,10 @@ SPEC.md is a short brief, so these were decided here.
 - Below level 0, a quantity of 0 leaves out the part and all that's beneath it, and a blank, negative or "as required" quantity is refused.
 - Being a paper grouping belongs to a line, so one part can be on paper in one build and real in another. It's then added or removed, and its parts have moved.
 - When a subassembly is replaced by one with another part number, the parts that both have count as moved.
-- An added subassembly is listed along with the new parts inside it. The list doesn't say which of them are bought ready-made.
+- In a comparison, an added subassembly is listed along with the new parts inside it. Only an order says which of them are bought ready-made.
+- Contents are compared by their totals alone. Two lines agree even if what's beneath them is ordered, split or nested differently.
+- A line that isn't in the second unit, because of its range or a quantity of 0, has no say in an order. A subassembly with only such lines beneath it has no contents, so it's bought.
+- If a line differs from its part's first in both contents and mark, the refusal names the contents. A refused list or serial number is reported before either.
 - A part's description is the first that isn't blank or invisible.
 - Within each kind of change, parts are sorted by the bytes of their part numbers.
 - A quantity is printed as a decimal if that's exact, and otherwise as a fraction in lowest terms.
