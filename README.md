@@ -36,7 +36,7 @@ It's a UTF-8 file of comma-separated values for one product, or `-` for standard
 |-|-|
 | `level` | 1 for a part of the instrument, 2 for a part of that, and so on. `..2` also works. The first line may be the instrument itself, at level 0. |
 | `part` | The part number. |
-| `description` | Any text. Each line break (LF or CRLF) inside it is printed as one space. |
+| `description` | Any text. Each line break (LF, CRLF or CR) inside it is printed as one space. |
 | `quantity` | How much goes into one of the part above, as `4`, `0.35`, `1/3` or `2 1/2`. At level 0 it has to equal 1, or be blank, which means 1. |
 | `unit` | Such as `ea` or `m`, or blank. A part has the same unit on all of its lines. |
 | `from`, `to` | The first and last serial numbers that the line applies to. A blank leaves that end open. |
@@ -45,7 +45,7 @@ It's a UTF-8 file of comma-separated values for one product, or `-` for standard
 A serial number is digits, after a prefix such as `GX-` if the product has one. NOTES.md has the finer rules.
 
 ## Limits
-- **A cell of several lines can't have many commas.** Two stray quotes, such as ditto or inch marks, make one cell of all the lines between them. So a cell is refused if it holds a line break and also at least as many commas as separate the header's cells (seven, for eight columns). That goes for every column, even an ignored one, and for the header. An honest cell of that shape is refused too, so take out its line breaks or some of its commas. Stray quotes can still get through if the rows that they join also have the wrong number of cells, or end in a CR with no LF.
+- **A cell of several lines can't have many commas.** Two stray quotes, such as ditto or inch marks, make one cell of all the lines between them. So a cell is refused if it holds a line break (LF, CRLF or CR) and also at least as many commas as separate the header's cells (seven, for eight columns). That goes for every column, even an ignored one, and for the header. An honest cell of that shape is refused too, so take out its line breaks or some of its commas. Stray quotes can still get through if the rows that they join also have the wrong number of cells.
 - **Two copies of a subassembly are one place.** A place is the part number of the subassembly that holds a part. If a pin goes from the left copy to the right one, that's no difference.
 - **Part numbers that differ visibly are different parts,** even by a dash for a hyphen, a doubled space, case or alphabet, such as a Cyrillic А for an A. One is shown as added, and the other as removed.
 - **A file that's cut off after a row can't be detected.** The rows that are there are compared.

@@ -84,12 +84,16 @@ fn cell(row: Row, column: Str) -> Str {
   unicode.trim(row.cells[at])
 }
 
+fn has_line_break(text: Str) -> Bool { text.has('\n') or text.has('\r') }
+
 // Two stray quotes are valid CSV, and make one cell of all that's between them. If the row still
 // has `width` cells, that cell has swallowed at least one row's commas.
 fn refuse_joined_lines(cells: [Text], width: Size) {
   claim succeeds == layout.has_no_joined_lines(cells, width)
 
-  if cells.any(text => text.has('\n') and text.bytes.count(byte => byte == ',') >= width - 1) {
+  if cells.any(
+    text => has_line_break(text) and text.bytes.count(byte => byte == ',') >= width - 1
+  ) {
     fail Problem.joined_lines
   }
 }

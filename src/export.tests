@@ -189,7 +189,7 @@ test "a row with a cell too many is refused" {
 }
 
 test "a cell is refused just when it has a line break, and as many commas as the header" {
-  (unnamed, commas, line_break) = (each(0, 3), each(6..12), each("", "\n", "\r\n"))
+  (unnamed, commas, line_break) = (each(0, 3), each(6..12), each("", "\n", "\r\n", "\r"))
   text = each(
     "a{",".repeat(commas)}{line_break}b",
     "{line_break}{",".repeat(commas)}",
@@ -212,6 +212,10 @@ test "a cell is refused just when it has a line break, and as many commas as the
   } else {
     expect answer == "accepted"
   }
+}
+
+test "a CR with no LF doesn't start a new line number" {
+  expect refusal("1,\"A\rB\",1,,,,\n1,,1,,,,") == "3: the part number is blank"
 }
 
 test "two stray quotes are refused, whichever rows and columns they're in" (

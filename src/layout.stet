@@ -55,7 +55,7 @@ pub spec fn is_answer(text: [u8], is_yes: Bool) -> Bool {
 // Whether no cell could be several lines that stray quotes have joined, in a list of this width.
 pub spec fn has_no_joined_lines(cells: [List<u8>], width: Int) -> Bool {
   every cell in cells {
-    not cell.has('\n') or cell.count(byte => byte == ',') < width - 1
+    not (cell.has('\n') or cell.has('\r')) or cell.count(byte => byte == ',') < width - 1
   }
 }
 

@@ -92,6 +92,13 @@ test "two ditto marks don't hide the part between them" with scenarios {
   })
 }
 
+test "two ditto marks don't hide a part in rows that end in a CR" with scenarios {
+  rows = "1,BODY,Body,1,ea,,,\n1,S1,\",2,ea,,,\r1,LED,LED module,1,ea,2,,\r1,S2,\",4,ea,,,\n"
+  with_tool(() => {
+    expect run_command("- 1 2", input: described + rows) == refused_as_joined(3)
+  })
+}
+
 test "stray quotes in an ignored column are refused where their row begins" with scenarios {
   list = [
     "level,part,description,quantity,unit,from,to,phantom,note",

@@ -54,6 +54,7 @@ pub table Description | cell: Str               | shown: Str {
   quoted              | `"Tube, 1/8"" bore"`    | `Tube, 1/8" bore`
   two_lines           | "\"Seal\nred\""         | "Seal red"
   crlf                | "\"1,2,3,4,\r\n5,6,7\"" | "1,2,3,4, 5,6,7"
+  cr                  | "\"Lead\rwire\""        | "Lead wire"
 }
 
 pub table Spelling | yes: Str | no: Str {
@@ -362,8 +363,14 @@ pub fn Sheet.spoiled(self, position: u8, first: Mistake, second: Mistake?) -> Sp
   }
 }
 
+pub table LineEnd | text: Str {
+  lf              | "\n"
+  crlf            | "\r\n"
+  cr              | "\r"
+}
+
 // Two rows that have a stray quote, counting the header. Each number chooses among those there.
-pub data StrayQuotes { first_row: u8, rows_later: u8, has_crlf: Bool }
+pub data StrayQuotes { first_row: u8, rows_later: u8, line_end: LineEnd }
 
 // One list for each cell that the first quote can start, and each that the second can end. A sound
 // row follows them both.
@@ -372,7 +379,9 @@ pub fn Sheet.with_stray_quotes(self, quotes: StrayQuotes) -> List<Text> {
   grid = [@arranged(columns)] + (rows + rows.last_items(1)).map(row => @arranged(@cells(row)))
   first = Int(quotes.first_row) % rows.size
   second = first + 1 + Int(quotes.rows_later) % (rows.size - first)
-  line_end = if quotes.has_crlf { "\r\n" } else { "\n" }
+
+  // A CR with no LF is refused outside quotes, which would hide whether they were noticed.
+  outer_end: LineEnd = if quotes.line_end is :cr { :lf } else { quotes.line_end }
 
   var lists = List<Text>()
   for opening in 0..grid[0].size {
@@ -380,7 +389,13 @@ pub fn Sheet.with_stray_quotes(self, quotes: StrayQuotes) -> List<Text> {
       var spoiled = copy grid
       spoiled[first][opening].insert(0, "\"")
       spoiled[second][closing].add("\"")
-      lists.push(spoiled.map(cells => cells.join(",") + line_end).join(""))
+      var list = ""
+      for at, cells in spoiled {
+        line_end = if first <= at < second { quotes.line_end } else { outer_end }
+        list.add(cells.join(",") + line_end.text)
+      }
+
+      lists.push(list)
     }
   }
 

@@ -38,6 +38,10 @@ fn net_change(change: Change) -> Text {
   if not extra.is_zero() { "+{extra}" } else if not surplus.is_zero() { "-{surplus}" } else { "0" }
 }
 
+fn on_one_line(text: Str) -> Text {
+  text.replace("\r\n", " ").replace("\n", " ").replace("\r", " ")
+}
+
 fn part_row(change: Change, details: PartDetails) -> List<Text> {
   claim result is [kind, part, before, after, net, _, _, _]
     and kind == label(change.kind())
@@ -59,7 +63,7 @@ fn part_row(change: Change, details: PartDetails) -> List<Text> {
     net_change(change),
     if moved.is_zero() { "" } else { "{moved}" },
     details.unit,
-    details.description.replace("\r\n", " ").replace("\n", " "),
+    on_one_line(details.description),
   ]
 }
 

@@ -44,8 +44,9 @@ test "a list can't send control characters to the terminal" {
   expect not report(["1,A\u{1b}[2J,B\u{1b},1,C\u{1b},2,,"]).contains("\u{1b}")
 }
 
-test "each line break in a description is one space, and a lone CR isn't a line break" {
-  expect report(["1,A,\"a\n\nb\r\n\r\nc \nd\re\",1,,2,,"]).contains("  a  b  c  d\u{fffd}e\n")
+test "each line break in a description is one space, whether it's LF, CRLF or CR" {
+  expect report(["1,A,\"a\n\nb\r\n\r\nc \nd\re\r\r\nf\n\rg\",1,,2,,"])
+    .contains("  a  b  c  d e  f  g\n")
 }
 
 test "10m and 10M are two parts, which are sorted by their bytes" {
