@@ -30,7 +30,7 @@ BEFORE and AFTER are totals for the whole unit, in the order that you gave the s
 The exit code is 0 after a comparison, 1 for a mistake in the list, 2 for a wrong argument or a file that can't be read, and 3 if the output couldn't be written.
 
 ## The parts list
-It's a UTF-8 file of comma-separated values for one product, or `-` for standard input. The header names each of these columns once, in any order and any case. Only `description` may be left out. Other columns are ignored, and may share a name.
+It's a UTF-8 file of comma-separated values for one product, or `-` for standard input. The header names each of these columns once, in any order and any case. Only `description` and `whole` may be left out. Other columns are ignored, and may share a name.
 
 | Column | What it holds |
 |-|-|
@@ -41,6 +41,7 @@ It's a UTF-8 file of comma-separated values for one product, or `-` for standard
 | `unit` | Such as `ea` or `m`, or blank. A part has the same unit on all of its lines. |
 | `from`, `to` | The first and last serial numbers that the line applies to. A blank leaves that end open. |
 | `phantom` | `yes` (or `y`, `true`, `x`, `1`) for a paper grouping. Otherwise blank (or `no`, `n`, `false`, `0`). |
+| `whole` | Yes for a part that's bought ready-made, with everything beneath it, in the same words as `phantom`. A paper grouping can't be whole. The mark never changes a comparison. |
 
 A serial number is digits, after a prefix such as `GX-` if the product has one. NOTES.md has the finer rules.
 

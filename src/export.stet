@@ -34,6 +34,8 @@ pub type Problem =
   | mixed_prefixes(serial: Text, earlier_prefix: Text)
   | backwards_range
   | bad_phantom(Text)
+  | bad_whole(Text)
+  | whole_phantom
   | mixed_units(part: Text, unit: Text, earlier_unit: Text)
 
 pub fn Problem.message(self) -> Text {
@@ -55,6 +57,8 @@ pub fn Problem.message(self) -> Text {
       "the serial number '{serial}' doesn't have the prefix of the earlier ones, '{earlier}'"
     :backwards_range => "'from' is later than 'to'"
     :bad_phantom(text) => "phantom is '{text}', and has to be yes, no or blank"
+    :bad_whole(text) => "whole is '{text}', and has to be yes, no or blank"
+    :whole_phantom => "a paper grouping can't be bought whole"
     :mixed_units(part, unit, earlier) =>
       "{part} has the unit '{unit}' here, and '{earlier}' on an earlier line"
   }
@@ -63,7 +67,7 @@ pub fn Problem.message(self) -> Text {
 // Even columns that may be blank are required. If a misspelled `from` were ignored, lines would
 // silently apply to units that they don't belong to.
 const required_columns: List<Text> = ["level", "part", "quantity", "unit", "from", "to", "phantom"]
-const known_columns: List<Text> = required_columns + ["description"]
+const known_columns: List<Text> = required_columns + ["description", "whole"]
 
 // What's been read so far.
 type Draft {
@@ -145,13 +149,13 @@ fn parse_quantity(text: Str, level: Int) -> Quantity {
   one
 }
 
-fn parse_phantom(text: Str) -> Bool {
-  claim if succeeds { layout.is_answer(text, result) }
+fn parse_answer(text: Str) -> Bool? {
+  claim if result is some(is_yes) { layout.is_answer(text, is_yes) }
 
   match text.lower_ascii() {
     "yes" | "y" | "true" | "x" | "1" => true
     "no" | "n" | "false" | "" | "0" => false
-    else => fail Problem.bad_phantom(text)
+    else => none
   }
 }
 
@@ -199,9 +203,13 @@ fn Draft.add_row(edit self, row: Row) {
   serials = SerialRange { first, last }
   if serials.is_backwards() { fail Problem.backwards_range }
 
-  is_phantom = parse_phantom(cell(row, "phantom"))
+  (phantom, whole) = (cell(row, "phantom"), cell(row, "whole"))
+  is_phantom = parse_answer(phantom) else fail Problem.bad_phantom(phantom)
+  is_whole = parse_answer(whole) else fail Problem.bad_whole(whole)
+  if is_phantom and is_whole { fail Problem.whole_phantom }
+
   @add_details(part, cell(row, "description"), visible.form(cell(row, "unit")))
-  @lines.push(Line { level, part, quantity, serials, is_phantom })
+  @lines.push(Line { level, part, quantity, serials, is_phantom, is_whole })
 }
 
 spec fn is_plain(rows: csv.Reader) -> Bool {

@@ -1,6 +1,7 @@
 import ./model { Sheet, StrayQuotes }
 
 const header = "level,part,quantity,unit,from,to,phantom\n"
+const marked_header = "level,part,quantity,unit,from,to,phantom,whole\n"
 
 // The line number and the message with which this list is refused.
 fn list_refusal(list: Str) -> Text {
@@ -31,7 +32,7 @@ test "an export is read, whatever its column order, spacing and line endings" {
   expect export.serial_prefix == "GX-"
 }
 
-test "every column but the description is required" {
+test "every column but description and whole is required" {
   missing = each("level", "part", "quantity", "unit", "from", "to", "phantom")
   expect parse("\n" + header.replace(missing, "other")) fails InvalidLine { line: 2, .. }
   expect parse("") fails InvalidLine { line: 1, problem: :missing_column("level") }
@@ -88,8 +89,8 @@ test "other mistakes are refused with their line" {
   }
 }
 
-test "every spelling of phantom is read, in any case" {
-  (spelling, is_phantom) = each(
+test "every spelling of phantom and whole is read, in any case" {
+  (spelling, is_yes) = each(
     ("yes", true),
     ("y", true),
     ("true", true),
@@ -102,15 +103,29 @@ test "every spelling of phantom is read, in any case" {
     ("0", false),
   )
   written = each("{spelling}", spelling.upper_ascii(), " {spelling} ")
-  expect parse(header + "1,A,1,,,,{written}").list.lines[0].is_phantom == is_phantom
+  expect parse(header + "1,A,1,,,,{written}").list.lines[0].is_phantom == is_yes
+  expect parse(marked_header + "1,A,1,,,,,{written}").list.lines[0].is_whole == is_yes
 }
 
-test "what's only close to a spelling of phantom is refused" {
+test "what's only close to a spelling of phantom or whole is refused" {
   written = each("ye", "xx", "2", "00", "t", "none", "-")
   expect parse(header + "1,A,1,,,,{written}") fails InvalidLine {
     line: 2,
     problem: :bad_phantom(_),
   }
+
+  expect list_refusal(marked_header + "1,A,1,,,,,{written}")
+    == "2: whole is '{written}', and has to be yes, no or blank"
+}
+
+test "nothing is marked in a list that has no column for it" {
+  expect not parse(header + "1,A,1,,,,").list.lines[0].is_whole
+}
+
+test "a paper grouping can only have a no under whole" {
+  expect list_refusal(marked_header + "1,KIT,1,,,,yes,{each("", "no")}") == "accepted"
+  expect list_refusal(marked_header + "{each(0, 1)},KIT,1,,,,yes,x")
+    == "2: a paper grouping can't be bought whole"
 }
 
 test "a part's description is the first that isn't blank" {
@@ -119,9 +134,9 @@ test "a part's description is the first that isn't blank" {
 }
 
 test "a header can't name a known column twice, in any case" {
-  name = each("level", "part", "description", "quantity", "unit", "from", "to", "phantom")
+  name = each("level", "part", "description", "quantity", "unit", "from", "to", "phantom", "whole")
   again = each("{name}", " {name.upper_ascii()} ")
-  expect parse("{again},description," + header) fails InvalidLine {
+  expect parse("{again},description,whole," + header) fails InvalidLine {
     line: 1,
     problem: :not_csv(:duplicate_column),
   }

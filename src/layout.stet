@@ -69,6 +69,8 @@ pub spec fn is_read_from(line: Line, names: [List<u8>], cells: [List<u8>]) -> Bo
     and is_range_end(cell_under(names, cells, "from"), line.serials.first)
     and is_range_end(cell_under(names, cells, "to"), line.serials.last)
     and is_answer(cell_under(names, cells, "phantom"), line.is_phantom)
+    and is_answer(cell_under(names, cells, "whole"), line.is_whole)
+    and not (line.is_phantom and line.is_whole)
 }
 
 pub spec fn is_blank(cells: [List<u8>]) -> Bool {
@@ -87,7 +89,7 @@ pub spec fn column_names(header: [List<u8>]) -> [List<u8>] {
   header.map(heading => trimmed(heading).lower_ascii())
 }
 
-// The description may be left out. Any other name may be there any number of times.
+// `description` and `whole` may be left out. Any other name may be there any number of times.
 pub spec fn has_each_column_once(names: [List<u8>]) -> Bool {
   names.count(name => name == "level") == 1
     and names.count(name => name == "part") == 1
@@ -97,6 +99,7 @@ pub spec fn has_each_column_once(names: [List<u8>]) -> Bool {
     and names.count(name => name == "from") == 1
     and names.count(name => name == "to") == 1
     and names.count(name => name == "phantom") == 1
+    and names.count(name => name == "whole") <= 1
 }
 
 // Whether each row has become one line, in the same order.

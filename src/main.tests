@@ -6,6 +6,7 @@ const sample: Str = embed "../samples/gastroscope.csv"
 const sample_report: Str = embed "../samples/gastroscope.out"
 const header = "level,part,quantity,unit,from,to,phantom\n"
 const described = "level,part,description,quantity,unit,from,to,phantom\n"
+const marked = "level,part,description,quantity,unit,from,to,phantom,whole\n"
 
 fn with_tool(scene: fn()) {
   scenarios.run(main, autostart: false, files: [("in", sample)], scene)
@@ -194,6 +195,14 @@ test "two descriptions are refused, though that column is optional" with scenari
   })
 }
 
+test "a paper grouping that's marked whole is refused, even if neither unit has it" with scenarios {
+  list = marked + "1,BODY,Body,1,ea,,,,\n1,KIT,Kit,1,ea,5,,yes,yes\n2,SCR,Screw,2,ea,,,,\n"
+  with_tool(() => {
+    expect run_command("- 1 2", input: list)
+      == refused(1, "line 3: a paper grouping can't be bought whole")
+  })
+}
+
 test "a missing file or argument is reported" with scenarios {
   with_tool(() => {
     expect run_command("x 1 2") == refused(2, `"x": no such file or folder`)
@@ -250,6 +259,7 @@ test "the first mistake in any list is reported, and nothing is compared" (
   prefix = sheet.prefix.letters
   with_tool(() => {
     for first in Mistake.all {
+      if first is :unclear_whole and not sheet.has_whole_column { continue }
       spoiled = sheet.spoiled(position, first, second)
       expect run_command("- {prefix}9 {prefix}11", input: spoiled.csv)
         == refused(1, spoiled.refusal)

@@ -105,6 +105,7 @@ pub data Item {
   amount: Amount,
   span: Span,
   on_paper: Bool,
+  is_marked: Bool = false,  // only written on a real line, in a sheet that has the column
   description: Description = :blank,
   spelling: Spelling = :word,
   has_upper_unit: Bool = false,
@@ -119,6 +120,7 @@ pub data Sheet {
   prefix: Prefix,
   has_dotted_levels: Bool,
   has_reversed_columns: Bool,
+  has_whole_column: Bool,
   ignored: IgnoredColumns,
 }
 
@@ -146,8 +148,12 @@ pub fn Sheet.for_every_serial(self) -> Sheet {
 }
 
 const columns: List<Text> = [
-  "level", "part", "description", "quantity", "unit", "from", "to", "phantom",
+  "level", "part", "description", "quantity", "unit", "from", "to", "phantom", "whole",
 ]
+
+fn Sheet.is_whole(self, item: Item) -> Bool {
+  @has_whole_column and item.is_marked and not item.on_paper
+}
 
 fn Sheet.cells(self, row: Row) -> List<Text> {
   item = row.item
@@ -160,12 +166,14 @@ fn Sheet.cells(self, row: Row) -> List<Text> {
     item.span.from.replace("#", @prefix.letters),
     item.span.to.replace("#", @prefix.letters),
     if item.on_paper { item.spelling.yes } else { item.spelling.no },
+    if @is_whole(item) { item.spelling.yes } else { item.spelling.no },
   ]
 }
 
 // Puts the cells in the sheet's order. An ignored column has its own heading on every line.
 fn Sheet.arranged(self, cells: [Text]) -> List<Text> {
-  var all = if @has_reversed_columns { cells.reversed() } else { copy cells }
+  known = if @has_whole_column { cells } else { cells[..cells.size - 1] }
+  var all = if @has_reversed_columns { known.reversed() } else { copy known }
   for (position, column) in @ignored { all.insert(Int(position) % (all.size + 1), column.heading) }
   all
 }
@@ -319,6 +327,7 @@ pub table Mistake  | column: Str | cell: Str {
   other_prefix     | "to"        | "ZZ11"
   backwards        | "to"        | "#9"
   unclear_phantom  | "phantom"   | "maybe"
+  unclear_whole    | "whole"     | "partly"
 }
 
 fn Sheet.message(self, mistake: Mistake, previous: Row) -> Text {
@@ -337,7 +346,8 @@ fn Sheet.message(self, mistake: Mistake, previous: Row) -> Text {
     :other_prefix =>
       "the serial number 'ZZ11' doesn't have the prefix of the earlier ones, '{@prefix.letters}'"
     :backwards => "'from' is later than 'to'"
-    :unclear_phantom => "phantom is 'maybe', and has to be yes, no or blank"
+    :unclear_phantom | :unclear_whole =>
+      "{mistake.column} is '{mistake.cell}', and has to be yes, no or blank"
   }
 }
 

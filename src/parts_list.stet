@@ -9,6 +9,7 @@ pub data Line {
   quantity: Quantity,  // for one of the part that it belongs under
   serials: SerialRange,
   is_phantom: Bool,  // whether it's a grouping that exists only on paper
+  is_whole: Bool,    // whether it's bought ready-made, with everything beneath it
 }
 
 // Every total is for exactly one instrument. Only the first line can be the instrument itself, and
