@@ -17,6 +17,10 @@ pub spec fn product(a: Fraction, b: Fraction) -> Fraction {
   Fraction { top: a.top * b.top, bottom: a.bottom * b.bottom }
 }
 
+pub spec fn quotient(a: Fraction, b: Fraction) -> Fraction {
+  Fraction { top: a.top * b.bottom, bottom: a.bottom * b.top }
+}
+
 // How much more `a` is than `b`, which is zero if it isn't more.
 pub spec fn excess(a: Fraction, b: Fraction) -> Fraction {
   claim if a.bottom > 0 and b.bottom > 0 { result.top >= 0 and result.bottom > 0 }

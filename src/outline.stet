@@ -44,3 +44,41 @@ pub fn find_parents(levels: [Int]) -> List<Size?> {
 expect find_parents([]).is_empty()
 expect find_parents([1, 2, 3, 3, 2, 1, 2]) == [none, 0, 1, 1, 0, none, 5]
 expect find_parents([0, 1, 2, 3, 1]) == [none, 0, 1, 2, 0]
+
+// Whether `end` is the first position after `line` that isn't beneath it.
+pub spec fn is_end(levels: [Int], line: Int, end: Int) -> Bool {
+  0 <= line < end <= levels.size
+    and (end == levels.size or levels[end] <= levels[line])
+    and every between in line + 1..end { levels[between] > levels[line] }
+}
+
+pub spec fn are_ends(levels: [Int], ends: [Size]) -> Bool {
+  ends.size == levels.size and every line, end in ends { is_end(levels, line, end) }
+}
+
+// Returns the position just past the last line beneath each line.
+pub fn find_ends(levels: [Int]) -> List<Size> {
+  claim are_ends(levels, result)
+
+  var ends: List<Size> = List.filled(levels.size, 0)
+  for line in reverse 0..levels.size {
+    invariant ends.size == levels.size
+      and every done in line..levels.size { is_end(levels, done, ends[done]) }
+
+    // Each step passes over a whole branch directly beneath the line, so this is linear too.
+    var end = line + 1
+    while end < levels.size and levels[end] > levels[line] {
+      invariant line < end <= levels.size
+      invariant every between in line + 1..end { levels[between] > levels[line] }
+
+      end = ends[end]
+    }
+
+    ends[line] = end
+  }
+
+  ends
+}
+
+expect find_ends([]).is_empty()
+expect find_ends([1, 2, 3, 3, 2, 1, 2]) == [5, 4, 3, 4, 5, 7, 7]

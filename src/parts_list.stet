@@ -20,15 +20,20 @@ pub spec fn is_one_instrument(lines: [Line]) -> Bool {
   }
 }
 
-pub type PartsList { pub readonly lines: List<Line>, pub readonly parents: List<Size?> }
+pub type PartsList {
+  pub readonly lines: List<Line>,
+  pub readonly parents: List<Size?>,
+  pub readonly ends: List<Size>,  // just past the last line beneath each line
+}
   claim @parents.size == @lines.size
   claim outline.are_parents(@lines.map(line => line.level), @parents)
+  claim outline.are_ends(@lines.map(line => line.level), @ends)
   claim is_one_instrument(@lines)
 
 pub fn PartsList.new(take lines: List<Line>) -> PartsList {
   proved require is_one_instrument(lines)
   claim identical(result.lines, lines)
 
-  parents = outline.find_parents(lines.map(line => line.level))
-  PartsList { lines, parents }
+  levels = lines.map(line => line.level)
+  PartsList { lines, parents: outline.find_parents(levels), ends: outline.find_ends(levels) }
 }

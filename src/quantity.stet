@@ -1,6 +1,6 @@
 // Exact amounts of a part, such as 4 screws or 1/3 of a metre of wire.
 import big { Nat }
-import ./fractions { Fraction, difference, is_equal, is_less, product, sum }
+import ./fractions { Fraction, difference, is_equal, is_less, product, quotient, sum }
 import ./notation
 
 // A fraction of any size, which is never negative. It's kept in lowest terms.
@@ -64,6 +64,13 @@ pub fn Quantity.times(self, other: Quantity) -> Quantity {
   claim is_equal(result.value(), product(@value(), other.value()))
 
   in_lowest_terms(@numerator.mul(other.numerator), @denominator.mul(other.denominator))
+}
+
+pub fn Quantity.divided_by(self, other: Quantity) -> Quantity {
+  require not other.is_zero()
+  claim is_equal(result.value(), quotient(@value(), other.value()))
+
+  in_lowest_terms(@numerator.mul(other.denominator), @denominator.mul(other.numerator))
 }
 
 // How much more this is than `other`, which is zero if it isn't more.
