@@ -1,0 +1,58 @@
+// Works out what to get to turn one unit into another. All of the first unit's parts are reusable.
+import ./build { Usage }
+import ./contents { Amounts, contents_of, has_contents }
+import ./parts_list { PartsList }
+import ./quantity { Quantity }
+import ./tally { Group, side_by_side, total }
+
+pub type Action = buy | build | included
+
+pub data Entry {
+  action: Action,
+  usage: Usage,  // the part's last line in the second unit
+  quantity: Quantity,
+  net: Quantity,
+  inside: Quantity,  // how much arrives within what's bought
+}
+
+// A part with a positive net, and its lines in the second unit.
+data Need { net: Quantity, usages: List<Usage> } where usages.size > 0
+
+fn Need.last_usage(self) -> read Usage { @usages[@usages.size - 1] }
+
+fn find_need(group: Group<Text>) -> Need? {
+  net = total(group.after).excess_over(total(group.before))
+  if net.is_zero() { none } else { Need { net, usages: group.after } }
+}
+
+// Every line of a subassembly has a line for each part inside it, so its last line is before
+// theirs. In that order, each subassembly is decided before anything that it could bring.
+fn find_needs(before: [Usage], after: [Usage]) -> List<Need> {
+  needs = side_by_side(before, after, usage => usage.part).filter_map(find_need)
+  needs.sorted_by(need => need.last_usage().line)
+}
+
+fn decide(list: PartsList, after: [Usage], need: Need, take inside: Quantity) -> Entry {
+  usage = need.last_usage()
+  quantity = need.net.excess_over(inside)
+  is_built = has_contents(list, after, usage) and not list.lines[usage.line].is_whole
+  action: Action = if quantity.is_zero() { :included } else if is_built { :build } else { :buy }
+  Entry { action, usage, quantity, net: need.net, inside }
+}
+
+// Returns an entry for each part that the second unit needs more of.
+pub fn plan(list: PartsList, before: [Usage], after: [Usage]) -> List<Entry> {
+  needs = find_needs(before, after)
+
+  var entries = List<Entry>(), arriving = Amounts()
+  for need in needs {
+    entry = decide(list, after, need, arriving.get(need.last_usage().part))
+    if entry.action is :buy {
+      arriving.add_contents(list, after, entry.usage, entry.quantity)
+    }
+
+    entries.push(entry)
+  }
+
+  entries
+}
