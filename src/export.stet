@@ -78,7 +78,7 @@ type Draft {
   claim parts_list.is_one_instrument(@lines)
 
 // A row of the file, with the name of each cell's column.
-type Row { names: [Text], cells: [Text] }
+type Row { number: Int, names: [Text], cells: [Text] }
 
 // Returns the cell without the spaces around it. A column that was left out is blank.
 fn cell(row: Row, column: Str) -> Str {
@@ -209,7 +209,7 @@ fn Draft.add_row(edit self, row: Row) {
   if is_phantom and is_whole { fail Problem.whole_phantom }
 
   @add_details(part, cell(row, "description"), visible.form(cell(row, "unit")))
-  @lines.push(Line { level, part, quantity, serials, is_phantom, is_whole })
+  @lines.push(Line { number: row.number, level, part, quantity, serials, is_phantom, is_whole })
 }
 
 spec fn is_plain(rows: csv.Reader) -> Bool {
@@ -264,7 +264,7 @@ fn read_rows(text: Str) -> Draft {
     invariant layout.are_read_from(draft.lines, names, filled[1..draft.lines.size + 1])
     invariant if layout.is_csv(rows.remaining()) { layout.is_csv(body) }
 
-    row = Row { names, cells: rows.row }
+    row = Row { number: rows.line, names, cells: rows.row }
     draft.add_row(row) catch problem { fail InvalidLine { line: rows.line, problem } }
   }
 

@@ -15,6 +15,21 @@ pub data Entry {
   inside: Quantity,  // how much arrives within what's bought
 }
 
+pub type Difference = contents | mark
+
+// A line that differs from its part's first line. Both are positions in the list.
+pub data Disagreement { line: Size, first_line: Size, difference: Difference }
+
+pub fn Disagreement.message(self, list: PartsList) -> Text {
+  (line, first) = (list.lines[@line], list.lines[@first_line])
+  what = match @difference {
+    :contents => "different contents"
+    :mark => "different marks under 'whole'"
+  }
+
+  "line {line.number}: {line.part} has {what} here and on line {first.number}, so it can't be ordered"
+}
+
 // A part with a positive net, and its lines in the second unit.
 data Need { net: Quantity, usages: List<Usage> } where usages.size > 0
 
@@ -32,6 +47,31 @@ fn find_needs(before: [Usage], after: [Usage]) -> List<Need> {
   needs.sorted_by(need => need.last_usage().line)
 }
 
+fn first_disagreement(list: PartsList, after: [Usage], need: Need) -> Disagreement? {
+  // Contents take time to add up, and a part with one line has nothing to disagree with.
+  if need.usages.size == 1 { return none }
+
+  first = need.usages[0]
+  expected = contents_of(list, after, first)
+  for usage in need.usages[1..] {
+    if not contents_of(list, after, usage).equals(expected) {
+      return Disagreement { line: usage.line, first_line: first.line, difference: :contents }
+    }
+
+    if list.lines[usage.line].is_whole != list.lines[first.line].is_whole
+        and has_contents(list, after, first) {
+      return Disagreement { line: usage.line, first_line: first.line, difference: :mark }
+    }
+  }
+
+  none
+}
+
+fn refuse_disagreements(list: PartsList, after: [Usage], needs: [Need]) {
+  disagreements = needs.filter_map(need => first_disagreement(list, after, need))
+  if disagreements.min_by(each => each.line) is some(earliest) { fail earliest }
+}
+
 fn decide(list: PartsList, after: [Usage], need: Need, take inside: Quantity) -> Entry {
   usage = need.last_usage()
   quantity = need.net.excess_over(inside)
@@ -43,6 +83,7 @@ fn decide(list: PartsList, after: [Usage], need: Need, take inside: Quantity) ->
 // Returns an entry for each part that the second unit needs more of.
 pub fn plan(list: PartsList, before: [Usage], after: [Usage]) -> List<Entry> {
   needs = find_needs(before, after)
+  refuse_disagreements(list, after, needs)
 
   var entries = List<Entry>(), arriving = Amounts()
   for need in needs {

@@ -1,10 +1,12 @@
 import big { Nat }
 import ./export
 
-// The order from serial number 1 to 2, as "action part: quantity = net - inside".
+// The order from serial number 1 to 2, as "action part: quantity = net - inside", or its refusal.
 fn order(rows: [Str]) -> List<Text> {
   list = export.parse("level,part,quantity,unit,from,to,phantom,whole\n" + rows.join("\n")).list
-  plan(list, build.usages(list, Nat.from_u64(1)), build.usages(list, Nat.from_u64(2)))
+  (before, after) = (build.usages(list, Nat.from_u64(1)), build.usages(list, Nat.from_u64(2)))
+  entries = plan(list, before, after) catch e { return [e.message(list)] }
+  entries
     .sorted_by(each => each.usage.part[..])
     .map(each => "{each.action} {each.usage.part}: {each.quantity} = {each.net} - {each.inside}")
 }
@@ -45,4 +47,49 @@ test "the parts of a removed subassembly are reused, so more may arrive than is 
 
 test "a marked subassembly that isn't bought brings nothing" {
   expect order(["0,SCOPE,1,,,,,y", "1,A,1,,,,,y", "2,PIN,4,,2,,,"]) == ["buy PIN: 4 = 4 - 0"]
+}
+
+fn other_contents(line: Int, part: Str, first: Int) -> List<Text> {
+  ["line {line}: {part} has different contents here and on line {first}, so it can't be ordered"]
+}
+
+test "a part's lines have to have the same contents, whether it's bought or built" {
+  (mark, beneath) = (each("y", ""), each("2,PIN,3,,,,,", "2,SEAL,2,,,,,", "2,PIN,2,,3,,,"))
+  expect order(["1,A,1,,2,,,{mark}", "2,PIN,2,,,,,", "1,A,1,,2,,,{mark}", beneath])
+    == other_contents(4, "A", 2)
+}
+
+test "a part's marks only have to agree if it has contents" {
+  (one, other) = each(("y", ""), ("", "y"))
+  expect order(["1,A,1,,2,,,{one}", "1,A,1,,2,,,{other}"]) == ["buy A: 2 = 2 - 0"]
+  expect order(["1,A,1,,2,,,{one}", "2,PIN,2,,,,,", "1,A,1,,2,,,{other}", "2,PIN,2,,,,,"])
+    == ["line 4: A has different marks under 'whole' here and on line 2, so it can't be ordered"]
+}
+
+test "a line may differ if it's on paper, isn't in the second unit, or has no positive net" {
+  other = each("1,A,1,,,,y,", "1,A,1,,3,,,", "1,A,0,,2,,,")
+  expect order([other, "2,SEAL,1,,,,,", "1,A,1,,2,,,y", "2,PIN,2,,,,,"])
+    == ["buy A: 1 = 1 - 0", "included PIN: 0 = 2 - 2"]
+  expect order(["1,A,1,,,,,y", "1,A,1,,,,,", "2,PIN,2,,2,,,"]) == ["buy PIN: 2 = 2 - 0"]
+}
+
+test "a part's lines have to agree even if it would all be included" {
+  expect order(["1,A,1,,2,,,y", "2,B,1,,,,,", "2,B,1,,,,,", "3,PIN,1,,,,,"])
+    == other_contents(4, "B", 3)
+}
+
+test "the earliest line that disagrees is named, whichever part comes first or last" {
+  rows = ["1,A,1,,2,,,", "1,B,1,,2,,,", "1,B,1,,2,,,", "2,PIN,1,,,,,", "1,A,1,,2,,,", "2,B,1,,,,,"]
+  expect order(rows) == other_contents(4, "B", 3)
+}
+
+test "a difference deep inside makes the outer line disagree first" {
+  rows = ["1,A,1,,2,,,", "2,B,1,,,,,", "3,PIN,1,,,,,", "1,A,1,,2,,,", "2,B,1,,,,,", "3,PIN,2,,,,,"]
+  expect order(rows) == other_contents(5, "A", 2)
+}
+
+test "a part that's inside itself is refused" {
+  expect order(["1,A,1,,2,,,y", "2,A,1,,,,,y"]) == other_contents(3, "A", 2)
+  expect order(["1,A,1,,2,,,y", "2,B,1,,,,,y", "1,B,1,,2,,,y", "2,A,1,,,,,y"])
+    == other_contents(4, "B", 3)
 }

@@ -4,6 +4,7 @@ import ./quantity { Quantity }
 import ./serial { SerialRange }
 
 pub data Line {
+  number: Int,  // the line of the file where its row begins
   level: Int,
   part: Text,
   quantity: Quantity,  // for one of the part that it belongs under
