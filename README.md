@@ -27,7 +27,32 @@ That prints:
 
 BEFORE and AFTER are totals for the whole unit, in the order that you gave the serial numbers. A positive NET is how much more the second unit needs, so only those parts are ever something to buy. MOVED is how much left one subassembly and turned up in another. Under each part are the subassemblies whose share of it differs.
 
-The exit code is 0 after a comparison, 1 for a mistake in the list, 2 for a wrong argument or a file that can't be read, and 3 if the output couldn't be written.
+The exit code is 0 after a comparison or an order, 1 for a mistake in the list, 2 for a wrong argument or a file that can't be read, and 3 if the output couldn't be written.
+
+## An order
+Buying every positive NET would get a camera, and then the board and sensor that came inside it. `--order` prints what to get to turn the first unit into the second, with nothing bought twice. **All of the first unit's parts count as reusable,** even those inside a removed subassembly.
+
+    tmp/partsdiff --order samples/colonoscope.csv CF1500 CF2100
+
+That prints:
+
+    ACTION    PART    QUANTITY  NET  INSIDE  UNIT  DESCRIPTION
+    buy       CMOS-2         1    1       0  ea    CMOS camera
+    buy       COAX-1       0.2    2     1.8  m     Coax
+    buy       SCR-1          1    1       0  ea    Screw
+    build     HEAD-2         1    1       0  ea    Camera head
+    included  CAP-1          0    6       6  ea    Capacitor
+    included  PCB-2          0    1       1  ea    Sensor board
+    included  SENS-2         0    1       1  ea    Sensor
+
+    3 to buy, 1 to build, 3 included
+
+Each part with a positive NET has a row. A line's *contents* are the total of each real part beneath it in the second unit, at any depth, for one of it.
+- INSIDE is how much of the part arrives in the contents of the `buy` rows. It may be more than NET.
+- QUANTITY is NET minus INSIDE, or 0 if that's negative.
+- ACTION is `included` if QUANTITY is 0. Otherwise it's `build` for a part that has contents and isn't marked `whole`, and `buy` for the rest.
+
+A part with a positive NET must have the same contents on all its real lines in the second unit, and the same mark if it has contents. Otherwise no order is printed, the exit code is 1, and the message names the earliest line that disagrees with its part's first.
 
 ## The parts list
 It's a UTF-8 file of comma-separated values for one product, or `-` for standard input. The header names each of these columns once, in any order and any case. Only `description` and `whole` may be left out. Other columns are ignored, and may share a name.

@@ -1,6 +1,7 @@
-// partsdiff FILE BEFORE AFTER
+// partsdiff [--order] FILE BEFORE AFTER
 //
-// Reads a parts list, and prints how the units with two serial numbers differ.
+// Reads a parts list, and prints how the units with two serial numbers differ, or what to get to
+// turn the first into the second.
 import cli
 import io
 import system
@@ -8,12 +9,19 @@ import ./build { Usage }
 import ./compare { Change }
 import ./export { Export }
 import ./layout
+import ./order { Entry }
+import ./order_report
 import ./report
 import ./serial { Serial }
 
 // Shows how two builds of one instrument differ. FILE is its parts list as CSV, or - for standard
 // input. BEFORE and AFTER are the serial numbers of the two units.
-data Options { file: cli.FileOrDash, before: Text, after: Text }
+data Options {
+  file: cli.FileOrDash,
+  before: Text,
+  after: Text,
+  order: Bool,  // print what to buy and build to turn the first unit into the second
+}
 
 Options is cli.Cli { file as "FILE", before as "BEFORE", after as "AFTER" }
 
@@ -51,6 +59,18 @@ fn rebuild(product: Export, typed: Str) -> Unit {
   Unit { serial, usages }
 }
 
+fn rebuild_both(product: Export, before: Str, after: Str) -> (Unit, Unit) {
+  first = rebuild(product, before)
+  second = rebuild(product, after)
+
+  // A list that names no serial number has no prefix to check them against.
+  if first.serial.prefix != second.serial.prefix {
+    fail Failure.bad_serial("the serial numbers '{before}' and '{after}' have different prefixes")
+  }
+
+  (first, second)
+}
+
 fn find_changes(product: Export, before: Str, after: Str) -> List<Change> {
   // The two units are the ones that were typed, in that order, and have the list's prefix.
   claim if succeeds {
@@ -76,25 +96,33 @@ fn find_changes(product: Export, before: Str, after: Str) -> List<Change> {
       == (build.has_parts(product.list, one.number) and build.has_parts(product.list, other.number))
   }
 
-  first = rebuild(product, before)
-  second = rebuild(product, after)
-
-  // A list that names no serial number has no prefix to check them against.
-  if first.serial.prefix != second.serial.prefix {
-    fail Failure.bad_serial("the serial numbers '{before}' and '{after}' have different prefixes")
-  }
-
+  (first, second) = rebuild_both(product, before, after)
   compare.compare(first.usages, second.usages)
+}
+
+fn find_order(product: Export, before: Str, after: Str) -> List<Entry> {
+  (first, second) = rebuild_both(product, before, after)
+  order.plan(product.list, first.usages, second.usages) catch disagreement {
+    fail Failure.bad_list(disagreement.message(product.list))
+  }
 }
 
 fn run(options: Options) {
   // Nothing is printed unless the whole list and both serial numbers were accepted.
-  claim before io.with_stdout(_) { read_export returned _ and find_changes returned _ }
+  claim before io.with_stdout(_) {
+    read_export returned _
+      and if options.order { find_order returned _ } else { find_changes returned _ }
+  }
+
   claim never uses Stdout except [io.with_stdout]
 
   product = read_export(options.file)
-  changes = find_changes(product, options.before, options.after)
-  output = report.render(changes, product.catalog)
+  output = if options.order {
+    order_report.render(find_order(product, options.before, options.after), product.catalog)
+  } else {
+    report.render(find_changes(product, options.before, options.after), product.catalog)
+  }
+
   io.with_stdout(printer => printer(output)) catch e {
     fail Failure.write_failed("the output is incomplete: {e.text()}")
   }

@@ -4,6 +4,8 @@ import ./model { Mistake, SerialNumber, Sheet, Typed }
 
 const sample: Str = embed "../samples/gastroscope.csv"
 const sample_report: Str = embed "../samples/gastroscope.out"
+const order_sample: Str = embed "../samples/colonoscope.csv"
+const sample_order: Str = embed "../samples/colonoscope.out"
 const header = "level,part,quantity,unit,from,to,phantom\n"
 const described = "level,part,description,quantity,unit,from,to,phantom\n"
 const marked = "level,part,description,quantity,unit,from,to,phantom,whole\n"
@@ -203,11 +205,72 @@ test "a paper grouping that's marked whole is refused, even if neither unit has 
   })
 }
 
+test "a camera is ordered without the board and sensor that come inside it" with scenarios {
+  with_tool(() => {
+    expect run_command("--order - CF1500 CF2100", input: order_sample)
+      == CommandResult { stdout: sample_order }
+  })
+}
+
+test "with no marks, every new subassembly is built" with scenarios {
+  rows = """
+    1,ARM,Arm,1,ea,,,
+    2,PIN,Pin,1,ea,,,
+    1,ARM,Arm,1,ea,,,
+    2,PIN,Pin,2,ea,2,,
+    1,CAP,Cap,1,ea,2,,
+    2,SEAL,Seal,1,ea,3,,
+    1,LED,LED module,2,ea,2,,
+    2,PIN,Pin,2,ea,,,
+    """
+  with_tool(() => {
+    expect run_command("--order - 1 2", input: described + rows) == printed([
+      "ACTION  PART  QUANTITY  NET  INSIDE  UNIT  DESCRIPTION",
+      "buy     CAP          1    1       0  ea    Cap",
+      "buy     PIN          6    6       0  ea    Pin",
+      "build   LED          2    2       0  ea    LED module",
+      "",
+      "2 to buy, 1 to build, 0 included",
+    ])
+  })
+}
+
+const moved_seals = """
+  1,GUIDE,Light guide,1,ea,,1,,yes
+  2,SEAL,O-ring,2,ea,,,,
+  1,PLUG,Connector,1,ea,,,,
+  2,SEAL,O-ring,2,ea,2,,,
+  """
+
+test "a part that moves out of a removed subassembly isn't ordered" with scenarios {
+  with_tool(() => {
+    expect run_command("--order - 1 2", input: marked + moved_seals)
+      == printed(["There is nothing to order."])
+  })
+}
+
+test "lines that disagree refuse an order, but not a comparison" with scenarios {
+  rows = """
+    1,BODY,Body,1,ea,,,,
+    1,LED,LED module,1,ea,2,,,yes
+    2,SCR,Screw,2,ea,,,,
+
+    1,LED,LED module,1,ea,2,,,yes
+    2,SCR,Screw,3,ea,,,,
+    """
+  with_tool(() => {
+    expect run_command("--order - 1 2", input: marked + rows)
+      == refused(1, "line 6: LED has different contents here and on line 3, so it can't be ordered")
+    expect run_command("- 1 2", input: marked + rows).exit_code == 0
+  })
+}
+
 test "a missing file or argument is reported" with scenarios {
   with_tool(() => {
     expect run_command("x 1 2") == refused(2, `"x": no such file or folder`)
     expect run_command("in GX-1042").exit_code == 2
-    expect run_command("--help").stdout.starts_with("usage: partsdiff FILE BEFORE AFTER\n")
+    expect run_command("--help").stdout
+      .starts_with("usage: partsdiff [options] FILE BEFORE AFTER\n")
   })
 }
 

@@ -5,6 +5,7 @@ import ./parts_list { PartsList }
 import ./quantity { Quantity }
 import ./tally { Group, side_by_side, total }
 
+// An order is printed in this sequence.
 pub type Action = buy | build | included
 
 pub data Entry {

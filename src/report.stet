@@ -38,7 +38,7 @@ fn net_change(change: Change) -> Text {
   if not extra.is_zero() { "+{extra}" } else if not surplus.is_zero() { "-{surplus}" } else { "0" }
 }
 
-fn on_one_line(text: Str) -> Text {
+pub fn on_one_line(text: Str) -> Text {
   text.replace("\r\n", " ").replace("\n", " ").replace("\r", " ")
 }
 

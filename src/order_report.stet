@@ -1,0 +1,46 @@
+// Lays out an order for a repair planner to read.
+import unicode
+import ./export { PartDetails }
+import ./notation { means }
+import ./order { Action, Entry }
+import ./report { on_one_line }
+
+const headings: List<Text> = ["ACTION", "PART", "QUANTITY", "NET", "INSIDE", "UNIT", "DESCRIPTION"]
+const alignments: List<unicode.Align> = [:left, :left, :right, :right, :right]
+
+fn entry_row(entry: Entry, catalog: Map<Text, PartDetails>) -> List<Text> {
+  claim result is [action, part, quantity, net, inside, _, _]
+    and action == entry.action.name
+    and part == entry.usage.part
+    and means(quantity, entry.quantity.value())
+    and means(net, entry.net.value())
+    and means(inside, entry.inside.value())
+
+  details = catalog.get(entry.usage.part) else panic("the catalog has every part of the list")
+  [
+    entry.action.name,
+    entry.usage.part,
+    "{entry.quantity}",
+    "{entry.net}",
+    "{entry.inside}",
+    details.unit,
+    on_one_line(details.description),
+  ]
+}
+
+fn sorted_rows(entries: [Entry], catalog: Map<Text, PartDetails>) -> List<List<Text>> {
+  entries
+    .sorted_by(entry => (Int(entry.action), entry.usage.part[..]))
+    .map(entry => entry_row(entry, catalog))
+}
+
+pub fn render(entries: [Entry], catalog: Map<Text, PartDetails>) -> Text {
+  if entries.is_empty() { return "There is nothing to order.\n" }
+
+  rows = [headings] + sorted_rows(entries, catalog)
+  buys = entries.count(entry => entry.action is :buy)
+  builds = entries.count(entry => entry.action is :build)
+  included = entries.count(entry => entry.action is :included)
+  counts = "{buys} to buy, {builds} to build, {included} included"
+  "{unicode.format_table(rows, alignments)}\n{counts}\n"
+}
