@@ -54,6 +54,8 @@ Each part with a positive NET has a row. A line's *contents* are the total of ea
 
 A part with a positive NET must have the same contents on all its real lines in the second unit, and the same mark if it has contents. Otherwise no order is printed, the exit code is 1, and the message names the earliest line that disagrees with its part's first.
 
+`--order --csv` writes the same cells for purchasing: a header in lower case and then the rows, each ending in LF, with no count. A cell is quoted only if it holds a comma or a quote. `--csv` needs `--order`.
+
 ## The parts list
 It's a UTF-8 file of comma-separated values for one product, or `-` for standard input. The header names each of these columns once, in any order and any case. Only `description` and `whole` may be left out. Other columns are ignored, and may share a name.
 

@@ -1,4 +1,4 @@
-// partsdiff [--order] FILE BEFORE AFTER
+// partsdiff [--order [--csv]] FILE BEFORE AFTER
 //
 // Reads a parts list, and prints how the units with two serial numbers differ, or what to get to
 // turn the first into the second.
@@ -21,7 +21,8 @@ data Options {
   before: Text,
   after: Text,
   order: Bool,  // print what to buy and build to turn the first unit into the second
-}
+  csv: Bool,    // write that order as CSV
+} where order or not csv, "--csv needs --order"
 
 Options is cli.Cli { file as "FILE", before as "BEFORE", after as "AFTER" }
 
@@ -118,7 +119,12 @@ fn run(options: Options) {
 
   product = read_export(options.file)
   output = if options.order {
-    order_report.render(find_order(product, options.before, options.after), product.catalog)
+    entries = find_order(product, options.before, options.after)
+    if options.csv {
+      order_report.render_csv(entries, product.catalog)
+    } else {
+      order_report.render(entries, product.catalog)
+    }
   } else {
     report.render(find_changes(product, options.before, options.after), product.catalog)
   }

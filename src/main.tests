@@ -246,6 +246,8 @@ test "a part that moves out of a removed subassembly isn't ordered" with scenari
   with_tool(() => {
     expect run_command("--order - 1 2", input: marked + moved_seals)
       == printed(["There is nothing to order."])
+    expect run_command("--order --csv - 1 2", input: marked + moved_seals)
+      == printed(["action,part,quantity,net,inside,unit,description"])
   })
 }
 
@@ -262,6 +264,40 @@ test "lines that disagree refuse an order, but not a comparison" with scenarios 
     expect run_command("--order - 1 2", input: marked + rows)
       == refused(1, "line 6: LED has different contents here and on line 3, so it can't be ordered")
     expect run_command("- 1 2", input: marked + rows).exit_code == 0
+  })
+}
+
+test "an order is written as CSV" with scenarios {
+  rows = [
+    "1,LED,LED module,1,ea,,1,,",
+    `2,SCR,"Screw, 1/8""",2,ea,,,,`,
+    "2,WIRE,\"Lead\rwire\",1/3,m,,,,",
+    "1,SCR,,5,ea,,1,,",
+    "1,WIRE,,0.5,m,2,,,",
+    "1,LED,,2,ea,2,,,X",
+    "2,SCR,,2,ea,,,,yes",
+    "2,WIRE,,1/3,m,,,,",
+    "1,TIP,Tip,2,ea,2,,,true",
+    "2,LED,,1,ea,,,,1",
+    "3,WIRE,,1/3,m,,,,",
+    "3,KIT,Kit,2,ea,,,yes,",
+    "4,SCR,,1,ea,,,,",
+  ]
+  with_tool(() => {
+    expect run_command("--order --csv - 1 2", input: marked + rows.join("\n")) == printed([
+      "action,part,quantity,net,inside,unit,description",
+      "buy,LED,1,3,2,ea,LED module",
+      "buy,TIP,2,2,0,ea,Tip",
+      "buy,WIRE,0.5,1.5,1,m,Lead wire",
+      `included,SCR,0,1,6,ea,"Screw, 1/8"""`,
+    ])
+  })
+}
+
+test "--csv is refused without --order" with scenarios {
+  with_tool(() => {
+    ran = run_command("--csv in GX-1042 GX-2310")
+    expect ran.exit_code == 2 and ran.stdout == "" and ran.stderr.contains("--csv needs --order")
   })
 }
 

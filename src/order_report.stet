@@ -1,4 +1,4 @@
-// Lays out an order for a repair planner to read.
+// Lays out an order for a repair planner to read, or as CSV for purchasing.
 import unicode
 import ./export { PartDetails }
 import ./notation { means }
@@ -43,4 +43,17 @@ pub fn render(entries: [Entry], catalog: Map<Text, PartDetails>) -> Text {
   included = entries.count(entry => entry.action is :included)
   counts = "{buys} to buy, {builds} to build, {included} included"
   "{unicode.format_table(rows, alignments)}\n{counts}\n"
+}
+
+// csv.Writer won't do, since it also quotes a cell that starts with a byte-order mark.
+fn csv_cell(cell: Str) -> Text {
+  // A table of one cell replaces control characters just as the printed table does.
+  line = unicode.format_table([[cell]], [])
+  shown = line.trim_suffix("\n")
+  if shown.has(',') or shown.has('"') { `"` + shown.replace(`"`, `""`) + `"` } else { shown }
+}
+
+pub fn render_csv(entries: [Entry], catalog: Map<Text, PartDetails>) -> Text {
+  rows = [headings.map(heading => heading.lower_ascii())] + sorted_rows(entries, catalog)
+  rows.map(row => row.map(cell => csv_cell(cell)).join(",") + "\n").join("")
 }
