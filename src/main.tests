@@ -1,6 +1,7 @@
 // These tests run the real main on a simulated machine.
 import server/scenarios { CommandResult, run_command, start_command, write_file }
 import ./model { Mistake, SerialNumber, Sheet, Typed }
+import ./order_model { Design }
 
 const sample: Str = embed "../samples/gastroscope.csv"
 const sample_report: Str = embed "../samples/gastroscope.out"
@@ -339,9 +340,11 @@ test "serial numbers are refused just when the model refuses them" (
   second: Typed,
 ) with scenarios {
   with_tool(() => {
-    ran = run_command("- {sheet.argument(first)} {sheet.argument(second)}", input: sheet.as_csv())
+    arguments = "- {sheet.argument(first)} {sheet.argument(second)}"
+    ran = run_command(arguments, input: sheet.as_csv())
     if sheet.expected_refusal(first, second) is some(message) {
       expect ran == refused(2, message)
+      expect run_command("--order {arguments}", input: sheet.as_csv()) == ran
     } else {
       expect ran.exit_code == 0 and ran.stderr == ""
       expect without_padding(ran.stdout) == sheet.expected_lines(first.number, second.number)
@@ -360,8 +363,40 @@ test "the first mistake in any list is reported, and nothing is compared" (
     for first in Mistake.all {
       if first is :unclear_whole and not sheet.has_whole_column { continue }
       spoiled = sheet.spoiled(position, first, second)
-      expect run_command("- {prefix}9 {prefix}11", input: spoiled.csv)
-        == refused(1, spoiled.refusal)
+      for options in ["", "--order "] {
+        expect run_command("{options}- {prefix}9 {prefix}11", input: spoiled.csv)
+          == refused(1, spoiled.refusal)
+      }
     }
+  })
+}
+
+fn check_order(design: Design) {
+  table = run_command("--order - 1 2", input: design.as_csv())
+  as_csv = run_command("--order --csv - 1 2", input: design.as_csv())
+  rows = design.expected_rows() catch refusal {
+    expect table == refused(refusal.exit_code, refusal.message) and as_csv == table
+    return
+  }
+
+  lines = ["action,part,quantity,net,inside,unit,description"] + rows
+  expect as_csv == CommandResult { stdout: lines.join("\n") + "\n" }
+  if rows.is_empty() {
+    expect table == printed(["There is nothing to order."])
+    return
+  }
+
+  buys = rows.count(row => row.starts_with("buy"))
+  builds = rows.count(row => row.starts_with("build"))
+  counts = "{buys} to buy, {builds} to build, {rows.size - buys - builds} included"
+  expect table.exit_code == 0 and table.stderr == ""
+  expect without_padding(table.stdout)[1..]
+    == without_padding(rows.join("\n").replace(",", " ")) + ["", counts]
+}
+
+// A scenario is only run a few times, so each run takes several designs.
+test "the order matches a plain model" (designs: [Design; 20]) with scenarios {
+  with_tool(() => {
+    for design in designs { check_order(design) }
   })
 }
