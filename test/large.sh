@@ -25,3 +25,25 @@ awk -v header=$header 'BEGIN {
 "$PROGRAM" deep.csv 1 2 > out
 grep -qE '^added +PIN +0 +1267650600228229401496703205376 ' out
 grep -qx '1 added, 0 removed, 0 changed, 0 moved' out
+
+"$PROGRAM" --order wide.csv 1 2 > out
+grep -qx '0 to buy, 50000 to build, 0 included' out
+
+# 200,000 lines, in 20,000 copies of a subassembly of ten levels, whose contents all have to agree.
+awk -v header=$header,whole 'BEGIN {
+  print header "\n1,LABEL,1,ea,,,,"
+  for (i = 0; i < 20000; i++) {
+    for (level = 1; level <= 10; level++) print level ",SUB" level ",0.5,ea,2,,,yes"
+  }
+}' > copies.csv
+"$PROGRAM" --order --csv copies.csv 1 2 > out
+grep -qx 'buy,SUB1,10000,10000,0,ea,' out
+grep -qx 'included,SUB10,0,19.53125,19.53125,ea,' out
+
+# 100,000 nested real parts, of which the outer half are built.
+awk -v header=$header,whole 'BEGIN {
+  print header "\n1,LABEL,1,ea,,,,"
+  for (i = 1; i <= 100000; i++) print i ",SUB" i ",1,ea,2,,," (i > 50000 ? "yes" : "no")
+}' > nested.csv
+"$PROGRAM" --order nested.csv 1 2 > out
+grep -qx '1 to buy, 50000 to build, 49999 included' out
