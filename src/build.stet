@@ -79,11 +79,22 @@ fn resolve_line(list: PartsList, at: Size, serial: Nat, earlier: [Usage?]) -> Us
   Usage { line: at, part: line.part, place, quantity: parent.quantity.times(line.quantity) }
 }
 
+// Whether these are in the order of the list, and each puts something in the unit.
+pub spec fn is_unit(list: PartsList, unit: [Usage]) -> Bool {
+  every at, usage in unit {
+    usage.line < list.lines.size
+      and usage.quantity.value().top > 0
+      and every earlier in 0..at { unit[earlier].line < usage.line }
+  }
+}
+
 // Returns the real parts of the unit with this serial number, in the order of the list.
 pub fn usages(list: PartsList, serial: Nat) -> List<Usage> {
   claim every usage in result {
     is_in_unit(list, usage.line, serial) and matches_its_line(list, usage)
   }
+
+  claim is_unit(list, result)
 
   // No line is left out or counted twice.
   claim every line in 0..list.lines.size {
@@ -98,6 +109,8 @@ pub fn usages(list: PartsList, serial: Nat) -> List<Usage> {
     invariant every usage in real {
       usage.line < at and is_in_unit(list, usage.line, serial) and matches_its_line(list, usage)
     }
+
+    invariant is_unit(list, real)
 
     // Each earlier line that's in the unit has been counted once.
     invariant every done in 0..at {
