@@ -1,7 +1,7 @@
 // Works out what to get to turn one unit into another. All of the first unit's parts are reusable.
 import ./build { Usage, is_unit }
 import ./compare { of_part }
-import ./contents { Amounts, contents_of, has_contents }
+import ./contents { Amounts, beneath, content, contents_of, has_contents }
 import ./fractions { Fraction, agree, excess }
 import ./parts_list { PartsList }
 import ./quantity { Quantity }
@@ -89,36 +89,124 @@ fn find_needs(before: [Usage], after: [Usage]) -> List<Need> {
   needs.sorted_by(need => need.last_usage().line)
 }
 
+pub spec fn have_same_contents(list: PartsList, after: [Usage], one: Usage, other: Usage) -> Bool {
+  every part: Text {
+    agree(content(list, after, one, part), content(list, after, other, part))
+  }
+}
+
+pub spec fn agrees_with(list: PartsList, after: [Usage], usage: Usage, first: Usage) -> Bool {
+  have_same_contents(list, after, usage, first)
+    and (beneath(list, after, first).size == 0
+      or list.lines.get(usage.line)?.is_whole == list.lines.get(first.line)?.is_whole)
+}
+
+pub spec fn is_unlike_first(list: PartsList, after: [Usage], usage: Usage) -> Bool {
+  of_part(after, usage.part).first() is some(first) and not agrees_with(list, after, usage, first)
+}
+
+// Only the lines of a part with a positive net have to agree.
+pub spec fn disagrees(list: PartsList, before: [Usage], after: [Usage], usage: Usage) -> Bool {
+  exact_net(before, after, usage.part).top > 0 and is_unlike_first(list, after, usage)
+}
+
+fn find_difference(
+  list: PartsList,
+  after: [Usage],
+  usage: Usage,
+  first: Usage,
+  expected: Amounts,
+) -> Difference? {
+  proved require is_unit(list, after), after.has(usage), after.has(first)
+  proved require every part: Text {
+    agree(expected.value(part), content(list, after, first, part))
+  }
+
+  claim (result is none) == agrees_with(list, after, usage, first)
+
+  if not contents_of(list, after, usage).equals(expected) { return :contents }
+  marks_differ = list.lines[usage.line].is_whole != list.lines[first.line].is_whole
+  if marks_differ and has_contents(list, after, first) { :mark } else { none }
+}
+
 fn first_disagreement(list: PartsList, after: [Usage], need: Need) -> Disagreement? {
-  proved require is_unit(list, after), every usage in need.usages { after.has(usage) }
+  spec part = need.last_usage().part
+  proved require is_unit(list, after), identical(need.usages, of_part(after, part))
+  claim if result is some(found) {
+    any usage in after {
+      usage.line == found.line and usage.part == part and is_unlike_first(list, after, usage)
+    }
+  }
+
+  claim every usage in after {
+    if usage.part == part and is_unlike_first(list, after, usage) {
+      result is some(found) and found.line <= usage.line
+    }
+  }
+
+  prove is_unit(list, need.usages)
+  prove every usage in after { usage.part != part or need.usages.has(usage) }
 
   // Contents take time to add up, and a part with one line has nothing to disagree with.
   if need.usages.size == 1 { return none }
 
   first = need.usages[0]
   expected = contents_of(list, after, first)
-  for usage in need.usages[1..] {
-    if not contents_of(list, after, usage).equals(expected) {
-      return Disagreement { line: usage.line, first_line: first.line, difference: :contents }
-    }
+  for at in 1..need.usages.size {
+    invariant every done in 0..at { agrees_with(list, after, need.usages[done], first) }
 
-    if list.lines[usage.line].is_whole != list.lines[first.line].is_whole
-        and has_contents(list, after, first) {
-      return Disagreement { line: usage.line, first_line: first.line, difference: :mark }
+    usage = need.usages[at]
+    if find_difference(list, after, usage, first, expected) is some(difference) {
+      return Disagreement { line: usage.line, first_line: first.line, difference }
     }
   }
 
   none
 }
 
+spec fn is_at_fault(list: PartsList, after: [Usage], needs: [Need], usage: Usage) -> Bool {
+  is_unlike_first(list, after, usage) and any need in needs { need.last_usage().part == usage.part }
+}
+
 fn refuse_disagreements(list: PartsList, after: [Usage], needs: [Need]) {
   proved require is_unit(list, after)
   proved require every need in needs {
-    every usage in need.usages { after.has(usage) }
+    identical(need.usages, of_part(after, need.last_usage().part))
   }
 
-  disagreements = needs.filter_map(need => first_disagreement(list, after, need))
-  if disagreements.min_by(each => each.line) is some(earliest) { fail earliest }
+  claim if succeeds {
+    every usage in after { not is_at_fault(list, after, needs, usage) }
+  }
+
+  claim if fails Disagreement { line, .. } {
+    (any usage in after {
+      usage.line == line and is_at_fault(list, after, needs, usage)
+    })
+      and every usage in after {
+        usage.line >= line or not is_at_fault(list, after, needs, usage)
+      }
+  }
+
+  var earliest: Disagreement? = none
+  for at, need in needs {
+    invariant if earliest is some(found) {
+      any usage in after {
+        usage.line == found.line and is_at_fault(list, after, needs, usage)
+      }
+    }
+
+    invariant every usage in after {
+      if is_at_fault(list, after, needs[..at], usage) {
+        earliest is some(found) and found.line <= usage.line
+      }
+    }
+
+    next = first_disagreement(list, after, need) else continue
+    if earliest is some(found) and found.line < next.line { continue }
+    earliest = next
+  }
+
+  if earliest is some(found) { fail found }
 }
 
 fn decide(list: PartsList, after: [Usage], need: Need, take inside: Quantity) -> Entry {
@@ -134,6 +222,15 @@ fn decide(list: PartsList, after: [Usage], need: Need, take inside: Quantity) ->
 // Returns an entry for each part that the second unit needs more of.
 pub fn plan(list: PartsList, before: [Usage], after: [Usage]) -> List<Entry> {
   proved require is_unit(list, after)
+
+  // The order is refused exactly when a line disagrees, and the earliest is named.
+  claim fails == any usage in after { disagrees(list, before, after, usage) }
+  claim if fails Disagreement { line, .. } {
+    (any usage in after { usage.line == line and disagrees(list, before, after, usage) })
+      and every usage in after {
+        usage.line >= line or not disagrees(list, before, after, usage)
+      }
+  }
 
   needs = find_needs(before, after)
   refuse_disagreements(list, after, needs)
