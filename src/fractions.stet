@@ -185,3 +185,8 @@ pub proof fn share_is_for_count(
   sums_agree(start, product(total, share), start, exact)
   agree_through(end, sum(start, product(total, share)), sum(start, exact))
 }
+
+pub proof fn zero_adds_nothing(a: Fraction, zero: Fraction) {
+  require a.bottom > 0, zero.bottom > 0, zero.top == 0
+  claim agree(a, sum(a, zero))
+}

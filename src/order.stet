@@ -1,8 +1,10 @@
 // Works out what to get to turn one unit into another. All of the first unit's parts are reusable.
+part proofs/order
+
 import ./build { Usage, is_unit }
 import ./compare { of_part }
 import ./contents { Amounts, beneath, content, contents_of, has_contents }
-import ./fractions { Fraction, agree, excess }
+import ./fractions { Fraction, agree, excess, product, sum }
 import ./parts_list { PartsList }
 import ./quantity { Quantity }
 import ./tally { Group, exact_total, side_by_side, total }
@@ -45,9 +47,19 @@ data Need { net: Quantity, usages: List<Usage> } where usages.size > 0
 
 fn Need.last_usage(self) -> read Usage { @usages[@usages.size - 1] }
 
+spec fn has_all_lines(need: Need, after: [Usage]) -> Bool {
+  identical(need.usages, of_part(after, need.last_usage().part))
+}
+
+spec fn are_by_last_line(needs: [Need]) -> Bool {
+  every at, need in needs {
+    every earlier in 0..at { needs[earlier].last_usage().line <= need.last_usage().line }
+  }
+}
+
 spec fn is_need(need: Need, before: [Usage], after: [Usage]) -> Bool {
   part = need.last_usage().part
-  identical(need.usages, of_part(after, part))
+  has_all_lines(need, after)
     and agree(need.net.value(), exact_net(before, after, part))
     and exact_net(before, after, part).top > 0
 }
@@ -81,9 +93,7 @@ fn find_needs(before: [Usage], after: [Usage]) -> List<Need> {
   }
 
   claim result.all_distinct(need => need.last_usage().part)
-  claim every at, need in result {
-    every earlier in 0..at { result[earlier].last_usage().line <= need.last_usage().line }
-  }
+  claim are_by_last_line(result)
 
   needs = side_by_side(before, after, usage => usage.part).filter_map(find_need)
   needs.sorted_by(need => need.last_usage().line)
@@ -131,7 +141,7 @@ fn find_difference(
 
 fn first_disagreement(list: PartsList, after: [Usage], need: Need) -> Disagreement? {
   spec part = need.last_usage().part
-  proved require is_unit(list, after), identical(need.usages, of_part(after, part))
+  proved require is_unit(list, after), has_all_lines(need, after)
   claim if result is some(found) {
     any usage in after {
       usage.line == found.line and usage.part == part and is_unlike_first(list, after, usage)
@@ -170,9 +180,7 @@ spec fn is_at_fault(list: PartsList, after: [Usage], needs: [Need], usage: Usage
 
 fn refuse_disagreements(list: PartsList, after: [Usage], needs: [Need]) {
   proved require is_unit(list, after)
-  proved require every need in needs {
-    identical(need.usages, of_part(after, need.last_usage().part))
-  }
+  proved require every need in needs { has_all_lines(need, after) }
 
   claim if succeeds {
     every usage in after { not is_at_fault(list, after, needs, usage) }
@@ -209,8 +217,54 @@ fn refuse_disagreements(list: PartsList, after: [Usage], needs: [Need]) {
   if earliest is some(found) { fail found }
 }
 
+// How much of a part comes inside what one entry buys.
+pub spec fn brought(list: PartsList, after: [Usage], entry: Entry, part: Str) -> Fraction {
+  claim result.top >= 0
+  claim if entry.usage.quantity.value().top > 0 { result.bottom > 0 }
+
+  if entry.action is not :buy { return Fraction { top: 0, bottom: 1 } }
+  product(entry.quantity.value(), content(list, after, entry.usage, part))
+}
+
+// How much of a part comes inside all that's bought.
+pub spec fn arrives(list: PartsList, after: [Usage], entries: [Entry], part: Str) -> Fraction {
+  claim if every entry in entries { entry.usage.quantity.value().top > 0 } {
+    result.top >= 0 and result.bottom > 0
+  }
+
+  last = entries.last() else return Fraction { top: 0, bottom: 1 }
+  sum(arrives(list, after, entries[..entries.size - 1], part), brought(list, after, last, part))
+}
+
+// Whether the entry's quantity and action follow from its net and what's inside.
+pub spec fn is_decided(list: PartsList, after: [Usage], entry: Entry) -> Bool {
+  is_unmarked = list.lines.get(entry.usage.line)?.is_whole == false
+  is_built = is_unmarked and beneath(list, after, entry.usage).size > 0
+  agree(entry.quantity.value(), excess(entry.net.value(), entry.inside.value()))
+    and (entry.action is :included) == (entry.quantity.value().top == 0)
+    and (entry.action is :build) == (entry.quantity.value().top > 0 and is_built)
+}
+
+// Whether each part with a positive net has one entry, with the right amounts, and no other has.
+pub spec fn is_order(list: PartsList, before: [Usage], after: [Usage], entries: [Entry]) -> Bool {
+  entries.all_distinct(entry => entry.usage.part)
+    and every usage in after {
+      exact_net(before, after, usage.part).top == 0
+        or any entry in entries { entry.usage.part == usage.part }
+    }
+    and every entry in entries {
+      after.has(entry.usage)
+        and entry.net.value().top > 0
+        and agree(entry.net.value(), exact_net(before, after, entry.usage.part))
+        and agree(entry.inside.value(), arrives(list, after, entries, entry.usage.part))
+        and is_decided(list, after, entry)
+    }
+}
+
 fn decide(list: PartsList, after: [Usage], need: Need, take inside: Quantity) -> Entry {
   proved require is_unit(list, after), after.has(need.last_usage())
+  claim result.usage == need.last_usage() and result.net == need.net and result.inside == old inside
+  claim is_decided(list, after, result)
 
   usage = need.last_usage()
   quantity = need.net.excess_over(inside)
@@ -219,9 +273,66 @@ fn decide(list: PartsList, after: [Usage], need: Need, take inside: Quantity) ->
   Entry { action, usage, quantity, net: need.net, inside }
 }
 
+fn decide_all(list: PartsList, after: [Usage], needs: [Need]) -> List<Entry> {
+  proved require is_unit(list, after), every need in needs { has_all_lines(need, after) }
+  proved require are_by_last_line(needs)
+  claim result.size == needs.size and every at, entry in result {
+    entry.usage == needs[at].last_usage()
+      and entry.net == needs[at].net
+      and is_decided(list, after, entry)
+  }
+
+  claim every entry in result {
+    agree(entry.inside.value(), arrives(list, after, result, entry.usage.part))
+  }
+
+  var entries = List<Entry>(), arriving = Amounts()
+  for at, need in needs {
+    invariant entries.size == at and every done, entry in entries {
+      entry.usage == needs[done].last_usage()
+        and entry.net == needs[done].net
+        and is_decided(list, after, entry)
+    }
+
+    invariant every part: Text {
+      agree(arriving.value(part), arrives(list, after, entries, part))
+    }
+
+    // Nothing that's bought later changes what's inside for an earlier entry.
+    invariant every entry in entries {
+      agree(entry.inside.value(), arrives(list, after, entries, entry.usage.part))
+    }
+
+    prove every done in 0..=at {
+      content(list, after, need.last_usage(), needs[done].last_usage().part).top == 0
+    } by {
+      later_lines_bring_none(list, after, needs[done], need.last_usage())
+    }
+
+    spec so_far = arriving
+    entry = decide(list, after, need, arriving.get(need.last_usage().part))
+    if entry.action is :buy {
+      arriving.add_contents(list, after, entry.usage, entry.quantity)
+    }
+
+    prove every part: Text {
+      agree(arriving.value(part), arrives(list, after, entries + [entry], part))
+    } by {
+      one_more_entry(list, after, entries, entry, part, so_far.value(part), arriving.value(part))
+    }
+
+    prove every each in entries { content(list, after, entry.usage, each.usage.part).top == 0 }
+    proof insides_stay(list, after, entries, entry)
+    entries.push(entry)
+  }
+
+  entries
+}
+
 // Returns an entry for each part that the second unit needs more of.
 pub fn plan(list: PartsList, before: [Usage], after: [Usage]) -> List<Entry> {
   proved require is_unit(list, after)
+  claim if succeeds { is_order(list, before, after, result) }
 
   // The order is refused exactly when a line disagrees, and the earliest is named.
   claim fails == any usage in after { disagrees(list, before, after, usage) }
@@ -234,16 +345,5 @@ pub fn plan(list: PartsList, before: [Usage], after: [Usage]) -> List<Entry> {
 
   needs = find_needs(before, after)
   refuse_disagreements(list, after, needs)
-
-  var entries = List<Entry>(), arriving = Amounts()
-  for need in needs {
-    entry = decide(list, after, need, arriving.get(need.last_usage().part))
-    if entry.action is :buy {
-      arriving.add_contents(list, after, entry.usage, entry.quantity)
-    }
-
-    entries.push(entry)
-  }
-
-  entries
+  decide_all(list, after, needs)
 }

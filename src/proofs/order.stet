@@ -1,0 +1,57 @@
+// Why one pass over the needs finds all that arrives, and why the amounts then meet the rules.
+part of order
+
+// Nothing of a part is beneath its own last line, or beneath any later one.
+proof fn later_lines_bring_none(list: PartsList, after: [Usage], need: Need, holder: Usage) {
+  require is_unit(list, after), has_all_lines(need, after), need.last_usage().line <= holder.line
+  claim content(list, after, holder, need.last_usage().part).top == 0
+
+  part = need.last_usage().part
+  prove is_unit(list, need.usages)
+  prove every usage in after { usage.part != part or need.usages.has(usage) }
+  prove every usage in after { usage.part != part or usage.line <= holder.line }
+  prove of_part(beneath(list, after, holder), part).size == 0
+}
+
+proof fn one_more_entry(
+  list: PartsList,
+  after: [Usage],
+  entries: [Entry],
+  entry: Entry,
+  part: Str,
+  so_far: Fraction,
+  now: Fraction,
+) {
+  require entry.usage.quantity.value().top > 0, agree(so_far, arrives(list, after, entries, part))
+  require agree(now, sum(so_far, brought(list, after, entry, part)))
+  claim agree(now, arrives(list, after, entries + [entry], part))
+
+  (earlier, more) = (arrives(list, after, entries, part), brought(list, after, entry, part))
+  fractions.sums_agree(so_far, more, earlier, more)
+  fractions.agree_through(now, sum(so_far, more), sum(earlier, more))
+}
+
+// An entry that brings none of the parts that are decided, or of its own, leaves them all right.
+proof fn insides_stay(list: PartsList, after: [Usage], entries: [Entry], entry: Entry) {
+  require entry.usage.quantity.value().top > 0
+  require every each in entries + [entry] {
+    content(list, after, entry.usage, each.usage.part).top == 0
+      and agree(each.inside.value(), arrives(list, after, entries, each.usage.part))
+  }
+
+  claim every each in entries + [entry] {
+    agree(each.inside.value(), arrives(list, after, entries + [entry], each.usage.part))
+  } by {
+    prove brought(list, after, entry, each.usage.part).top == 0
+    fractions.zero_adds_nothing(each.inside.value(), brought(list, after, entry, each.usage.part))
+    one_more_entry(
+      list,
+      after,
+      entries,
+      entry,
+      each.usage.part,
+      each.inside.value(),
+      each.inside.value(),
+    )
+  }
+}
