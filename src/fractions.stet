@@ -190,3 +190,23 @@ pub proof fn zero_adds_nothing(a: Fraction, zero: Fraction) {
   require a.bottom > 0, zero.bottom > 0, zero.top == 0
   claim agree(a, sum(a, zero))
 }
+
+// What's still missing once `had` and `more` are counted makes up just what's needed.
+pub proof fn excess_just_covers(
+  had: Fraction,
+  needed: Fraction,
+  more: Fraction,
+  missing: Fraction,
+) {
+  require had.bottom > 0, needed.bottom > 0, more.bottom > 0, more.top >= 0
+  require agree(missing, excess(excess(needed, had), more))
+  claim not is_less(sum(sum(had, more), missing), needed)
+  claim missing.top == 0 or agree(sum(sum(had, more), missing), needed)
+  claim not is_less(excess(needed, had), missing)
+}
+
+pub proof fn less_falls_short(start: Fraction, enough: Fraction, less: Fraction, needed: Fraction) {
+  require start.bottom > 0, enough.bottom > 0, less.bottom > 0
+  require agree(sum(start, enough), needed), is_less(less, enough)
+  claim is_less(sum(start, less), needed)
+}

@@ -102,6 +102,18 @@ fn find_changes(product: Export, before: Str, after: Str) -> List<Change> {
 }
 
 fn find_order(product: Export, before: Str, after: Str) -> List<Entry> {
+  // The order turns the unit that was typed first into the one that was typed second.
+  claim if succeeds {
+    Serial.parse(before) is some(one)
+      and Serial.parse(after) is some(other)
+      and order.is_order(
+        product.list,
+        build.usages(product.list, one.number),
+        build.usages(product.list, other.number),
+        result,
+      )
+  }
+
   (first, second) = rebuild_both(product, before, after)
   order.plan(product.list, first.usages, second.usages) catch disagreement {
     fail Failure.bad_list(disagreement.message(product.list))

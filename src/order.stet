@@ -4,7 +4,7 @@ part proofs/order
 import ./build { Usage, is_unit }
 import ./compare { of_part }
 import ./contents { Amounts, beneath, content, contents_of, has_contents }
-import ./fractions { Fraction, agree, excess, product, sum }
+import ./fractions { Fraction, agree, excess, is_less, product, sum }
 import ./parts_list { PartsList }
 import ./quantity { Quantity }
 import ./tally { Group, exact_total, side_by_side, total }
@@ -346,4 +346,104 @@ pub fn plan(list: PartsList, before: [Usage], after: [Usage]) -> List<Entry> {
   needs = find_needs(before, after)
   refuse_disagreements(list, after, needs)
   decide_all(list, after, needs)
+}
+
+// How much of a part the order says to buy or build.
+pub spec fn ordered(entries: [Entry], part: Str) -> Fraction {
+  at = entries.find_where(entry => entry.usage.part == part)
+    else return Fraction { top: 0, bottom: 1 }
+  entries[at].quantity.value()
+}
+
+// What a planner has of a part without ordering it: the first unit's, and what arrives inside.
+pub spec fn on_hand(
+  list: PartsList,
+  before: [Usage],
+  after: [Usage],
+  entries: [Entry],
+  part: Str,
+) -> Fraction {
+  sum(exact_total(of_part(before, part)), arrives(list, after, entries, part))
+}
+
+// A planner who follows the order has enough of every part, whether it's listed or not.
+pub proof fn nothing_is_short(
+  list: PartsList,
+  before: [Usage],
+  after: [Usage],
+  entries: [Entry],
+  part: Str,
+) {
+  require is_unit(list, after), is_order(list, before, after, entries)
+
+  spec supply = sum(on_hand(list, before, after, entries, part), ordered(entries, part))
+  claim supply.bottom > 0 and not is_less(supply, exact_total(of_part(after, part)))
+
+  (had, needed) = (exact_total(of_part(before, part)), exact_total(of_part(after, part)))
+  ordered_is_exact(list, before, after, entries, part)
+  fractions.excess_just_covers(
+    had,
+    needed,
+    arrives(list, after, entries, part),
+    ordered(entries, part),
+  )
+}
+
+// Any less of what's bought or built would leave the planner short.
+pub proof fn nothing_is_ordered_twice(
+  list: PartsList,
+  before: [Usage],
+  after: [Usage],
+  entries: [Entry],
+  part: Str,
+  less: Fraction,
+) {
+  require is_unit(list, after), is_order(list, before, after, entries)
+  require less.top >= 0, less.bottom > 0, is_less(less, ordered(entries, part))
+  claim is_less(
+    sum(on_hand(list, before, after, entries, part), less),
+    exact_total(of_part(after, part)),
+  )
+
+  (had, needed) = (exact_total(of_part(before, part)), exact_total(of_part(after, part)))
+  ordered_is_exact(list, before, after, entries, part)
+  fractions.excess_just_covers(
+    had,
+    needed,
+    arrives(list, after, entries, part),
+    ordered(entries, part),
+  )
+  fractions.less_falls_short(
+    on_hand(list, before, after, entries, part),
+    ordered(entries, part),
+    less,
+    needed,
+  )
+}
+
+// No more of a part is ordered than its net, which is nothing if it only moved.
+pub proof fn moving_orders_nothing(
+  list: PartsList,
+  before: [Usage],
+  after: [Usage],
+  entries: [Entry],
+  part: Str,
+) {
+  require is_unit(list, after), is_order(list, before, after, entries)
+
+  spec had = exact_total(of_part(before, part))
+  spec needed = exact_total(of_part(after, part))
+  claim if is_less(had, needed) {
+    not is_less(fractions.difference(needed, had), ordered(entries, part))
+  } else {
+    every entry in entries { entry.usage.part != part }
+  }
+
+  ordered_is_exact(list, before, after, entries, part)
+  fractions.excess_just_covers(
+    had,
+    needed,
+    arrives(list, after, entries, part),
+    ordered(entries, part),
+  )
 }

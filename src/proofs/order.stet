@@ -55,3 +55,30 @@ proof fn insides_stay(list: PartsList, after: [Usage], entries: [Entry], entry: 
     )
   }
 }
+
+proof fn ordered_is_exact(
+  list: PartsList,
+  before: [Usage],
+  after: [Usage],
+  entries: [Entry],
+  part: Str,
+) {
+  require is_unit(list, after), is_order(list, before, after, entries)
+
+  spec net = exact_net(before, after, part)
+  spec inside = arrives(list, after, entries, part)
+  claim inside.top >= 0 and inside.bottom > 0
+  claim agree(ordered(entries, part), excess(net, inside))
+
+  if entries.find_where(entry => entry.usage.part == part) is some(at) {
+    found = entries[at]
+    fractions.excesses_agree(found.net.value(), found.inside.value(), net, inside)
+    fractions.agree_through(
+      found.quantity.value(),
+      excess(found.net.value(), found.inside.value()),
+      excess(net, inside),
+    )
+  } else {
+    prove net.top == 0
+  }
+}
