@@ -1,13 +1,15 @@
 // Works out what to get to turn one unit into another. All of the first unit's parts are reusable.
 part proofs/order
 
+import ./agreement { Disagreement, disagrees, refuse_disagreements }
 import ./build { Usage, is_unit }
 import ./compare { of_part }
-import ./contents { Amounts, beneath, content, contents_of, has_contents }
+import ./contents { Amounts, beneath, content, has_contents }
 import ./fractions { Fraction, agree, excess, is_less, product, sum }
 import ./parts_list { PartsList }
 import ./quantity { Quantity }
-import ./tally { Group, exact_total, side_by_side, total }
+import ./shortage { Need, are_by_last_line, exact_net, find_needs, has_all_lines }
+import ./tally { exact_total }
 
 // An order is printed in this sequence.
 pub type Action = buy | build | included
@@ -18,203 +20,6 @@ pub data Entry {
   quantity: Quantity,
   net: Quantity,
   inside: Quantity,  // how much arrives within what's bought
-}
-
-pub type Difference = contents | mark
-
-// A line that differs from its part's first line. Both are positions in the list.
-pub data Disagreement { line: Size, first_line: Size, difference: Difference }
-
-pub fn Disagreement.message(self, list: PartsList) -> Text {
-  (line, first) = (list.lines[@line], list.lines[@first_line])
-  what = match @difference {
-    :contents => "different contents"
-    :mark => "different marks under 'whole'"
-  }
-
-  "line {line.number}: {line.part} has {what} here and on line {first.number}, so it can't be ordered"
-}
-
-// How much more of a part the second unit needs.
-pub spec fn exact_net(before: [Usage], after: [Usage], part: Str) -> Fraction {
-  claim result.top >= 0 and result.bottom > 0
-
-  excess(exact_total(of_part(after, part)), exact_total(of_part(before, part)))
-}
-
-// A part with a positive net, and its lines in the second unit.
-data Need { net: Quantity, usages: List<Usage> } where usages.size > 0
-
-fn Need.last_usage(self) -> read Usage { @usages[@usages.size - 1] }
-
-spec fn has_all_lines(need: Need, after: [Usage]) -> Bool {
-  identical(need.usages, of_part(after, need.last_usage().part))
-}
-
-spec fn are_by_last_line(needs: [Need]) -> Bool {
-  every at, need in needs {
-    every earlier in 0..at { needs[earlier].last_usage().line <= need.last_usage().line }
-  }
-}
-
-spec fn is_need(need: Need, before: [Usage], after: [Usage]) -> Bool {
-  part = need.last_usage().part
-  has_all_lines(need, after)
-    and agree(need.net.value(), exact_net(before, after, part))
-    and exact_net(before, after, part).top > 0
-}
-
-fn find_need(group: Group<Text>) -> Need? {
-  spec exact = excess(exact_total(group.after), exact_total(group.before))
-  claim (result is not none) == (exact.top > 0)
-  claim if result is some(need) {
-    identical(need.usages, group.after) and agree(need.net.value(), exact)
-  }
-
-  (had, needed) = (total(group.before), total(group.after))
-  net = needed.excess_over(had)
-  proof fractions.excesses_agree(
-    needed.value(),
-    had.value(),
-    exact_total(group.after),
-    exact_total(group.before),
-  )
-  proof fractions.agree_through(net.value(), excess(needed.value(), had.value()), exact)
-  if net.is_zero() { none } else { Need { net, usages: group.after } }
-}
-
-// Every line of a subassembly has a line for each part inside it, so its last line is before
-// theirs. In that order, each subassembly is decided before anything that it could bring.
-fn find_needs(before: [Usage], after: [Usage]) -> List<Need> {
-  claim every need in result { is_need(need, before, after) }
-  claim every usage in after {
-    exact_net(before, after, usage.part).top == 0
-      or any need in result { need.last_usage().part == usage.part }
-  }
-
-  claim result.all_distinct(need => need.last_usage().part)
-  claim are_by_last_line(result)
-
-  needs = side_by_side(before, after, usage => usage.part).filter_map(find_need)
-  needs.sorted_by(need => need.last_usage().line)
-}
-
-pub spec fn have_same_contents(list: PartsList, after: [Usage], one: Usage, other: Usage) -> Bool {
-  every part: Text {
-    agree(content(list, after, one, part), content(list, after, other, part))
-  }
-}
-
-pub spec fn agrees_with(list: PartsList, after: [Usage], usage: Usage, first: Usage) -> Bool {
-  have_same_contents(list, after, usage, first)
-    and (beneath(list, after, first).size == 0
-      or list.lines.get(usage.line)?.is_whole == list.lines.get(first.line)?.is_whole)
-}
-
-pub spec fn is_unlike_first(list: PartsList, after: [Usage], usage: Usage) -> Bool {
-  of_part(after, usage.part).first() is some(first) and not agrees_with(list, after, usage, first)
-}
-
-// Only the lines of a part with a positive net have to agree.
-pub spec fn disagrees(list: PartsList, before: [Usage], after: [Usage], usage: Usage) -> Bool {
-  exact_net(before, after, usage.part).top > 0 and is_unlike_first(list, after, usage)
-}
-
-fn find_difference(
-  list: PartsList,
-  after: [Usage],
-  usage: Usage,
-  first: Usage,
-  expected: Amounts,
-) -> Difference? {
-  proved require is_unit(list, after), after.has(usage), after.has(first)
-  proved require every part: Text {
-    agree(expected.value(part), content(list, after, first, part))
-  }
-
-  claim (result is none) == agrees_with(list, after, usage, first)
-
-  if not contents_of(list, after, usage).equals(expected) { return :contents }
-  marks_differ = list.lines[usage.line].is_whole != list.lines[first.line].is_whole
-  if marks_differ and has_contents(list, after, first) { :mark } else { none }
-}
-
-fn first_disagreement(list: PartsList, after: [Usage], need: Need) -> Disagreement? {
-  spec part = need.last_usage().part
-  proved require is_unit(list, after), has_all_lines(need, after)
-  claim if result is some(found) {
-    any usage in after {
-      usage.line == found.line and usage.part == part and is_unlike_first(list, after, usage)
-    }
-  }
-
-  claim every usage in after {
-    if usage.part == part and is_unlike_first(list, after, usage) {
-      result is some(found) and found.line <= usage.line
-    }
-  }
-
-  prove is_unit(list, need.usages)
-  prove every usage in after { usage.part != part or need.usages.has(usage) }
-
-  // Contents take time to add up, and a part with one line has nothing to disagree with.
-  if need.usages.size == 1 { return none }
-
-  first = need.usages[0]
-  expected = contents_of(list, after, first)
-  for at in 1..need.usages.size {
-    invariant every done in 0..at { agrees_with(list, after, need.usages[done], first) }
-
-    usage = need.usages[at]
-    if find_difference(list, after, usage, first, expected) is some(difference) {
-      return Disagreement { line: usage.line, first_line: first.line, difference }
-    }
-  }
-
-  none
-}
-
-spec fn is_at_fault(list: PartsList, after: [Usage], needs: [Need], usage: Usage) -> Bool {
-  is_unlike_first(list, after, usage) and any need in needs { need.last_usage().part == usage.part }
-}
-
-fn refuse_disagreements(list: PartsList, after: [Usage], needs: [Need]) {
-  proved require is_unit(list, after)
-  proved require every need in needs { has_all_lines(need, after) }
-
-  claim if succeeds {
-    every usage in after { not is_at_fault(list, after, needs, usage) }
-  }
-
-  claim if fails Disagreement { line, .. } {
-    (any usage in after {
-      usage.line == line and is_at_fault(list, after, needs, usage)
-    })
-      and every usage in after {
-        usage.line >= line or not is_at_fault(list, after, needs, usage)
-      }
-  }
-
-  var earliest: Disagreement? = none
-  for at, need in needs {
-    invariant if earliest is some(found) {
-      any usage in after {
-        usage.line == found.line and is_at_fault(list, after, needs, usage)
-      }
-    }
-
-    invariant every usage in after {
-      if is_at_fault(list, after, needs[..at], usage) {
-        earliest is some(found) and found.line <= usage.line
-      }
-    }
-
-    next = first_disagreement(list, after, need) else continue
-    if earliest is some(found) and found.line < next.line { continue }
-    earliest = next
-  }
-
-  if earliest is some(found) { fail found }
 }
 
 // How much of a part comes inside what one entry buys.
