@@ -107,6 +107,11 @@ fn parse_header(cells: [Text]) -> List<Text> {
   claim succeeds == layout.has_each_column_once(layout.column_names(cells))
 
   names = cells.map(heading => unicode.trim(heading).lower_ascii())
+  // A good header gets past the first test.
+  prove if layout.has_each_column_once(names) {
+    every at in 0..known_columns.size { names.count(name => name == known_columns[at]) <= 1 }
+  }
+
   if known_columns.any(known => names.count(name => name == known) > 1) {
     fail Problem.not_csv(:duplicate_column)
   }

@@ -65,6 +65,14 @@ pub fn find_needs(before: [Usage], after: [Usage]) -> List<Need> {
   claim result.all_distinct(need => need.last_usage().part)
   claim are_by_last_line(result)
 
-  needs = side_by_side(before, after, usage => usage.part).filter_map(find_need)
+  groups = side_by_side(before, after, usage => usage.part)
+  needs = groups.filter_map(find_need)
+
+  // Each need is for its own group's part, and no two groups have the same one.
+  prove every group in groups {
+    every usage in group.after { usage.part == group.key }
+  }
+
+  prove needs.all_distinct(need => need.last_usage().part)
   needs.sorted_by(need => need.last_usage().line)
 }
