@@ -120,6 +120,7 @@ pub fn refuse_disagreements(list: PartsList, after: [Usage], needs: [Need]) {
 
   var earliest: Disagreement? = none
   for at, need in needs {
+    // What's been found is at fault, and no line of the needs so far is at fault before it.
     invariant if earliest is some(found) {
       any usage in after {
         usage.line == found.line and is_at_fault(list, after, needs, usage)

@@ -110,8 +110,6 @@ pub fn usages(list: PartsList, serial: Nat) -> List<Usage> {
       usage.line < at and is_in_unit(list, usage.line, serial) and matches_its_line(list, usage)
     }
 
-    invariant is_unit(list, real)
-
     // Each earlier line that's in the unit has been counted once.
     invariant every done in 0..at {
       real.count(usage => usage.line == done) == if is_in_unit(list, done, serial) { 1 } else { 0 }

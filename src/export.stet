@@ -107,9 +107,13 @@ fn parse_header(cells: [Text]) -> List<Text> {
   claim succeeds == layout.has_each_column_once(layout.column_names(cells))
 
   names = cells.map(heading => unicode.trim(heading).lower_ascii())
-  // A good header gets past the first test.
+
+  // A good header gets past both tests.
+  prove layout.has_each_column_once(names)
+    == layout.has_each_column_once(layout.column_names(cells))
   prove if layout.has_each_column_once(names) {
-    every at in 0..known_columns.size { names.count(name => name == known_columns[at]) <= 1 }
+    (every known in known_columns { names.count(name => name == known) <= 1 })
+      and every name in required_columns { names.has(name) }
   }
 
   if known_columns.any(known => names.count(name => name == known) > 1) {

@@ -52,11 +52,6 @@ pub proof fn sums_agree(a: Fraction, b: Fraction, like_a: Fraction, like_b: Frac
   claim agree(sum(a, b), sum(like_a, like_b))
 }
 
-pub proof fn products_agree(a: Fraction, b: Fraction, like_a: Fraction, like_b: Fraction) {
-  require agree(a, like_a), agree(b, like_b)
-  claim agree(product(a, b), product(like_a, like_b))
-}
-
 pub proof fn excesses_agree(a: Fraction, b: Fraction, like_a: Fraction, like_b: Fraction) {
   require agree(a, like_a), agree(b, like_b)
   claim agree(excess(a, b), excess(like_a, like_b))
@@ -160,11 +155,6 @@ pub proof fn shares_add_up(
   require agree(with_a, sum(start, product(a, share))), agree(of_b, product(b, share))
   require agree(with_both, sum(with_a, of_b))
   claim agree(with_both, sum(start, product(sum(a, b), share)))
-
-  exact = sum(sum(start, product(a, share)), product(b, share))
-  sums_agree(with_a, of_b, sum(start, product(a, share)), product(b, share))
-  agree_through(with_both, sum(with_a, of_b), exact)
-  agree_through(with_both, exact, sum(start, product(sum(a, b), share)))
 }
 
 // If `holders` have `total` between them, then `count` of them have count / holders of it.
@@ -179,16 +169,6 @@ pub proof fn share_is_for_count(
   require start.bottom > 0, total.bottom > 0, count.bottom > 0, holders.bottom > 0, holders.top > 0
   require agree(share, quotient(count, holders)), agree(end, sum(start, product(total, share)))
   claim agree(end, sum(start, product(count, quotient(total, holders))))
-
-  exact = product(count, quotient(total, holders))
-  products_agree(total, share, total, quotient(count, holders))
-  sums_agree(start, product(total, share), start, exact)
-  agree_through(end, sum(start, product(total, share)), sum(start, exact))
-}
-
-pub proof fn zero_adds_nothing(a: Fraction, zero: Fraction) {
-  require a.bottom > 0, zero.bottom > 0, zero.top == 0
-  claim agree(a, sum(a, zero))
 }
 
 // What's still missing once `had` and `more` are counted makes up just what's needed.

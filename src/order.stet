@@ -126,7 +126,6 @@ fn decide_all(list: PartsList, after: [Usage], needs: [Need]) -> List<Entry> {
       one_more_entry(list, after, entries, entry, part, so_far.value(part), arriving.value(part))
     }
 
-    prove every each in entries { content(list, after, entry.usage, each.usage.part).top == 0 }
     proof insides_stay(list, after, entries, entry)
     entries.push(entry)
   }

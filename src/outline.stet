@@ -62,6 +62,7 @@ pub fn find_ends(levels: [Int]) -> List<Size> {
 
   var ends: List<Size> = List.filled(levels.size, 0)
   for line in reverse 0..levels.size {
+    // Every later line has its end, so each branch beneath this one does.
     invariant ends.size == levels.size
       and every done in line..levels.size { is_end(levels, done, ends[done]) }
 

@@ -49,7 +49,6 @@ fn find_need(group: Group<Text>) -> Need? {
     exact_total(group.after),
     exact_total(group.before),
   )
-  proof fractions.agree_through(net.value(), excess(needed.value(), had.value()), exact)
   if net.is_zero() { none } else { Need { net, usages: group.after } }
 }
 

@@ -8,8 +8,6 @@ proof fn later_lines_bring_none(list: PartsList, after: [Usage], need: Need, hol
 
   part = need.last_usage().part
   prove is_unit(list, need.usages)
-  prove every usage in after { usage.part != part or need.usages.has(usage) }
-  prove every usage in after { usage.part != part or usage.line <= holder.line }
   prove of_part(beneath(list, after, holder), part).size == 0
 }
 
@@ -28,7 +26,6 @@ proof fn one_more_entry(
 
   (earlier, more) = (arrives(list, after, entries, part), brought(list, after, entry, part))
   fractions.sums_agree(so_far, more, earlier, more)
-  fractions.agree_through(now, sum(so_far, more), sum(earlier, more))
 }
 
 // An entry that brings none of the parts that are decided, or of its own, leaves them all right.
@@ -42,8 +39,6 @@ proof fn insides_stay(list: PartsList, after: [Usage], entries: [Entry], entry: 
   claim every each in entries + [entry] {
     agree(each.inside.value(), arrives(list, after, entries + [entry], each.usage.part))
   } by {
-    prove brought(list, after, entry, each.usage.part).top == 0
-    fractions.zero_adds_nothing(each.inside.value(), brought(list, after, entry, each.usage.part))
     one_more_entry(
       list,
       after,
@@ -78,7 +73,5 @@ proof fn ordered_is_exact(
       excess(found.net.value(), found.inside.value()),
       excess(net, inside),
     )
-  } else {
-    prove net.top == 0
   }
 }
