@@ -1,6 +1,6 @@
 # partsdiff
 
-Shows how two builds of one instrument differ. Given a level-numbered parts list and two serial numbers, it rebuilds each unit, dissolves the groupings that exist only on paper, multiplies quantities down the levels, and lists the parts that were added, removed, changed in number or moved.
+Shows how two builds of one instrument differ. Given a level-numbered parts list and two serial numbers, it rebuilds each unit, dissolves the groupings that exist only on paper, multiplies quantities down the levels, and lists the parts that were added, removed, changed in number or moved. It can also print an order for what's needed.
 
     stet build -o tmp/partsdiff
     tmp/partsdiff samples/gastroscope.csv GX-1042 GX-2310
@@ -78,19 +78,21 @@ A serial number is digits, after a prefix such as `GX-` if the product has one. 
 - **Part numbers that differ visibly are different parts,** even by a dash for a hyphen, a doubled space, case or alphabet, such as a Cyrillic А for an A. One is shown as added, and the other as removed.
 - **A file that's cut off after a row can't be detected.** The rows that are there are compared.
 - **A serial number that was never built can't be detected.** It's compared like any other, if the list has parts for it.
+- **An order is slow if a needed subassembly is both repeated and thousands of levels deep,** since each copy's contents are added up at every level. 200,000 lines of copies took half a second at 10 levels, and 3 seconds at 100. Two copies of 5,000 levels took 4 seconds.
+- **`--csv` doesn't guard against formulas.** A spreadsheet may run a part number or a description that starts with `=`, so import those columns as text.
 
 ## What's proved, and what's tested
 The proofs cover every run that doesn't panic. They rely on Stet's libraries for big numbers, CSV and trimming spaces.
 
 Proved of reading:
-- If a list is accepted, all of it is valid CSV, and every row after the header that isn't blank becomes one line, in order. The line has that row's level, part, quantity, range and phantom mark. That a correct list is accepted is only tested.
+- If a list is accepted, all of it is valid CSV, and every row after the header that isn't blank becomes one line, in order. The line has that row's level, part, quantity, range, and phantom and whole marks, which aren't both yes. That a correct list is accepted is only tested.
 - No cell of an accepted list, even in the header or an ignored column, has both a line break and as many commas as separate the header's cells. That this stops any two stray quotes from hiding a row is only tested.
-- Apart from that rule, a header passes its check exactly when each of the eight columns is there once, or just `description` is left out. Other names make no difference, even if they repeat.
+- Apart from that rule, a header passes its check exactly when each of the nine columns is there once, except that `description` and `whole` may be left out. Other names make no difference, even if they repeat.
 - An accepted list is for exactly one instrument. Only its first line can be at level 0, and that line's quantity equals 1, or is a blank that's read as 1. No other blank quantity is accepted.
 - A whole number, decimal, fraction or mixed number is read as exactly that quantity, however long it is. No other text is read as a quantity.
 - A serial number is read as a prefix and the value of all its final digits. The units that are compared are those of the two serial numbers, whose prefixes are the same.
 - Two serial numbers with the right prefix are compared exactly when both units have a part, not counting the instrument itself.
-- No report is printed if the list or a serial number was refused.
+- No comparison or order is printed if the list, a serial number or the order was refused.
 
 Proved of comparing:
 - A line belongs under the nearest earlier line with a lower level.
@@ -102,9 +104,17 @@ Proved of comparing:
 - If you have the first unit's parts, buy what's extra and set aside the surplus, you have exactly what the second needs. No part is both bought and set aside.
 - MOVED is the smaller of all that left a part's places and all that arrived in them. It's never more than either unit has.
 
+Proved of ordering:
+- The order is from the unit whose serial number was typed first to the other. Each part with a positive NET is in it once, and no other part is. Its NET, INSIDE, QUANTITY and ACTION are exactly as described above.
+- The first unit's parts, with what's bought, what arrives inside it and what's built, cover all that the second unit needs.
+- Any one QUANTITY that was smaller would leave you short of that part.
+- No QUANTITY exceeds its part's NET, and a part whose total doesn't grow isn't listed.
+- Once two units are accepted, their order is refused exactly when a line of a part with a positive NET disagrees with that part's first, and the earliest such line is the one that's chosen. Its number in the file, and the rest of the message, are only tested.
+
 Proved of writing:
 - A quantity is written without rounding, and reads back as the same amount.
 - The BEFORE, AFTER and MOVED cells of a row hold those exact amounts, and NET is AFTER minus BEFORE, with its sign. Putting the rows into the printed table is only tested.
+- The ACTION, PART, QUANTITY, NET and INSIDE cells of an order's row hold exactly what was worked out. Sorting the rows, counting them and writing them as a table or CSV are only tested.
 
 Checked on every call: reducing a fraction leaves no remainder.
 
@@ -114,6 +124,6 @@ Only tested:
 - That a fraction is in lowest terms, and that a decimal is written whenever one is exact.
 - Passing the arguments in, and printing every row in order, with its word under CHANGE, its place, unit and description, and the counts below.
 
-The whole command is compared with a plain model on generated lists. They have level 0 lines, prefixes, units, descriptions, invisible characters, ignored columns, blank rows, mistakes, and serial numbers that are refused. It's also run on lists of 200,000 lines and of 100,000 levels.
+The whole command is compared with a plain model on generated lists. They have level 0 lines, prefixes, units, descriptions, invisible characters, ignored columns, blank rows, mistakes, and serial numbers that are refused. Orders have a model of their own, whose lists have repeated and nested subassemblies, and lines that disagree. Comparisons and orders are also run on lists of 200,000 lines and of 100,000 levels.
 
 The list is held in memory. A million lines took about 6 seconds and 1.3 GB.
