@@ -16,7 +16,13 @@ pub data Change {
   part: Text,
   before: Quantity,
   after: Quantity,
+  extra: Quantity,      // how much more the second build needs
   shifts: List<Shift>,  // only the places that differ
+}
+
+// Whether all that the total gains is extra, as it is when whole units are compared.
+pub spec fn is_gain_all_extra(change: Change) -> Bool {
+  is_equal(change.extra.value(), excess(change.after.value(), change.before.value()))
 }
 
 pub fn Change.kind(self) -> Kind {
@@ -28,13 +34,6 @@ pub fn Change.kind(self) -> Kind {
 
   if @before.equals(@after) { return :moved }
   if @before.is_zero() { :added } else if @after.is_zero() { :removed } else { :changed_in_number }
-}
-
-// How much more of the part the second build needs.
-pub fn Change.extra(self) -> Quantity {
-  claim is_equal(result.value(), excess(@after.value(), @before.value()))
-
-  @after.excess_over(@before)
 }
 
 // How much less of the part the second build needs.
@@ -82,16 +81,15 @@ fn add_up_arrivals(shifts: [Shift]) -> Quantity {
 
 // How much left one place and turned up in another.
 pub fn Change.moved(self) -> Quantity {
-  spec exact_extra = excess(@after.value(), @before.value())
-  claim is_equal(result.value(), excess(total_arrived(@shifts), exact_extra))
+  claim is_equal(result.value(), excess(total_arrived(@shifts), @extra.value()))
 
-  (arrived, extra) = (add_up_arrivals(@shifts), @extra())
-  moved = arrived.excess_over(extra)
+  arrived = add_up_arrivals(@shifts)
+  moved = arrived.excess_over(@extra)
   proof fractions.excesses_agree(
     arrived.value(),
-    extra.value(),
+    @extra.value(),
     total_arrived(@shifts),
-    exact_extra,
+    @extra.value(),
   )
   moved
 }
@@ -166,14 +164,17 @@ fn compare_part(group: Group<Text>) -> Change? {
   claim if result is some(change) {
     change.part == group.key
       and has_totals(change, group.before, group.after)
+      and is_gain_all_extra(change)
       and every shift in change.shifts { is_real_shift(shift, group.before, group.after) }
       and lists_each_place_once(change.shifts, group.before, group.after)
   }
 
+  (before, after) = (total(group.before), total(group.after))
   change = Change {
     part: group.key,
-    before: total(group.before),
-    after: total(group.after),
+    before,
+    after,
+    extra: after.excess_over(before),
     shifts: find_shifts(group.before, group.after),
   }
 
@@ -186,6 +187,7 @@ pub fn compare(before: [Usage], after: [Usage]) -> List<Change> {
   claim every change in result {
     differ(of_part(before, change.part), of_part(after, change.part))
       and has_totals(change, of_part(before, change.part), of_part(after, change.part))
+      and is_gain_all_extra(change)
   }
 
   claim every usage in before + after {
@@ -219,11 +221,8 @@ pub fn compare(before: [Usage], after: [Usage]) -> List<Change> {
 // Wherever a part sits in each build, it's only extra if the second needs more of it in all, and
 // it's only added if the first has none.
 pub proof fn moving_buys_nothing(before: [Usage], after: [Usage], change: Change) {
-  require has_totals(change, before, after)
-  claim if change.extra() returns extra {
-    (extra.value().top > 0) == is_less(exact_total(before), exact_total(after))
-  }
-
+  require has_totals(change, before, after), is_gain_all_extra(change)
+  claim (change.extra.value().top > 0) == is_less(exact_total(before), exact_total(after))
   claim (change.kind() is :moved) == is_equal(exact_total(before), exact_total(after))
   claim if any usage in before { usage.quantity.value().top > 0 } { change.kind() is not :added }
 }
@@ -231,17 +230,18 @@ pub proof fn moving_buys_nothing(before: [Usage], after: [Usage], change: Change
 // A planner who has the first build's parts, buys what's extra and sets aside the surplus has
 // exactly what the second build needs. No part is both bought and set aside.
 pub proof fn net_is_exact(before: [Usage], after: [Usage], change: Change) {
-  require has_totals(change, before, after)
+  require has_totals(change, before, after), is_gain_all_extra(change)
 
   spec had = exact_total(before)
   spec needed = exact_total(after)
-  claim if change.extra() returns extra and change.surplus() returns surplus {
+  spec extra = change.extra
+  claim if change.surplus() returns surplus {
     is_equal(sum(had, extra.value()), sum(needed, surplus.value()))
       and (extra.value().top == 0 or surplus.value().top == 0)
   }
 
   // Each amount is the excess of one exact total over the other, and those two even out.
-  if change.extra() returns extra and change.surplus() returns surplus {
+  if change.surplus() returns surplus {
     (first, second) = (change.before.value(), change.after.value())
     fractions.excesses_agree(second, first, needed, had)
     fractions.excesses_agree(first, second, had, needed)

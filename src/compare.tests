@@ -5,7 +5,7 @@ fn usage(amount: Str, part: Str, place: Str) -> Usage {
 fn summary(before: [Usage], after: [Usage]) -> Text {
   compare(before, after)
     .map(
-      change => "{change.part} {change.kind()} +{change.extra()} -{change.surplus()} ~{change.moved()}"
+      change => "{change.part} {change.kind()} +{change.extra} -{change.surplus()} ~{change.moved()}"
     )
     .join(", ")
 }

@@ -31,9 +31,9 @@ spec fn is_net(text: [u8], change: Change) -> Bool {
 }
 
 fn net_change(change: Change) -> Text {
-  claim is_net(result, change)
+  claim if compare.is_gain_all_extra(change) { is_net(result, change) }
 
-  extra = change.extra()
+  extra = change.extra
   surplus = change.surplus()
   if not extra.is_zero() { "+{extra}" } else if not surplus.is_zero() { "-{surplus}" } else { "0" }
 }
@@ -48,7 +48,7 @@ fn part_row(change: Change, details: PartDetails) -> List<Text> {
     and part == change.part
     and means(before, change.before.value())
     and means(after, change.after.value())
-    and is_net(net, change)
+    and if compare.is_gain_all_extra(change) { is_net(net, change) }
   claim result is [_, _, _, _, _, cell, _, _]
     and if change.moved() returns amount {
       if amount.value().top == 0 { cell == "" } else { means(cell, amount.value()) }

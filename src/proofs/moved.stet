@@ -140,6 +140,7 @@ proof fn stayed_splits(
 proof fn moved_is_exact(before: [Usage], after: [Usage], change: Change) {
   require has_totals(change, before, after), lists_each_place_once(change.shifts, before, after)
   require every shift in change.shifts { is_real_shift(shift, before, after) }
+  require is_gain_all_extra(change)
   claim if change.moved() returns moved { is_amount_moved(moved.value(), change) }
 
   (had, has) = (change.before.value(), change.after.value())
