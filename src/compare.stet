@@ -28,12 +28,22 @@ pub spec fn is_gain_all_extra(change: Change) -> Bool {
 pub fn Change.kind(self) -> Kind {
   spec before = @before.value()
   spec after = @after.value()
-  claim (result is :moved) == is_equal(before, after)
-  claim (result is :added) == (before.top == 0 and after.top > 0)
-  claim (result is :removed) == (before.top > 0 and after.top == 0)
+  spec extra = @extra.value()
+  claim (result is :moved) == (extra.top == 0 and not is_less(after, before))
+  claim (result is :added) == (extra.top > 0 and is_equal(extra, after))
+  claim (result is :removed) == (extra.top == 0 and before.top > 0 and after.top == 0)
+  claim if is_gain_all_extra(self) {
+    (result is :moved) == is_equal(before, after)
+      and (result is :added) == (before.top == 0 and after.top > 0)
+      and (result is :removed) == (before.top > 0 and after.top == 0)
+  }
 
-  if @before.equals(@after) { return :moved }
-  if @before.is_zero() { :added } else if @after.is_zero() { :removed } else { :changed_in_number }
+  if not @extra.is_zero() {
+    return if @extra.equals(@after) { :added } else { :changed_in_number }
+  }
+
+  if not @before.exceeds(@after) { return :moved }
+  if @after.is_zero() { :removed } else { :changed_in_number }
 }
 
 // How much less of the part the second build needs.

@@ -53,6 +53,12 @@ pub fn Quantity.equals(self, other: Quantity) -> Bool {
   @numerator.mul(other.denominator).compare(other.numerator.mul(@denominator)) == 0
 }
 
+pub fn Quantity.exceeds(self, other: Quantity) -> Bool {
+  claim result == is_less(other.value(), @value())
+
+  @numerator.mul(other.denominator).compare(other.numerator.mul(@denominator)) > 0
+}
+
 pub fn Quantity.plus(self, other: Quantity) -> Quantity {
   claim is_equal(result.value(), sum(@value(), other.value()))
 

@@ -1,6 +1,8 @@
 // Narrows a comparison to what's beneath one subassembly, in all of its copies and at any depth.
 import ./build { Usage, is_beneath }
+import ./compare { Change }
 import ./parts_list { PartsList }
+import ./tally { total }
 
 // Whether any real line above this one has the holder's part number.
 pub spec fn is_under(list: PartsList, line: Int, holder: Str) -> Bool {
@@ -34,4 +36,30 @@ fn usages_under(list: PartsList, unit: [Usage], holder: Str) -> List<Usage> {
 
   marks = mark_lines(list, holder)
   unit.filter(usage => marks[usage.line])
+}
+
+// What a subassembly gains may have moved in from elsewhere, and then it's nothing to buy. So no
+// more of a part is extra than the whole unit gains. These usages are the part's, in whole units.
+fn without_buying_moves(take change: Change, before: [Usage], after: [Usage]) -> Change {
+  gain = total(after).excess_over(total(before))
+  if change.extra.exceeds(gain) { change.extra = gain }
+  change
+}
+
+// Returns the parts that differ under the holder, in the order of their part numbers.
+pub fn compare_under(
+  list: PartsList,
+  before: [Usage],
+  after: [Usage],
+  holder: Str,
+) -> List<Change> {
+  had = before.group_by(usage => usage.part)
+  needed = after.group_by(usage => usage.part)
+  compare.compare(usages_under(list, before, holder), usages_under(list, after, holder)).map(
+    change => without_buying_moves(
+      change,
+      had.get(change.part) else [],
+      needed.get(change.part) else [],
+    )
+  )
 }

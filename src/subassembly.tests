@@ -31,3 +31,46 @@ test "a copy inside another is beneath it, and what both hold counts once" {
   expect in_arm(["1,ARM,1,,,,", "2,ARM,2,,,,", "3,PIN,3,,,,", "2,CAP,1,,,,"])
     == "2 ARM, 6 PIN, 1 CAP"
 }
+
+// Describes what differs under ARM, from serial number 1 to 2.
+fn summary(rows: [Str]) -> Text {
+  list = list_of(rows)
+  (before, after) = (build.usages(list, Nat.from_u64(1)), build.usages(list, Nat.from_u64(2)))
+  compare_under(list, before, after, "ARM")
+    .map(
+      change => "{change.part} {change.kind()} +{change.extra} -{change.surplus()} ~{change.moved()}"
+    )
+    .join(", ")
+}
+
+test "what differs elsewhere isn't listed, and nor is the subassembly itself" {
+  expect summary(["1,ARM,1,,,1,", "2,PIN,2,,,,", "1,ARM,2,,2,,", "2,PIN,1,,,,", "1,PIN,1,,2,,"])
+    == ""
+}
+
+test "only the part of a gain that didn't move in from elsewhere is extra" {
+  (outside_before, outside_after, expected) = each(
+    ("4", "4", "added +5 -0 ~0"),
+    ("4", "9", "added +5 -0 ~0"),
+    ("4", "2", "changed_in_number +3 -0 ~2"),
+    ("1/3", "0", "changed_in_number +14/3 -0 ~1/3"),
+    ("5", "0", "moved +0 -0 ~5"),
+    ("9", "1", "moved +0 -0 ~5"),
+  )
+  outside = ["1,PIN,{outside_before},,,1,", "1,PIN,{outside_after},,2,,"].join("\n")
+  expect summary(["1,ARM,1,,,,", "2,PIN,5,,2,,", outside]) == "PIN {expected}"
+}
+
+test "a part that moves in adds to what moved within the subassembly" {
+  rows = ["1,PIN,3,,,1,", "1,ARM,1,,,,", "2,PIN,1,,,1,", "2,CAP,1,,,,", "3,PIN,4,,2,,"]
+  expect summary(rows) == "PIN moved +0 -0 ~4"
+}
+
+test "nothing inside a subassembly that moves in is extra" {
+  rows = ["1,CAP,1,,,1,", "2,PIN,4,,,,", "1,ARM,1,,,,", "2,CAP,1,,2,,", "3,PIN,4,,,,"]
+  expect summary(rows) == "CAP moved +0 -0 ~1, PIN moved +0 -0 ~4"
+}
+
+test "a part that moves out is removed from the subassembly" {
+  expect summary(["1,ARM,1,,,,", "2,PIN,2,,,1,", "1,PIN,2,,2,,"]) == "PIN removed +0 -2 ~0"
+}
