@@ -1,4 +1,4 @@
-// partsdiff [--order [--csv]] FILE BEFORE AFTER
+// partsdiff [--under PART | --order [--csv]] FILE BEFORE AFTER
 //
 // Reads a parts list, and prints how the units with two serial numbers differ, or what to get to
 // turn the first into the second.
@@ -13,6 +13,8 @@ import ./order { Entry }
 import ./order_report
 import ./report
 import ./serial { Serial }
+import ./subassembly
+import ./visible
 
 // Shows how two builds of one instrument differ. FILE is its parts list as CSV, or - for standard
 // input. BEFORE and AFTER are the serial numbers of the two units.
@@ -20,14 +22,24 @@ data Options {
   file: cli.FileOrDash,
   before: Text,
   after: Text,
-  order: Bool,  // print what to buy and build to turn the first unit into the second
-  csv: Bool,    // write that order as CSV
-} where order or not csv, "--csv needs --order"
+  under: Text?,  // compare only what's beneath this subassembly
+  order: Bool,   // print what to buy and build to turn the first unit into the second
+  csv: Bool,     // write that order as CSV
+}
+  where order or not csv, "--csv needs --order",
+    under is none or not order, "--under can't be used with --order"
 
-Options is cli.Cli { file as "FILE", before as "BEFORE", after as "AFTER" }
+Options is cli.Cli {
+  file as "FILE", before as "BEFORE", after as "AFTER", under as "--under PART"
+}
 
 // The ways that a run can fail. Each one holds the message for the user.
-type Failure = bad_list(Text) | bad_serial(Text) | read_failed(Text) | write_failed(Text)
+type Failure =
+  | bad_list(Text)
+  | bad_serial(Text)
+  | bad_part(Text)
+  | read_failed(Text)
+  | write_failed(Text)
 
 fn read_export(file: cli.FileOrDash) -> Export {
   claim if succeeds {
@@ -101,6 +113,16 @@ fn find_changes(product: Export, before: Str, after: Str) -> List<Change> {
   compare.compare(first.usages, second.usages)
 }
 
+fn find_changes_under(product: Export, before: Str, after: Str, holder: Str) -> List<Change> {
+  (first, second) = rebuild_both(product, before, after)
+  if not first.usages.any(usage => usage.part == holder)
+      and not second.usages.any(usage => usage.part == holder) {
+    fail Failure.bad_part("neither unit has '{holder}' as a real part")
+  }
+
+  subassembly.compare_under(product.list, first.usages, second.usages, holder)
+}
+
 fn find_order(product: Export, before: Str, after: Str) -> List<Entry> {
   // The order turns the unit that was typed first into the one that was typed second.
   claim if succeeds {
@@ -121,10 +143,16 @@ fn find_order(product: Export, before: Str, after: Str) -> List<Entry> {
 }
 
 fn run(options: Options) {
-  // Nothing is printed unless the whole list and both serial numbers were accepted.
+  // Nothing is printed unless the whole list, both serial numbers and any PART were accepted.
   claim before io.with_stdout(_) {
     read_export returned _
-      and if options.order { find_order returned _ } else { find_changes returned _ }
+      and if options.order {
+        find_order returned _
+      } else if options.under is not none {
+        find_changes_under returned _
+      } else {
+        find_changes returned _
+      }
   }
 
   claim never uses Stdout except [io.with_stdout]
@@ -137,6 +165,10 @@ fn run(options: Options) {
     } else {
       order_report.render(entries, product.catalog)
     }
+  } else if options.under is some(typed) {
+    holder = visible.form(typed)
+    changes = find_changes_under(product, options.before, options.after, holder)
+    report.render(changes, product.catalog, under: holder)
   } else {
     report.render(find_changes(product, options.before, options.after), product.catalog)
   }
@@ -156,7 +188,7 @@ fn main() -> u8 {
   run(options) catch failure {
     return match failure {
       :bad_list(message) => report_error(1, message)
-      :bad_serial(message) | :read_failed(message) => report_error(2, message)
+      :bad_serial(message) | :bad_part(message) | :read_failed(message) => report_error(2, message)
       :write_failed(message) => report_error(3, message)
     }
   }

@@ -76,8 +76,11 @@ fn place_row(shift: Shift) -> List<Text> {
   ["", place, "{shift.before}", "{shift.after}"]
 }
 
-pub fn render(changes: [Change], catalog: Map<Text, PartDetails>) -> Text {
-  if changes.is_empty() { return "The two builds are the same.\n" }
+pub fn render(changes: [Change], catalog: Map<Text, PartDetails>, under: Str? = none) -> Text {
+  if changes.is_empty() {
+    scope = if under is some(holder) { " under {holder}" } else { "" }
+    return "The two builds are the same{scope}.\n"
+  }
 
   var rows: List<List<Text>> = [headings], counts = List<Text>()
   for kind in Kind.all {

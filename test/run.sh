@@ -23,6 +23,9 @@ samples=$(dirname "$0")/../samples
 expect_exit 0 "$PROGRAM" "$samples/gastroscope.csv" GX-1042 GX-2310
 diff "$samples/gastroscope.out" out
 
+expect_exit 0 "$PROGRAM" --under TIP-30 "$samples/gastroscope.csv" GX-1042 GX-2310
+diff "$samples/distal-tip.out" out
+
 expect_exit 0 "$PROGRAM" --order "$samples/colonoscope.csv" CF1500 CF2100
 diff "$samples/colonoscope.out" out
 
