@@ -1,6 +1,6 @@
 // These tests run the real main on a simulated machine.
 import server/scenarios { CommandResult, run_command, start_command, write_file }
-import ./model { Mistake, SerialNumber, Sheet, Typed }
+import ./model { Disguise, Mistake, Part, SerialNumber, Sheet, Typed }
 import ./order_model { Design }
 
 const sample: Str = embed "../samples/gastroscope.csv"
@@ -464,6 +464,30 @@ test "the report matches a plain model" (drawn: Sheet, first: SerialNumber, seco
   })
 }
 
+fn check_under(sheet: Sheet, part: Part, typed: Str, first: Int, second: Int) {
+  prefix = sheet.prefix.letters
+  ran = run_command("--under '{typed}' - {prefix}{first} {prefix}{second}", input: sheet.as_csv())
+  if sheet.has_real_part(first, part) or sheet.has_real_part(second, part) {
+    expect ran.exit_code == 0 and ran.stderr == ""
+    expect without_padding(ran.stdout) == sheet.expected_lines(first, second, under: part)
+  } else {
+    expect ran == refused_as_absent(part.number)
+  }
+}
+
+test "the report on each subassembly matches a plain model" (drawn: [Sheet; 10], disguise: Disguise)
+    with scenarios {
+  with_tool(() => {
+    for sheet in drawn {
+      for part in Part.all {
+        for (first, second) in [(9, 10), (11, 9)] {
+          check_under(sheet.for_every_serial(), part, disguise.apply(part.number), first, second)
+        }
+      }
+    }
+  })
+}
+
 test "serial numbers are refused just when the model refuses them" (
   sheet: Sheet,
   first: Typed,
@@ -475,6 +499,7 @@ test "serial numbers are refused just when the model refuses them" (
     if sheet.expected_refusal(first, second) is some(message) {
       expect ran == refused(2, message)
       expect run_command("--order {arguments}", input: sheet.as_csv()) == ran
+      expect run_command("--under SLIP {arguments}", input: sheet.as_csv()) == ran
     } else {
       expect ran.exit_code == 0 and ran.stderr == ""
       expect without_padding(ran.stdout) == sheet.expected_lines(first.number, second.number)
@@ -493,7 +518,7 @@ test "the first mistake in any list is reported, and nothing is compared" (
     for first in Mistake.all {
       if first is :unclear_whole and not sheet.has_whole_column { continue }
       spoiled = sheet.spoiled(position, first, second)
-      for options in ["", "--order "] {
+      for options in ["", "--order ", "--under SLIP "] {
         expect run_command("{options}- {prefix}9 {prefix}11", input: spoiled.csv)
           == refused(1, spoiled.refusal)
       }

@@ -87,7 +87,7 @@ pub type IgnoredColumns = List<(u8, Ignored)> where it.size <= 5
 // Ways to write a cell that a reader can't tell from the plain one.
 pub type Disguise = plain | marked | soft_hyphens | unbroken | tabs | split_accents
 
-fn Disguise.apply(self, text: Str) -> Text {
+pub fn Disguise.apply(self, text: Str) -> Text {
   match self {
     :plain => text
     :marked => "\u{feff}\u{200e} {text} \u{200b}\u{7f}"
@@ -186,7 +186,7 @@ fn Sheet.csv_lines(self, rows: [Row]) -> Text {
 
 pub fn Sheet.as_csv(self) -> Text { @csv_line(columns) + @csv_lines(@rows()) }
 
-data Piece { level: Int, part: Part, place: Text, count: Int }
+data Piece { level: Int, part: Part, place: Text, count: Int, real_above: List<Part> }
 
 // Each row is worked out alone, by searching backward for the rows above it.
 fn pieces(rows: [Row], serial: Int) -> List<Piece> {
@@ -203,7 +203,8 @@ fn pieces(rows: [Row], serial: Int) -> List<Piece> {
     if not chain.all(link => link.item.span.first <= serial <= link.item.span.last) { continue }
     holder = chain[1..].first_where(link => not link.item.on_paper)
     place = if holder is some(link) { "in {link.item.part.number}" } else { "at the top" }
-    found.push(Piece { level: row.level, part: row.item.part, place, count })
+    real_above = chain[1..].filter(link => not link.item.on_paper).map(link => link.item.part)
+    found.push(Piece { level: row.level, part: row.item.part, place, count, real_above })
   }
 
   found
@@ -228,8 +229,20 @@ fn details(rows: [Row], part: Part) -> Text {
   [unit, description.shown].map(text => if text == "" { "" } else { " {text}" }).join("")
 }
 
+fn Piece.is_compared(self, under: Part?) -> Bool {
+  if under is some(holder) { @real_above.has(holder) } else { true }
+}
+
 // One part's lines of the report, which are none if it doesn't differ.
-fn part_lines(rows: [Row], part: Part, before: [Piece], after: [Piece]) -> List<Text> {
+fn part_lines(
+  rows: [Row],
+  part: Part,
+  first: [Piece],
+  second: [Piece],
+  under: Part?,
+) -> List<Text> {
+  before = first.filter(piece => piece.is_compared(under))
+  after = second.filter(piece => piece.is_compared(under))
   var places = List<Text>(), lines = List<Text>(), left = 0, arrived = 0
   for piece in before + after { _ = places.push_unique(piece.place) }
   for place in places {
@@ -242,25 +255,32 @@ fn part_lines(rows: [Row], part: Part, before: [Piece], after: [Piece]) -> List<
   if lines.is_empty() { return [] }
   had = before.sum(piece => piece.count)
   has = after.sum(piece => piece.count)
-  kind = if had == 0 {
+
+  // What the rest of the unit loses, while the subassembly gains it, has only moved.
+  lost_elsewhere =
+    (first.sum(piece => piece.count) - had) - (second.sum(piece => piece.count) - has)
+  moved_in = max(min(has - had, lost_elsewhere), 0)
+  net = has - had - moved_in
+  kind = if had + moved_in == 0 {
     "added"
   } else if has == 0 {
     "removed"
-  } else if had == has {
+  } else if net == 0 {
     "moved"
   } else {
     "changed"
   }
 
-  sign = if has > had { "+" } else if has < had { "-" } else { "" }
-  moved = if min(left, arrived) > 0 { " {written(min(left, arrived))}" } else { "" }
-  amounts = "{written(had)} {written(has)} {sign}{written((has - had).abs())}{moved}"
+  sign = if net > 0 { "+" } else if net < 0 { "-" } else { "" }
+  all_moved = min(left, arrived) + moved_in
+  moved = if all_moved > 0 { " {written(all_moved)}" } else { "" }
+  amounts = "{written(had)} {written(has)} {sign}{written(net.abs())}{moved}"
   lines.insert(0, "{kind} {part.number} {amounts}{details(rows, part)}")
   lines
 }
 
 // The lines of the report, with one space between words.
-pub fn Sheet.expected_lines(self, first: Int, second: Int) -> List<Text> {
+pub fn Sheet.expected_lines(self, first: Int, second: Int, under: Part? = none) -> List<Text> {
   rows = @rows()
   entries = Part.all
     .map(
@@ -269,9 +289,14 @@ pub fn Sheet.expected_lines(self, first: Int, second: Int) -> List<Text> {
         part,
         pieces(rows, first).filter(piece => piece.part == part),
         pieces(rows, second).filter(piece => piece.part == part),
+        under,
       )
     )
     .filter(entry => not entry.is_empty())
+  if entries.is_empty() and under is some(holder) {
+    return ["The two builds are the same under {holder.number}."]
+  }
+
   if entries.is_empty() { return ["The two builds are the same."] }
 
   var lines: List<Text> = ["CHANGE PART BEFORE AFTER NET MOVED UNIT DESCRIPTION"]
@@ -283,6 +308,10 @@ pub fn Sheet.expected_lines(self, first: Int, second: Int) -> List<Text> {
   }
 
   lines + ["", counts.join(", ")]
+}
+
+pub fn Sheet.has_real_part(self, serial: Int, part: Part) -> Bool {
+  pieces(@rows(), serial).any(piece => piece.part == part)
 }
 
 // A serial number as it's typed. It has the list's prefix, unless another is given.

@@ -16,6 +16,9 @@ awk -v header=$header 'BEGIN {
 grep -qE '^moved +WIRE +50000 +50000 +0 +50000 +m$' out
 grep -qx '50000 added, 50000 removed, 0 changed, 1 moved' out
 
+"$PROGRAM" --under NEW7 wide.csv 1 2 > out
+grep -qE '^moved +WIRE +0 +1 +0 +1 +m$' out
+
 # 100,000 nested paper groupings. The first 100 each double the quantity, which makes 2^100.
 awk -v header=$header 'BEGIN {
   print header "\n1,LABEL,1,ea,,,"
@@ -47,3 +50,15 @@ awk -v header=$header,whole 'BEGIN {
 }' > nested.csv
 "$PROGRAM" --order nested.csv 1 2 > out
 grep -qx '1 to buy, 50000 to build, 49999 included' out
+
+"$PROGRAM" --under SUB1 nested.csv 1 2 > out
+grep -qx '99999 added, 0 removed, 0 changed, 0 moved' out
+
+# 200,000 lines, in 100,000 copies of a subassembly, each of which is inside the one before.
+awk -v header=$header 'BEGIN {
+  print header
+  for (i = 1; i <= 100000; i++) print i ",ARM,1,ea,,,\n" i + 1 ",PIN,1,ea,2,,"
+}' > arms.csv
+"$PROGRAM" --under ARM arms.csv 1 2 > out
+grep -qE '^added +PIN +0 +100000 +[+]100000 +ea$' out
+grep -qx '1 added, 0 removed, 0 changed, 0 moved' out
