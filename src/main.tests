@@ -1,6 +1,6 @@
 // These tests run the real main on a simulated machine.
 import server/scenarios { CommandResult, run_command, start_command, write_file }
-import ./model { Disguise, Mistake, Part, SerialNumber, Sheet, Typed }
+import ./model { Disguise, Item, Level, Mistake, Part, SerialNumber, Sheet, Typed }
 import ./order_model { Design }
 
 const sample: Str = embed "../samples/gastroscope.csv"
@@ -475,13 +475,19 @@ fn check_under(sheet: Sheet, part: Part, typed: Str, first: Int, second: Int) {
   }
 }
 
-test "the report on each subassembly matches a plain model" (drawn: [Sheet; 10], disguise: Disguise)
-    with scenarios {
+// In a short list, a part would seldom move into a subassembly, so these have 20 lines more.
+test "the report on each subassembly matches a plain model" (
+  drawn: [(Sheet, [(Level, Item); 20]); 40],
+  disguise: Disguise,
+) with scenarios {
   with_tool(() => {
-    for sheet in drawn {
-      for part in Part.all {
-        for (first, second) in [(9, 10), (11, 9)] {
-          check_under(sheet.for_every_serial(), part, disguise.apply(part.number), first, second)
+    for (short, more) in drawn {
+      long = Sheet { ..short, items: short.items + more }
+      for sheet in [short, long] {
+        for part in Part.all {
+          for (first, second) in [(9, 10), (11, 9)] {
+            check_under(sheet.for_every_serial(), part, disguise.apply(part.number), first, second)
+          }
         }
       }
     }
