@@ -51,6 +51,11 @@ pub spec fn has_parts(list: PartsList, serial: Nat) -> Bool {
   any at, line in list.lines { line.level > 0 and is_in_unit(list, at, serial) }
 }
 
+// Whether the unit has a real line with this part number.
+pub spec fn has_real_line(list: PartsList, serial: Nat, part: Str) -> Bool {
+  any at, line in list.lines { line.part == part and is_in_unit(list, at, serial) }
+}
+
 pub spec fn matches_its_line(list: PartsList, usage: Usage) -> Bool {
   usage.line < list.lines.size
     and usage.part == list.lines[usage.line].part

@@ -38,6 +38,7 @@ pub fn Change.kind(self) -> Kind {
       and (result is :removed) == (before.top > 0 and after.top == 0)
   }
 
+  proof if is_gain_all_extra(self) { fractions.excess_is_all(after, before, extra) }
   if not @extra.is_zero() {
     return if @extra.equals(@after) { :added } else { :changed_in_number }
   }

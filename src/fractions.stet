@@ -57,6 +57,20 @@ pub proof fn excesses_agree(a: Fraction, b: Fraction, like_a: Fraction, like_b: 
   claim agree(excess(a, b), excess(like_a, like_b))
 }
 
+pub proof fn smaller_ones_agree(a: Fraction, b: Fraction, like_a: Fraction, like_b: Fraction) {
+  require agree(a, like_a), agree(b, like_b)
+  claim agree(smaller(a, b), smaller(like_a, like_b))
+}
+
+// An excess is all of `a` only if `b` is nothing.
+pub proof fn excess_is_all(a: Fraction, b: Fraction, gain: Fraction) {
+  require a.bottom > 0, b.bottom > 0, a.top >= 0, b.top >= 0, agree(gain, excess(a, b))
+  claim (gain.top > 0) == is_less(b, a)
+  claim if gain.top > 0 { is_equal(gain, a) == (b.top == 0) }
+
+  if is_equal(gain, a) { agree_through(a, gain, excess(a, b)) }
+}
+
 pub proof fn excesses_even_out(a: Fraction, b: Fraction, gain: Fraction, loss: Fraction) {
   require a.bottom > 0, b.bottom > 0, agree(gain, excess(b, a)), agree(loss, excess(a, b))
   claim agree(sum(a, gain), sum(b, loss))

@@ -114,6 +114,33 @@ fn find_changes(product: Export, before: Str, after: Str) -> List<Change> {
 }
 
 fn find_changes_under(product: Export, before: Str, after: Str, holder: Str) -> List<Change> {
+  // The two units are the ones that were typed, in that order.
+  claim if succeeds {
+    Serial.parse(before) is some(one)
+      and Serial.parse(after) is some(other)
+      and identical(
+        result,
+        subassembly.compare_under(
+          product.list,
+          build.usages(product.list, one.number),
+          build.usages(product.list, other.number),
+          holder,
+        ),
+      )
+  }
+
+  // Once the serial numbers are accepted, it's refused exactly when neither unit has the holder.
+  claim if Serial.parse(before) is some(one)
+      and Serial.parse(after) is some(other)
+      and one.prefix == other.prefix
+      and (product.serial_prefix is none or product.serial_prefix == one.prefix) {
+    succeeds
+      == (build.has_parts(product.list, one.number)
+        and build.has_parts(product.list, other.number)
+        and (build.has_real_line(product.list, one.number, holder)
+          or build.has_real_line(product.list, other.number, holder)))
+  }
+
   (first, second) = rebuild_both(product, before, after)
   if not first.usages.any(usage => usage.part == holder)
       and not second.usages.any(usage => usage.part == holder) {

@@ -30,7 +30,19 @@ spec fn is_net(text: [u8], change: Change) -> Bool {
   }
 }
 
+// Whether the text is what's extra if anything is, and otherwise any fall in the total.
+spec fn shows_extra(text: [u8], change: Change) -> Bool {
+  if change.extra.value().top > 0 {
+    text.first() == '+' and means(text[1..], change.extra.value())
+  } else if is_less(change.after.value(), change.before.value()) {
+    is_net(text, change)
+  } else {
+    text == "0"
+  }
+}
+
 fn net_change(change: Change) -> Text {
+  claim shows_extra(result, change)
   claim if compare.is_gain_all_extra(change) { is_net(result, change) }
 
   extra = change.extra
@@ -48,6 +60,7 @@ fn part_row(change: Change, details: PartDetails) -> List<Text> {
     and part == change.part
     and means(before, change.before.value())
     and means(after, change.after.value())
+    and shows_extra(net, change)
     and if compare.is_gain_all_extra(change) { is_net(net, change) }
   claim result is [_, _, _, _, _, cell, _, _]
     and if change.moved() returns amount {
