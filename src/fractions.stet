@@ -67,8 +67,6 @@ pub proof fn excess_is_all(a: Fraction, b: Fraction, gain: Fraction) {
   require a.bottom > 0, b.bottom > 0, a.top >= 0, b.top >= 0, agree(gain, excess(a, b))
   claim (gain.top > 0) == is_less(b, a)
   claim if gain.top > 0 { is_equal(gain, a) == (b.top == 0) }
-
-  if is_equal(gain, a) { agree_through(a, gain, excess(a, b)) }
 }
 
 pub proof fn excesses_even_out(a: Fraction, b: Fraction, gain: Fraction, loss: Fraction) {

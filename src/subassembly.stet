@@ -23,9 +23,6 @@ fn mark_lines(list: PartsList, holder: Str) -> List<Bool> {
 
   var marks = List<Bool>(), end = 0
   for at, line in list.lines {
-    invariant marks.size == at
-      and every done, is_marked in marks { is_marked == is_under(list, done, holder) }
-
     // Of the lines to come, those before `end` are beneath a copy that's been passed.
     invariant every later in at..list.lines.size {
       (later < end) == any copy_at in 0..at {

@@ -149,11 +149,6 @@ proof fn moved_is_exact(before: [Usage], after: [Usage], change: Change) {
   fractions.still_leave_the_same(exact_total(before), left, exact_total(after), arrived, had, has)
   if change.moved() returns moved {
     fractions.excesses_agree(arrived, change.extra.value(), arrived, excess(has, had))
-    fractions.agree_through(
-      moved.value(),
-      excess(arrived, change.extra.value()),
-      excess(arrived, excess(has, had)),
-    )
     fractions.smaller_taking(had, left, has, arrived, moved.value())
   }
 }
