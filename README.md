@@ -1,6 +1,6 @@
 # partsdiff
 
-Shows how two builds of one instrument differ. Given a level-numbered parts list and two serial numbers, it rebuilds each unit, dissolves the groupings that exist only on paper, multiplies quantities down the levels, and lists the parts that were added, removed, changed in number or moved. It can also print an order for what's needed.
+Shows how two builds of one instrument differ. Given a level-numbered parts list and two serial numbers, it rebuilds each unit, dissolves the groupings that exist only on paper, multiplies quantities down the levels, and lists the parts that were added, removed, changed in number or moved. It can also compare just one subassembly, or print an order for what's needed.
 
     stet build -o tmp/partsdiff
     tmp/partsdiff samples/gastroscope.csv GX-1042 GX-2310
@@ -28,6 +28,32 @@ That prints:
 BEFORE and AFTER are totals for the whole unit, in the order that you gave the serial numbers. A positive NET is how much more the second unit needs, so only those parts are ever something to buy. MOVED is how much left one subassembly and turned up in another. Under each part are the subassemblies whose share of it differs.
 
 The exit code is 0 after a comparison or an order, 1 for a mistake in the list, 2 for a wrong argument or a file that can't be read, and 3 if the output couldn't be written.
+
+## One subassembly
+`--under PART` narrows the comparison to what's beneath that subassembly, at any depth.
+
+    tmp/partsdiff --under TIP-30 samples/gastroscope.csv GX-1042 GX-2310
+
+That prints:
+
+    CHANGE   PART          BEFORE  AFTER   NET  MOVED  UNIT  DESCRIPTION
+    added    LED-4              0      2    +2         ea    LED module
+               in TIP-30        0      2
+    removed  FIBER-1          3.2      0  -3.2         m     Fiber bundle
+               in GUIDE-2     3.2      0
+    removed  GUIDE-2            2      0    -2         ea    Light guide
+               in TIP-30        2      0
+    changed  SCR-M1             2      4    +2      2  ea    Screw M1 x 3
+               in GUIDE-2       2      0
+               in LED-4         0      4
+
+    1 added, 2 removed, 1 changed, 0 moved
+
+A line is beneath PART if any real line above it has that part number, so every copy counts. BEFORE, AFTER and the places count what's beneath PART, and quantities still multiply from the top. PART may be in only one of the units. If nothing beneath it differs, the only output is `The two builds are the same under PART.`
+
+**A part that moved in from elsewhere isn't something to buy.** So a positive NET is never more than the whole unit's, and the rest of the gain counts as MOVED. Under PLUG-20, the sample's SEAL-7 is `moved`, with BEFORE 0, AFTER 2 and NET 0. A part that moved out has a negative NET, though the unit may still need it elsewhere.
+
+The exit code is 2 if neither unit has PART as a real part, or if `--order` is given too.
 
 ## An order
 Buying every positive NET would get a camera, and then the board and sensor that came inside it. `--order` prints what to get to turn the first unit into the second, with nothing bought twice. **All of the first unit's parts count as reusable,** even those inside a removed subassembly.
@@ -92,9 +118,9 @@ Proved of reading:
 - A whole number, decimal, fraction or mixed number is read as exactly that quantity, however long it is. No other text is read as a quantity.
 - A serial number is read as a prefix and the value of all its final digits. The units that are compared are those of the two serial numbers, whose prefixes are the same.
 - Two serial numbers with the right prefix are compared exactly when both units have a part, not counting the instrument itself.
-- No comparison or order is printed if the list, a serial number or the order was refused.
+- No comparison or order is printed if the list, a serial number, PART or the order was refused.
 
-Proved of comparing:
+Proved of comparing whole units:
 - A line belongs under the nearest earlier line with a lower level.
 - When a line doesn't apply to a serial number, nothing beneath it does.
 - A unit has each real line that applies exactly once, unless its quantity comes to zero, and has no paper grouping. The line's place is the part number of the nearest real subassembly above it, so two copies of a subassembly are one place.
@@ -103,6 +129,13 @@ Proved of comparing:
 - A part whose total is the same counts as moved, with nothing extra. A part that the first unit has anywhere never counts as added.
 - If you have the first unit's parts, buy what's extra and set aside the surplus, you have exactly what the second needs. No part is both bought and set aside.
 - MOVED is the smaller of all that left a part's places and all that arrived in them. It's never more than either unit has.
+
+Proved of `--under`:
+- The lines that are compared are exactly those of each unit that have a real line of PART above them, with their quantities from the top.
+- A part is among the changes, once, exactly when its total or its amount in some place differs beneath PART. Its totals are exact, and it has each place that differs, once, and no other.
+- What's extra is what the subassembly gains, or what the whole unit does if that's less. A part that the whole unit needs no more of is never extra, and never counts as added.
+- MOVED is all that arrived in a part's places, less what's extra.
+- Once two units are accepted, PART is refused exactly when neither has it as a real part. Tidying the PART that was typed, as a part number is, is only tested.
 
 Proved of ordering:
 - The order is from the unit whose serial number was typed first to the other. Each part with a positive NET is in it once, and no other part is. Its NET, INSIDE, QUANTITY and ACTION are exactly as described above.
@@ -113,7 +146,7 @@ Proved of ordering:
 
 Proved of writing:
 - A quantity is written without rounding, and reads back as the same amount.
-- The BEFORE, AFTER and MOVED cells of a row hold those exact amounts, and NET is AFTER minus BEFORE, with its sign. Putting the rows into the printed table is only tested.
+- The BEFORE, AFTER and MOVED cells of a row hold those exact amounts, and for whole units NET is AFTER minus BEFORE, with its sign. With `--under`, NET is what's extra if anything is, and otherwise any fall from BEFORE to AFTER, or 0. Putting the rows into the printed table is only tested.
 - The ACTION, PART, QUANTITY, NET and INSIDE cells of an order's row hold exactly what was worked out. Sorting the rows, counting them and writing them as a table or CSV are only tested.
 
 Checked on every call: reducing a fraction leaves no remainder.
@@ -124,6 +157,6 @@ Only tested:
 - That a fraction is in lowest terms, and that a decimal is written whenever one is exact.
 - Passing the arguments in, and printing every row in order, with its word under CHANGE, its place, unit and description, and the counts below.
 
-The whole command is compared with a plain model on generated lists. They have level 0 lines, prefixes, units, descriptions, invisible characters, ignored columns, blank rows, mistakes, and serial numbers that are refused. Orders have a model of their own, whose lists have repeated and nested subassemblies, and lines that disagree. Comparisons and orders are also run on lists of 200,000 lines and of 100,000 levels.
+The whole command is compared with a plain model on generated lists. They have level 0 lines, prefixes, units, descriptions, invisible characters, ignored columns, blank rows, mistakes, and serial numbers that are refused. The model covers `--under` too. Orders have a model of their own, whose lists have repeated and nested subassemblies, and lines that disagree. Comparisons, with and without `--under`, and orders are also run on lists of 200,000 lines and of 100,000 levels.
 
 The list is held in memory. A million lines took about 6 seconds and 1.3 GB.
