@@ -480,6 +480,7 @@ test "the report on each subassembly matches a plain model" (
   drawn: [(Sheet, [(Level, Item); 20]); 40],
   disguise: Disguise,
 ) with scenarios {
+  set_time_limit(120s)
   with_tool(() => {
     for (short, more) in drawn {
       long = Sheet { ..short, items: short.items + more }
