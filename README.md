@@ -112,42 +112,44 @@ The proofs cover every run that doesn't panic. They rely on Stet's libraries for
 
 Proved of reading:
 - If a list is accepted, all of it is valid CSV, and every row after the header that isn't blank becomes one line, in order. The line has that row's level, part, quantity, range, and phantom and whole marks, which aren't both yes. That a correct list is accepted is only tested.
-- No cell of an accepted list, even in the header or an ignored column, has both a line break and as many commas as separate the header's cells. That this stops any two stray quotes from hiding a row is only tested.
-- Apart from that rule, a header passes its check exactly when each of the nine columns is there once, except that `description` and `whole` may be left out. Other names make no difference, even if they repeat.
+- No cell of an accepted list, even in the header or an ignored column, has both a line break and as many commas as separate the header's cells. That this stops two stray quotes from hiding a row is only tested. **It doesn't always stop more than two,** such as ditto marks in three columns (REVIEWS.md, bug 1).
+- Apart from that rule, a header is accepted exactly when it names each of the nine columns once, though `description` and `whole` may be left out. Other names make no difference, even if they repeat.
 - An accepted list is for exactly one instrument. Only its first line can be at level 0, and that line's quantity equals 1, or is a blank that's read as 1. No other blank quantity is accepted.
 - A whole number, decimal, fraction or mixed number is read as exactly that quantity, however long it is. No other text is read as a quantity.
-- A serial number is read as a prefix and the value of all its final digits. The units that are compared are those of the two serial numbers, whose prefixes are the same.
-- Two serial numbers with the right prefix are compared exactly when both units have a part, not counting the instrument itself.
+- A serial number is read as a prefix and the value of all its final digits. A comparison or an order goes from the first serial number's unit to the second's.
+- Whole units are compared exactly when both serial numbers have the right prefix, and both units have a part besides the instrument itself. Finding the list's prefix is only tested. So are the prefix check with `--under`, and both checks with `--order`.
 - No comparison or order is printed if the list, a serial number, PART or the order was refused.
 
 Proved of comparing whole units:
 - A line belongs under the nearest earlier line with a lower level.
 - When a line doesn't apply to a serial number, nothing beneath it does.
-- A unit has each real line that applies exactly once, unless its quantity comes to zero, and has no paper grouping. The line's place is the part number of the nearest real subassembly above it, so two copies of a subassembly are one place.
+- Each real line that applies is counted once, unless its quantity comes to zero. A paper grouping is never counted as a part.
+- A line's place is the part number of the nearest real subassembly above it.
 - Quantities multiply down the levels and total exactly, for the whole unit and for each place that's listed.
-- A part is among the changes, once, exactly when its total or its amount in some place differs. Its change has each place that differs, once, and no other.
-- A part whose total is the same counts as moved, with nothing extra. A part that the first unit has anywhere never counts as added.
-- If you have the first unit's parts, buy what's extra and set aside the surplus, you have exactly what the second needs. No part is both bought and set aside.
+- Every part whose total or amount in some place differs is listed once, and no other part is. Each place where it differs is listed once, and no other place is.
+- A part whose total is the same counts as moved, with nothing to buy. A part that the first unit has anywhere never counts as added.
+- If you have the first unit's parts, buy each positive NET and set aside each negative one, you have exactly what the second needs. No part is both bought and set aside.
 - MOVED is the smaller of all that left a part's places and all that arrived in them. It's never more than either unit has.
 
 Proved of `--under`:
 - The lines that are compared are exactly those of each unit that have a real line of PART above them, with their quantities from the top.
-- A part is among the changes, once, exactly when its total or its amount in some place differs beneath PART. Its totals are exact, and it has each place that differs, once, and no other.
-- What's extra is what the subassembly gains, or what the whole unit does if that's less. A part that the whole unit needs no more of is never extra, and never counts as added.
-- MOVED is all that arrived in a part's places, less what's extra.
-- Once two units are accepted, PART is refused exactly when neither has it as a real part. Tidying the PART that was typed, as a part number is, is only tested.
+- Every part that differs beneath PART is listed once, and no other part is. Its totals are exact, and its places are listed as for whole units.
+- What there is to buy is the smaller of the subassembly's gain and the whole unit's.
+- A part that moved in isn't something to buy. That's proved only if the whole unit needs no more of the part, and then it never counts as added either. **If another subassembly needs more of it, what moved in can be shown as added** (REVIEWS.md, bug 2).
+- MOVED is all that arrived in a part's places, less what there is to buy.
+- Once two units are accepted, PART is refused exactly when neither has it as a real part. Ignoring spaces and invisible characters in the PART that you typed is only tested.
 
 Proved of ordering:
-- The order is from the unit whose serial number was typed first to the other. Each part with a positive NET is in it once, and no other part is. Its NET, INSIDE, QUANTITY and ACTION are exactly as described above.
+- Each part with a positive NET is in the order once, and no other part is. Its NET, INSIDE, QUANTITY and ACTION are exactly as described above.
 - The first unit's parts, with what's bought, what arrives inside it and what's built, cover all that the second unit needs.
-- Any one QUANTITY that was smaller would leave you short of that part.
+- Making any one QUANTITY smaller would leave you short of that part.
 - No QUANTITY exceeds its part's NET, and a part whose total doesn't grow isn't listed.
-- Once two units are accepted, their order is refused exactly when a line of a part with a positive NET disagrees with that part's first, and the earliest such line is the one that's chosen. Its number in the file, and the rest of the message, are only tested.
+- Once two units are accepted, their order is refused exactly when a line of a part with a positive NET disagrees with that part's first line. The earliest such line is the one at fault. The message, with its line number, is only tested.
 
 Proved of writing:
 - A quantity is written without rounding, and reads back as the same amount.
-- The BEFORE, AFTER and MOVED cells of a row hold those exact amounts, and for whole units NET is AFTER minus BEFORE, with its sign. With `--under`, NET is what's extra if anything is, and otherwise any fall from BEFORE to AFTER, or 0. Putting the rows into the printed table is only tested.
-- The ACTION, PART, QUANTITY, NET and INSIDE cells of an order's row hold exactly what was worked out. Sorting the rows, counting them and writing them as a table or CSV are only tested.
+- The BEFORE, AFTER and MOVED cells of a row hold those exact amounts, and for whole units NET is AFTER minus BEFORE, with its sign. With `--under`, NET is what there is to buy. If that's nothing, NET is the fall from BEFORE to AFTER, or 0 if there's no fall.
+- The ACTION, PART, QUANTITY, NET and INSIDE cells of an order's row hold exactly what was worked out.
 
 Checked on every call: reducing a fraction leaves no remainder.
 
@@ -155,7 +157,9 @@ Only tested:
 - Which other lists are refused, and the message, line and exit code of any refusal. That includes keeping a list to one prefix and a part to one unit.
 - That part numbers which differ only invisibly are one part. A part number in plain ASCII is proved to be kept as it's written.
 - That a fraction is in lowest terms, and that a decimal is written whenever one is exact.
-- Passing the arguments in, and printing every row in order, with its word under CHANGE, its place, unit and description, and the counts below.
+- That the arguments are passed on as you typed them.
+- That every row is printed, in the right order, as a table or as CSV.
+- A row's word under CHANGE, its place, unit and description, and the counts below the table.
 
 The whole command is compared with a plain model on generated lists. They have level 0 lines, prefixes, units, descriptions, invisible characters, ignored columns, blank rows, mistakes, and serial numbers that are refused. The model covers `--under` too. Orders have a model of their own, whose lists have repeated and nested subassemblies, and lines that disagree. Comparisons, with and without `--under`, and orders are also run on lists of 200,000 lines and of 100,000 levels.
 
