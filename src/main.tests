@@ -378,6 +378,78 @@ test "a seal that only moved into a subassembly isn't something to buy" with sce
   })
 }
 
+const moved_led = """
+  1,BODY,Body,1,ea,,,
+  2,LED,LED module,1,ea,,1,
+  3,SCR,Screw,2,ea,,,
+  1,TIP,Tip,1,ea,,,
+  2,LED,LED module,1,ea,2,,
+  3,SCR,Screw,2,ea,,,
+  1,PLUG,Plug,1,ea,,,
+  2,SCR,Screw,2,ea,2,,
+  """
+
+test "screws that came in with their module aren't bought, though the plug gains two"
+    with scenarios {
+  with_tool(() => {
+    expect run_command("--under TIP - 1 2", input: described + moved_led) == printed([
+      "CHANGE  PART      BEFORE  AFTER  NET  MOVED  UNIT  DESCRIPTION",
+      "moved   LED            0      1    0      1  ea    LED module",
+      "          in TIP       0      1",
+      "moved   SCR            0      2    0      2  ea    Screw",
+      "          in LED       0      2",
+      "",
+      "0 added, 0 removed, 0 changed, 2 moved",
+    ])
+    expect run_command("--under PLUG - 1 2", input: described + moved_led).stdout
+      .contains("added   SCR             0      2   +2")
+  })
+}
+
+test "NET is the gain less what came in with its subassembly, and never below 0" with scenarios {
+  rows = """
+    1,BODY,Body,1,ea,,,
+    2,PIN,Pin,2,ea,,1,
+    2,LED,LED module,1,ea,,1,
+    3,SCR,Screw,2,ea,,,
+    3,WIRE,Wire,1/3,m,,,
+    3,PIN,Pin,1,ea,,,
+    3,CLIP,Clip,2,ea,,,
+    1,TIP,Tip,1,ea,,,
+    2,SCR,Screw,1,ea,,1,
+    2,CLIP,Clip,1,ea,,1,
+    2,CLIP,Clip,2,ea,,,
+    2,LED,LED module,1,ea,2,,
+    3,SCR,Screw,5,ea,,,
+    3,WIRE,Wire,0.5,m,,,
+    3,PIN,Pin,4,ea,,,
+    3,CLIP,Clip,2,ea,,,
+    1,PLUG,Plug,1,ea,,,
+    2,SCR,Screw,5,ea,2,,
+    2,WIRE,Wire,1,m,2,,
+    2,CLIP,Clip,6,ea,2,,
+    """
+  with_tool(() => {
+    expect run_command("--under TIP - 1 2", input: described + rows) == printed([
+      "CHANGE   PART      BEFORE  AFTER   NET  MOVED  UNIT  DESCRIPTION",
+      "changed  PIN            0      4    +1      3  ea    Pin",
+      "           in LED       0      4",
+      "changed  SCR            1      5    +2      3  ea    Screw",
+      "           in TIP       1      0",
+      "           in LED       0      5",
+      "changed  WIRE           0    0.5  +1/6    1/3  m     Wire",
+      "           in LED       0    0.5",
+      "moved    CLIP           3      4     0      2  ea    Clip",
+      "           in TIP       3      2",
+      "           in LED       0      2",
+      "moved    LED            0      1     0      1  ea    LED module",
+      "           in TIP       0      1",
+      "",
+      "0 added, 0 removed, 3 changed, 2 moved",
+    ])
+  })
+}
+
 test "a subassembly that's the same or holds nothing is named by its part number" with scenarios {
   with_tool(() => {
     for typed in [" BODY-10 ", "BODY\u{2011}10\u{200b}"] {
