@@ -233,6 +233,10 @@ fn Piece.is_compared(self, under: Part?) -> Bool {
   if under is some(holder) { @real_above.has(holder) } else { true }
 }
 
+fn count_in(found: [Piece], place: Str) -> Int {
+  found.filter(piece => piece.place == place).sum(piece => piece.count)
+}
+
 // One part's lines of the report, which are none if it doesn't differ.
 fn part_lines(
   rows: [Row],
@@ -243,13 +247,16 @@ fn part_lines(
 ) -> List<Text> {
   before = first.filter(piece => piece.is_compared(under))
   after = second.filter(piece => piece.is_compared(under))
-  var places = List<Text>(), lines = List<Text>(), left = 0, arrived = 0
+  var places = List<Text>(), lines = List<Text>(), left = 0, arrived = 0, came_in = 0
   for piece in before + after { _ = places.push_unique(piece.place) }
   for place in places {
-    had = before.filter(piece => piece.place == place).sum(piece => piece.count)
-    has = after.filter(piece => piece.place == place).sum(piece => piece.count)
+    (had, has) = (count_in(before, place), count_in(after, place))
     if had != has { lines.push("{place} {written(had)} {written(has)}") }
     if had > has { left += had - has } else { arrived += has - had }
+
+    // What this same place loses in the rest of the unit came in with its subassembly.
+    fall = (count_in(first, place) - had) - (count_in(second, place) - has)
+    came_in += max(min(has - had, fall), 0)
   }
 
   if lines.is_empty() { return [] }
@@ -259,7 +266,7 @@ fn part_lines(
   // What the rest of the unit loses, while the subassembly gains it, has only moved.
   lost_elsewhere =
     (first.sum(piece => piece.count) - had) - (second.sum(piece => piece.count) - has)
-  moved_in = max(min(has - had, lost_elsewhere), 0)
+  moved_in = max(min(has - had, max(lost_elsewhere, came_in)), 0)
   net = has - had - moved_in
   kind = if had + moved_in == 0 {
     "added"

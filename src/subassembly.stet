@@ -1,7 +1,9 @@
 // Narrows a comparison to what's beneath one subassembly, in all of its copies and at any depth.
 import ./build { Usage, is_beneath }
-import ./compare { Change, differ, has_totals, is_real_shift, lists_each_place_once, of_part }
-import ./fractions { agree, excess, is_less, smaller }
+import ./compare {
+  Change, Shift, differ, has_totals, is_real_shift, lists_each_place_once, of_part, total_in,
+}
+import ./fractions { Fraction, agree, excess, is_less, smaller, sum }
 import ./parts_list { PartsList }
 import ./tally { exact_total, total }
 
@@ -14,6 +16,11 @@ pub spec fn is_under(list: PartsList, line: Int, holder: Str) -> Bool {
 
 pub spec fn under(list: PartsList, unit: [Usage], holder: Str) -> [Usage] {
   unit.filter(usage => is_under(list, usage.line, holder))
+}
+
+// The rest of the unit, which has the holder's own lines unless they're inside another copy.
+pub spec fn elsewhere(list: PartsList, unit: [Usage], holder: Str) -> [Usage] {
+  unit.filter(usage => not is_under(list, usage.line, holder))
 }
 
 // Says for each line of the list whether it's under the holder.
@@ -48,18 +55,43 @@ fn usages_under(list: PartsList, unit: [Usage], holder: Str) -> List<Usage> {
   unit.filter(usage => marks[usage.line])
 }
 
-// Whether what's extra is what the subassembly gains, or what the whole unit does if that's less.
-// These usages are the part's, in whole units.
-pub spec fn is_smaller_gain_extra(change: Change, before: [Usage], after: [Usage]) -> Bool {
-  own_gain = excess(change.after.value(), change.before.value())
+// How much of a part came in with its subassembly. For each place, that's the smaller of its rise
+// under the holder and its fall elsewhere. These usages are the part's, in the rest of each unit.
+pub spec fn total_brought_in(shifts: [Shift], before: [Usage], after: [Usage]) -> Fraction {
+  claim result.top >= 0 and result.bottom > 0
+
+  last = shifts.last() else return Fraction { top: 0, bottom: 1 }
+  rise = excess(last.after.value(), last.before.value())
+  fall = excess(total_in(before, last.place), total_in(after, last.place))
+  sum(total_brought_in(shifts[..shifts.size - 1], before, after), smaller(rise, fall))
+}
+
+// Whether what's extra is what the subassembly gains besides what was brought in, or what the whole
+// unit gains if that's less. These usages are the part's, in whole units.
+pub spec fn is_smaller_gain_extra(
+  change: Change,
+  brought_in: Fraction,
+  before: [Usage],
+  after: [Usage],
+) -> Bool {
+  own_gain = excess(excess(change.after.value(), change.before.value()), brought_in)
   agree(change.extra.value(), smaller(own_gain, excess(exact_total(after), exact_total(before))))
+}
+
+// Whether any place that gains a part under the holder also gains it with all its copies counted.
+// These usages are the part's, in whole units.
+pub spec fn needs_more_in(shifts: [Shift], before: [Usage], after: [Usage]) -> Bool {
+  any shift in shifts {
+    is_less(shift.before.value(), shift.after.value())
+      and is_less(total_in(before, shift.place), total_in(after, shift.place))
+  }
 }
 
 // What a subassembly gains may have moved in from elsewhere, and then it's nothing to buy.
 fn without_buying_moves(take change: Change, before: [Usage], after: [Usage]) -> Change {
   proved require compare.is_gain_all_extra(change)
   claim identical(result, Change { ..old change, extra: result.extra })
-  claim is_smaller_gain_extra(result, before, after)
+  claim is_smaller_gain_extra(result, Fraction { top: 0, bottom: 1 }, before, after)
   claim is_less(exact_total(before), exact_total(after)) or result.extra.value().top == 0
 
   (had, needed) = (total(before), total(after))
@@ -110,12 +142,21 @@ pub fn compare_under(
   claim result.all_distinct(change => change.part)
 
   claim every change in result {
-    is_smaller_gain_extra(change, of_part(before, change.part), of_part(after, change.part))
+    (had, needed) = (of_part(before, change.part), of_part(after, change.part))
+    brought_in =
+      total_brought_in(change.shifts, elsewhere(list, had, holder), elsewhere(list, needed, holder))
+    is_smaller_gain_extra(change, brought_in, had, needed)
   }
 
   // A planner is never told to buy a part that the first unit already has enough of.
   claim every change in result {
     is_less(exact_total(of_part(before, change.part)), exact_total(of_part(after, change.part)))
+      or (change.extra.value().top == 0 and change.kind() is not :added)
+  }
+
+  // Nor for places that hold no more of it than they did, whatever the unit's other places gain.
+  claim every change in result {
+    needs_more_in(change.shifts, of_part(before, change.part), of_part(after, change.part))
       or (change.extra.value().top == 0 and change.kind() is not :added)
   }
 

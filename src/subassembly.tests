@@ -74,3 +74,21 @@ test "nothing inside a subassembly that moves in is extra" {
 test "a part that moves out is removed from the subassembly" {
   expect summary(["1,ARM,1,,,,", "2,PIN,2,,,1,", "1,PIN,2,,2,,"]) == "PIN removed +0 -2 ~0"
 }
+
+test "only a module's new pins are extra when it moves in, whatever the rest of the unit gains" {
+  (moving, staying, new, gained_elsewhere) = (each(1..3), each(0..2), each(0..3), each(0..4))
+  caps = moving + staying
+  rows = [
+    "1,CAP,{caps},,,1,\n2,PIN,2,,,,",
+    "1,CAP,{staying},,2,,\n2,PIN,2,,,,",
+    "1,ARM,1,,,,\n2,CAP,{moving},,2,,\n3,PIN,{2 + new},,,,",
+    "1,PLUG,1,,,,\n2,PIN,{gained_elsewhere},,2,,",
+  ]
+  kind = if new == 0 { "moved" } else { "changed_in_number" }
+  expect summary(rows) == "CAP moved +0 -0 ~{moving}, PIN {kind} +{moving * new} -0 ~{moving * 2}"
+}
+
+test "loose parts that leave one place while two others gain them count as new in both" {
+  rows = ["1,PIN,2,,,1,", "1,ARM,1,,,,", "2,PIN,2,,2,,", "1,PLUG,1,,,,", "2,PIN,2,,2,,"]
+  expect summary(rows) == "PIN added +2 -0 ~0"
+}
