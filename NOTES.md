@@ -2,10 +2,6 @@
 
 ## Open questions
 SPEC.md is a short brief, so these were decided here.
-- **With `--under`, is a part that moved in from elsewhere in the unit added?** No, since rule 5 forbids it. BEFORE, AFTER and the places count what's beneath PART, but a positive NET is never more than the whole unit's, and the rest of the gain counts as MOVED. So a seal that only moved in is `moved`, with BEFORE 0, AFTER 2 and NET 0. If 5 screws arrive while 2 leave another subassembly, they're `changed`, with NET +3.
-- **With `--under`, has a part that moved out been removed?** Yes, from that subassembly, so its NET is negative. It may still be needed elsewhere in the unit.
-- **Is a copy of PART that's inside another copy beneath PART?** Yes, since a real line above it has that part number. What's inside both counts once.
-- **Can PART be the instrument's own line, at level 0?** Yes, if that line is real. Everything else is beneath it.
 - **Has a part moved if its whole subassembly moved?** No. A part's place is the real subassembly that directly holds it, so only the subassembly is listed.
 - **What if a part both moves and changes in number?** It's listed once, as changed in number, with how much of it moved. Only the difference between its totals counts as extra.
 - **Are two lines for one part, with ranges that overlap, a mistake?** No. They add up, as when one screw is used at two positions.
@@ -16,7 +12,7 @@ SPEC.md is a short brief, so these were decided here.
 2. When a line doesn't apply to my serial number, nothing beneath it does either.
 3. A paper grouping is never shown as a part or a place. What's in it still counts, multiplied by the grouping's quantity.
 4. Quantities multiply and total exactly. Nothing is rounded, however small or large.
-5. A part that only moved is never shown as something to buy, even if it moved into the subassembly that I named with `--under`.
+5. A part that only moved is never shown as something to buy, even if it moved into the subassembly that I named with `--under`. README.md gives the one limit, for loose parts when several subassemblies gain them.
 6. Every part that differs is listed once, and no other part is. With `--under`, that's every part that differs beneath PART.
 7. A list that can't be understood is refused, with the line at fault. I never get a comparison of only some of it.
 8. A list is never refused because ignored columns share a name.
@@ -26,6 +22,7 @@ SPEC.md is a short brief, so these were decided here.
 12. I never buy or build what already arrives inside something else: no QUANTITY could be smaller without leaving me short.
 13. No QUANTITY exceeds its part's NET, so a part that only moved is never ordered.
 14. Without `--under`, a comparison or an order is of the whole unit.
+15. With `--under`, what came in with its subassembly is never something to buy, whatever the rest of the unit gains.
 
 ## Other rules
 - Part numbers and units ignore what can't be seen: spaces around them, invisible characters, the kind of space, a no-break hyphen, and how an accent is encoded. Otherwise part numbers are compared exactly, so `10m` and `10M` are two parts. Units ignore case.
@@ -43,6 +40,9 @@ SPEC.md is a short brief, so these were decided here.
 - A line that isn't in the second unit, because of its range or a quantity of 0, has no say in an order. A subassembly with only such lines beneath it has no contents, so it's bought.
 - If a line differs from its part's first in both contents and mark, the refusal names the contents. A refused list or serial number is reported before either.
 - `--under` matches PART as it does any part number. A paper line with that number doesn't count, and nor does one that its range or a quantity of 0 leaves out of both units.
+- A copy of PART that's inside another copy is beneath PART, and what's inside both counts once.
+- PART can be the instrument's own line, at level 0, if that line is real. Everything else is beneath it.
+- With `--under`, a part is `added` only if all of its AFTER is something to buy, and one that has all moved out is `removed`.
 - A refused list or serial number is reported before a PART that neither unit has.
 - `--csv` writes the table's cells, so a control character in a description, such as a tab, is a replacement mark.
 - A part's description is the first that isn't blank or invisible.

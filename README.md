@@ -51,7 +51,9 @@ That prints:
 
 A line is beneath PART if any real line above it has that part number, so every copy counts. BEFORE, AFTER and the places count what's beneath PART, and quantities still multiply from the top. PART may be in only one of the units. If nothing beneath it differs, the only output is `The two builds are the same under PART.`
 
-**A part that moved in from elsewhere isn't something to buy.** So a positive NET is never more than the whole unit's, and the rest of the gain counts as MOVED. Under PLUG-20, the sample's SEAL-7 is `moved`, with BEFORE 0, AFTER 2 and NET 0. A part that moved out has a negative NET, though the unit may still need it elsewhere.
+**What came in with its subassembly is never something to buy.** If a part's amount in a place rises beneath PART, and its amount in that same place falls in the rest of the unit, the smaller of the rise and the fall *came in with its subassembly*. When AFTER exceeds BEFORE, NET is the gain less all that came in that way, and never below 0.
+
+A positive NET is also never more than the whole unit's, so under PLUG-20 the sample's SEAL-7 is `moved`, with BEFORE 0, AFTER 2 and NET 0. The rest of a gain counts as MOVED. A part that moved out has a negative NET, though the unit may still need it elsewhere.
 
 The exit code is 2 if neither unit has PART as a real part, or if `--order` is given too.
 
@@ -101,6 +103,7 @@ A serial number is digits, after a prefix such as `GX-` if the product has one. 
 ## Limits
 - **A cell of several lines can't have many commas.** Two stray quotes, such as ditto or inch marks, make one cell of all the lines between them. So a cell is refused if it holds a line break (LF, CRLF or CR) and also at least as many commas as separate the header's cells (seven, for eight columns). That goes for every column, even an ignored one, and for the header. An honest cell of that shape is refused too, so take out its line breaks or some of its commas. Stray quotes can still get through if the rows that they join also have the wrong number of cells.
 - **Two copies of a subassembly are one place.** A place is the part number of the subassembly that holds a part. If a pin goes from the left copy to the right one, that's no difference.
+- **The NETs of several subassemblies needn't add up to the unit's, so buy from `--order`.** If two loose screws leave BODY while TIP and PLUG each gain two, the list can't say which got them, so `--under` shows +2 for both.
 - **Part numbers that differ visibly are different parts,** even by a dash for a hyphen, a doubled space, case or alphabet, such as a Cyrillic А for an A. One is shown as added, and the other as removed.
 - **A file that's cut off after a row can't be detected.** The rows that are there are compared.
 - **A serial number that was never built can't be detected.** It's compared like any other, if the list has parts for it.
@@ -134,8 +137,8 @@ Proved of comparing whole units:
 Proved of `--under`:
 - The lines that are compared are exactly those of each unit that have a real line of PART above them, with their quantities from the top.
 - Every part that differs beneath PART is listed once, and no other part is. Its totals are exact, and its places are listed as for whole units.
-- What there is to buy is the smaller of the subassembly's gain and the whole unit's.
-- A part that moved in isn't something to buy. That's proved only if the whole unit needs no more of the part, and then it never counts as added either. **If another subassembly needs more of it, what moved in can be shown as added** (REVIEWS.md, bug 2).
+- What there is to buy is the subassembly's gain less all that came in with its subassembly, or the whole unit's gain if that's smaller. It's never below 0.
+- A part is neither something to buy nor added if the whole unit needs no more of it. Nor is it if each place that gains it beneath PART holds no more of it in the whole unit, whatever other places gain.
 - MOVED is all that arrived in a part's places, less what there is to buy.
 - Once two units are accepted, PART is refused exactly when neither has it as a real part. Ignoring spaces and invisible characters in the PART that you typed is only tested.
 

@@ -202,3 +202,36 @@ pub proof fn less_falls_short(start: Fraction, enough: Fraction, less: Fraction,
   require agree(sum(start, enough), needed), is_less(less, enough)
   claim is_less(sum(start, less), needed)
 }
+
+// If a sum doesn't grow, then one of its terms falls by as much as the other rises.
+pub proof fn fall_offsets_rise(
+  whole: Fraction,
+  a: Fraction,
+  b: Fraction,
+  new_whole: Fraction,
+  new_a: Fraction,
+  new_b: Fraction,
+) {
+  require a.bottom > 0, b.bottom > 0, new_a.bottom > 0, new_b.bottom > 0
+  require agree(whole, sum(a, b)), agree(new_whole, sum(new_a, new_b))
+  require not (is_less(a, new_a) and is_less(whole, new_whole))
+  claim not is_less(excess(b, new_b), excess(new_a, a))
+
+  if is_less(a, new_a) {
+    prove not is_less(sum(a, b), new_whole)
+    prove not is_less(sum(a, b), sum(new_a, new_b))
+    prove not is_less(difference(b, new_b), difference(new_a, a))
+    prove is_less(new_b, b)
+  }
+}
+
+// If two takings leave the same, the second is at least any excess of `b` over `a`.
+pub proof fn taking_covers_excess(a: Fraction, from_a: Fraction, b: Fraction, from_b: Fraction) {
+  require a.bottom > 0, b.bottom > 0, from_a.bottom > 0, from_b.bottom > 0
+  require from_a.top >= 0, from_b.top >= 0, leave_the_same(a, from_a, b, from_b)
+  claim not is_less(from_b, excess(b, a))
+
+  prove agree(difference(b, a), difference(from_b, from_a))
+  prove not is_less(from_b, difference(from_b, from_a))
+  prove not is_less(from_b, difference(b, a))
+}

@@ -1,6 +1,6 @@
 // Exact amounts of a part, such as 4 screws or 1/3 of a metre of wire.
 import big { Nat }
-import ./fractions { Fraction, difference, is_equal, is_less, product, quotient, sum }
+import ./fractions { Fraction, difference, is_equal, is_less, product, quotient, smaller, sum }
 import ./notation
 
 // A fraction of any size, which is never negative. It's kept in lowest terms.
@@ -77,6 +77,12 @@ pub fn Quantity.divided_by(self, other: Quantity) -> Quantity {
   claim is_equal(result.value(), quotient(@value(), other.value()))
 
   in_lowest_terms(@numerator.mul(other.denominator), @denominator.mul(other.numerator))
+}
+
+pub fn Quantity.at_most(self, limit: Quantity) -> Quantity {
+  claim result.value() == smaller(@value(), limit.value())
+
+  if @exceeds(limit) { limit } else { self }
 }
 
 // How much more this is than `other`, which is zero if it isn't more.

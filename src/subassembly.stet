@@ -1,10 +1,13 @@
 // Narrows a comparison to what's beneath one subassembly, in all of its copies and at any depth.
-import ./build { Usage, is_beneath }
+part proofs/subassembly
+
+import ./build { Place, Usage, is_beneath }
 import ./compare {
   Change, Shift, differ, has_totals, is_real_shift, lists_each_place_once, of_part, total_in,
 }
 import ./fractions { Fraction, agree, excess, is_less, smaller, sum }
 import ./parts_list { PartsList }
+import ./quantity { Quantity }
 import ./tally { exact_total, total }
 
 // Whether any real line above this one has the holder's part number.
@@ -66,6 +69,39 @@ pub spec fn total_brought_in(shifts: [Shift], before: [Usage], after: [Usage]) -
   sum(total_brought_in(shifts[..shifts.size - 1], before, after), smaller(rise, fall))
 }
 
+fn add_up_brought_in(shifts: [Shift], before: [Usage], after: [Usage]) -> Quantity {
+  claim agree(result.value(), total_brought_in(shifts, before, after))
+
+  (had, has) = (before.group_by(usage => usage.place), after.group_by(usage => usage.place))
+  var brought_in = Quantity.whole(0)
+  for at, shift in shifts {
+    invariant agree(brought_in.value(), total_brought_in(shifts[..at], before, after))
+
+    (was, now) = (total(had.get(shift.place) else []), total(has.get(shift.place) else []))
+    (rise, fall) = (shift.after.excess_over(shift.before), was.excess_over(now))
+    spec exact_rise = excess(shift.after.value(), shift.before.value())
+    spec exact_was = total_in(before, shift.place)
+    spec exact_now = total_in(after, shift.place)
+    prove agree(was.value(), exact_was) and agree(now.value(), exact_now)
+    proof fractions.excesses_agree(was.value(), now.value(), exact_was, exact_now)
+    proof fractions.smaller_ones_agree(
+      rise.value(),
+      fall.value(),
+      exact_rise,
+      excess(exact_was, exact_now),
+    )
+    proof fractions.sums_agree(
+      brought_in.value(),
+      smaller(rise.value(), fall.value()),
+      total_brought_in(shifts[..at], before, after),
+      smaller(exact_rise, excess(exact_was, exact_now)),
+    )
+    brought_in = brought_in.plus(rise.at_most(fall))
+  }
+
+  brought_in
+}
+
 // Whether what's extra is what the subassembly gains besides what was brought in, or what the whole
 // unit gains if that's less. These usages are the part's, in whole units.
 pub spec fn is_smaller_gain_extra(
@@ -88,14 +124,27 @@ pub spec fn needs_more_in(shifts: [Shift], before: [Usage], after: [Usage]) -> B
 }
 
 // What a subassembly gains may have moved in from elsewhere, and then it's nothing to buy.
-fn without_buying_moves(take change: Change, before: [Usage], after: [Usage]) -> Change {
+// These usages are the part's, in whole units.
+fn without_buying_moves(
+  take change: Change,
+  brought_in: Quantity,
+  before: [Usage],
+  after: [Usage],
+) -> Change {
   proved require compare.is_gain_all_extra(change)
   claim identical(result, Change { ..old change, extra: result.extra })
-  claim is_smaller_gain_extra(result, Fraction { top: 0, bottom: 1 }, before, after)
+  claim is_smaller_gain_extra(result, brought_in.value(), before, after)
   claim is_less(exact_total(before), exact_total(after)) or result.extra.value().top == 0
 
   (had, needed) = (total(before), total(after))
-  gain = needed.excess_over(had)
+  (own_gain, gain) = (change.extra.excess_over(brought_in), needed.excess_over(had))
+  spec all_gained = excess(change.after.value(), change.before.value())
+  proof fractions.excesses_agree(
+    change.extra.value(),
+    brought_in.value(),
+    all_gained,
+    brought_in.value(),
+  )
   proof fractions.excesses_agree(
     needed.value(),
     had.value(),
@@ -103,12 +152,12 @@ fn without_buying_moves(take change: Change, before: [Usage], after: [Usage]) ->
     exact_total(before),
   )
   proof fractions.smaller_ones_agree(
-    change.extra.value(),
+    own_gain.value(),
     gain.value(),
-    excess(change.after.value(), change.before.value()),
+    excess(all_gained, brought_in.value()),
     excess(exact_total(after), exact_total(before)),
   )
-  if change.extra.exceeds(gain) { change.extra = gain }
+  change.extra = own_gain.at_most(gain)
   change
 }
 
@@ -158,8 +207,11 @@ pub fn compare_under(
   claim every change in result {
     needs_more_in(change.shifts, of_part(before, change.part), of_part(after, change.part))
       or (change.extra.value().top == 0 and change.kind() is not :added)
+  } by {
+    moving_in_buys_nothing(list, before, after, holder, change)
   }
 
+  marks = mark_lines(list, holder)
   had = before.group_by(usage => usage.part)
   needed = after.group_by(usage => usage.part)
   changes = compare.compare(usages_under(list, before, holder), usages_under(list, after, holder))
@@ -167,6 +219,19 @@ pub fn compare_under(
     (part_before, part_after) = (had.get(change.part) else [], needed.get(change.part) else [])
     prove identical(part_before, of_part(before, change.part))
     prove identical(part_after, of_part(after, change.part))
-    without_buying_moves(change, part_before, part_after)
+    rest_before = part_before.filter(usage => not marks[usage.line])
+    rest_after = part_after.filter(usage => not marks[usage.line])
+    prove identical(rest_before, elsewhere(list, part_before, holder))
+    prove identical(rest_after, elsewhere(list, part_after, holder))
+    brought_in = add_up_brought_in(change.shifts, rest_before, rest_after)
+    narrowed = without_buying_moves(change, brought_in, part_before, part_after)
+    proof same_extra_for_same_amount(
+      narrowed,
+      brought_in.value(),
+      total_brought_in(change.shifts, rest_before, rest_after),
+      part_before,
+      part_after,
+    )
+    narrowed
   })
 }

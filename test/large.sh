@@ -62,3 +62,14 @@ awk -v header=$header 'BEGIN {
 "$PROGRAM" --under ARM arms.csv 1 2 > out
 grep -qE '^added +PIN +0 +100000 +[+]100000 +ea$' out
 grep -qx '1 added, 0 removed, 0 changed, 0 moved' out
+
+# 200,000 lines, in which 50,000 modules move into the tip with their screws. The plug gains 7.
+awk -v header=$header 'BEGIN {
+  print header "\n1,PLUG,1,ea,,,\n2,SCR,7,ea,2,,\n1,BODY,1,ea,,,"
+  for (i = 0; i < 50000; i++) print "2,LED" i ",1,ea,,1,\n3,SCR,2,ea,,,"
+  print "1,TIP,1,ea,,,"
+  for (i = 0; i < 50000; i++) print "2,LED" i ",1,ea,2,,\n3,SCR,2,ea,,,"
+}' > modules.csv
+"$PROGRAM" --under TIP modules.csv 1 2 > out
+grep -qE '^moved +SCR +0 +100000 +0 +100000 +ea$' out
+grep -qx '0 added, 0 removed, 0 changed, 50001 moved' out

@@ -152,3 +152,19 @@ proof fn moved_is_exact(before: [Usage], after: [Usage], change: Change) {
     fractions.smaller_taking(had, left, has, arrived, moved.value())
   }
 }
+
+// A total can't gain more than its places do.
+pub proof fn gain_has_arrived(before: [Usage], after: [Usage], change: Change) {
+  require has_totals(change, before, after), lists_each_place_once(change.shifts, before, after)
+  require every shift in change.shifts { is_real_shift(shift, before, after) }
+  claim not is_less(
+    total_arrived(change.shifts),
+    excess(change.after.value(), change.before.value()),
+  )
+
+  (had, has) = (change.before.value(), change.after.value())
+  (left, arrived) = (total_left(change.shifts), total_arrived(change.shifts))
+  shifts_account_for_totals(change.shifts, before, after)
+  fractions.still_leave_the_same(exact_total(before), left, exact_total(after), arrived, had, has)
+  fractions.taking_covers_excess(had, left, has, arrived)
+}
