@@ -220,8 +220,6 @@ pub proof fn fall_offsets_rise(
   if is_less(a, new_a) {
     prove not is_less(sum(a, b), new_whole)
     prove not is_less(sum(a, b), sum(new_a, new_b))
-    prove not is_less(difference(b, new_b), difference(new_a, a))
-    prove is_less(new_b, b)
   }
 }
 
@@ -231,7 +229,5 @@ pub proof fn taking_covers_excess(a: Fraction, from_a: Fraction, b: Fraction, fr
   require from_a.top >= 0, from_b.top >= 0, leave_the_same(a, from_a, b, from_b)
   claim not is_less(from_b, excess(b, a))
 
-  prove agree(difference(b, a), difference(from_b, from_a))
   prove not is_less(from_b, difference(from_b, from_a))
-  prove not is_less(from_b, difference(b, a))
 }

@@ -16,7 +16,6 @@ proof fn same_extra_for_same_amount(
   (left, same_left) = (excess(gained, brought_in), excess(gained, same))
   fractions.excesses_agree(gained, brought_in, gained, same)
   fractions.smaller_ones_agree(left, limit, same_left, limit)
-  fractions.agree_through(change.extra.value(), smaller(left, limit), smaller(same_left, limit))
 }
 
 proof fn share_splits(list: PartsList, unit: [Usage], holder: Str, part: Str, place: Place) {
@@ -59,7 +58,6 @@ proof fn share_adds_to_rest(
 
   share_splits(list, unit, holder, part, place)
   fractions.sums_agree(inside, rest, share, rest)
-  fractions.agree_through(whole, sum(inside, rest), sum(share, rest))
 }
 
 // Whether a place's rise under the holder is no more than its fall in these usages.
