@@ -504,6 +504,13 @@ test "--under is refused with --order" with scenarios {
   })
 }
 
+test "a second --under is refused, and doesn't replace the first" with scenarios {
+  with_tool(() => {
+    ran = run_command("--under TIP --under PLUG - 1 2", input: described + moved_led)
+    expect ran.exit_code == 2 and ran.stdout == "" and ran.stderr.contains("--under")
+  })
+}
+
 test "a missing file or argument is reported" with scenarios {
   with_tool(() => {
     expect run_command("x 1 2") == refused(2, `"x": no such file or folder`)
