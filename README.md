@@ -55,7 +55,7 @@ A line is beneath PART if any real line above it has that part number, so every 
 
 A positive NET is also never more than the whole unit's, so under PLUG-20 the sample's SEAL-7 is `moved`, with BEFORE 0, AFTER 2 and NET 0. The rest of a gain counts as MOVED. A part that moved out has a negative NET, though the unit may still need it elsewhere.
 
-The exit code is 2 if neither unit has PART as a real part, or if `--order` is given too.
+The exit code is 2 if neither unit has PART as a real part, if `--order` is given too, or if `--under` is given more than once, even with the same PART.
 
 ## An order
 Buying every positive NET would get a camera, and then the board and sensor that came inside it. `--order` prints what to get to turn the first unit into the second, with nothing bought twice. **All of the first unit's parts count as reusable,** even those inside a removed subassembly.

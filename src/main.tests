@@ -506,8 +506,22 @@ test "--under is refused with --order" with scenarios {
 
 test "a second --under is refused, and doesn't replace the first" with scenarios {
   with_tool(() => {
-    ran = run_command("--under TIP --under PLUG - 1 2", input: described + moved_led)
-    expect ran.exit_code == 2 and ran.stdout == "" and ran.stderr.contains("--under")
+    for arguments in [
+      "--under TIP --under PLUG - 1 2",
+      "--under TIP --under TIP - 1 2",
+      "--under=TIP - 1 2 --under PLUG",
+      "--under '' --under=TIP --under=PLUG - 1 2",
+    ] {
+      ran = run_command(arguments, input: described + moved_led)
+      expect ran.exit_code == 2 and ran.stdout == "" and ran.stderr.contains("--under")
+    }
+  })
+}
+
+test "--order and --csv may be repeated, since nothing is lost" with scenarios {
+  with_tool(() => {
+    expect run_command("--order --csv --order --csv - 1 2", input: marked + moved_seals)
+      == printed(["action,part,quantity,net,inside,unit,description"])
   })
 }
 
