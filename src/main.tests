@@ -150,6 +150,34 @@ test "an honest description may have a line break, or many commas" with scenario
   })
 }
 
+test "a part number and a unit may wrap in their cells, in a list with CRLF" with scenarios {
+  rows = """
+    1,A,Arm,1,ea,,,
+    2,"SEAL
+    7",Seal,2,ea,,1,
+    2,OIL,Oil,1,"fl
+    oz",,1,
+    1,B,Body,1,ea,,,
+    2,SEAL 7,Seal,2,ea,2,,
+    2,OIL,Oil,1,fl oz,2,,
+    """
+  list = (described + rows).replace("\n", "\r\n")
+  with_tool(() => {
+    expect run_command("- 1 2", input: list) == printed([
+      "CHANGE  PART    BEFORE  AFTER  NET  MOVED  UNIT   DESCRIPTION",
+      "moved   OIL          1      1    0      1  fl oz  Oil",
+      "          in A       1      0",
+      "          in B       0      1",
+      "moved   SEAL 7       2      2    0      2  ea     Seal",
+      "          in A       2      0",
+      "          in B       0      2",
+      "",
+      "0 added, 0 removed, 0 changed, 2 moved",
+    ])
+    expect run_command("--order - 1 2", input: list) == printed(["There is nothing to order."])
+  })
+}
+
 test "a blank quantity at level 0 means one instrument" with scenarios {
   list = described + "0,GX,Gastroscope,,,,,\n1,BODY,Body,1,ea,,,\n1,PIN,Pin,2,ea,2,,\n"
   with_tool(() => {
