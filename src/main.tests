@@ -178,6 +178,37 @@ test "a part number and a unit may wrap in their cells, in a list with CRLF" wit
   })
 }
 
+// Each space here is inside quotes, so it can be a line break. Every column has one.
+const spaced = """
+  level,part,description,quantity,unit,from,to,phantom,"whole ","my note"
+  "1 ","ARM 1",Arm,1,ea,,,,,"a note"
+  2,"SEAL 7","O ring","2 1/2","fl oz",,"GX 1"," no",,
+  1,CAM,Camera,1,ea,"GX 2",,,"yes ",
+  2,"SEAL 7",,3,"fl oz",,,,,
+  """
+
+fn with_line_break(text: Str, at: Int) -> Text { "{text[..at]}\n{text[at + 1..]}" }
+
+test "LF and CRLF give the same answer, wherever a list's cells wrap" with scenarios {
+  set_time_limit(120s)
+  spaces = List.filled_by(spaced.size, at => at).filter(at => spaced[at] == ' ')
+  with_tool(() => {
+    for index, first in spaces {
+      for second in spaces[index..] {
+        list = with_line_break(with_line_break(spaced, first), second)
+        for options in ["", "--order", "--under 'ARM 1'"] {
+          for gap in [" ", "\n", "\r\n"] {
+            arguments = "{options} - 'GX{gap}1' 'GX{gap}2'"
+            lf = run_command(arguments, input: list)
+            crlf = run_command(arguments, input: list.replace("\n", "\r\n"))
+            expect (list, crlf.exit_code, crlf.stdout) == (list, lf.exit_code, lf.stdout)
+          }
+        }
+      }
+    }
+  })
+}
+
 test "a blank quantity at level 0 means one instrument" with scenarios {
   list = described + "0,GX,Gastroscope,,,,,\n1,BODY,Body,1,ea,,,\n1,PIN,Pin,2,ea,2,,\n"
   with_tool(() => {
@@ -487,6 +518,15 @@ test "a subassembly that's the same or holds nothing is named by its part number
 
     expect run_command("--under FIBER-1 in GX-1042 GX-2310")
       == printed(["The two builds are the same under FIBER-1."])
+  })
+}
+
+test "a line break in PART is one space" with scenarios {
+  with_tool(() => {
+    for line_break in ["\n", "\r\n", "\r"] {
+      expect run_command("--under 'ARM{line_break}1' - 1 2", input: header + "1,ARM 1,1,,,,")
+        == printed(["The two builds are the same under ARM 1."])
+    }
   })
 }
 

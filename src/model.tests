@@ -9,7 +9,7 @@ pub type SerialNumber = Int where 9 <= it <= 11  // As text, these would be out 
 // These are in the order of their bytes.
 pub table Part | number: Str | unit: Str | upper_unit: Str {
   a            | "10M"       | "ea"      | "EA"
-  b            | "10m"       | "m"       | "M"
+  b            | "10m"       | "fl oz"   | "FL OZ"
   c            | "9"         | ""        | ""
   d            | "Ö-2 L"     | "stück"   | "STÜCK"
 }
@@ -85,7 +85,14 @@ pub table Ignored | heading: Str {
 pub type IgnoredColumns = List<(u8, Ignored)> where it.size <= 5
 
 // Ways to write a cell that a reader can't tell from the plain one.
-pub type Disguise = plain | marked | soft_hyphens | unbroken | tabs | split_accents
+pub type Disguise =
+  | plain
+  | marked
+  | soft_hyphens
+  | unbroken
+  | tabs
+  | split_accents
+  | wrapped(LineEnd)
 
 pub fn Disguise.apply(self, text: Str) -> Text {
   match self {
@@ -96,7 +103,12 @@ pub fn Disguise.apply(self, text: Str) -> Text {
     :tabs => text.replace(" ", "\u{2060}\t")
     :split_accents =>
       text.replace("Ö", "O\u{308}").replace("ü", "u\u{308}").replace("Ü", "U\u{34f}\u{308}")
+    :wrapped(line_end) => text.replace(" ", line_end.text)
   }
+}
+
+fn Disguise.cell(self, text: Str) -> Text {
+  if self is :wrapped(_) { "\"{@apply(text)}\"" } else { @apply(text) }
 }
 
 // A line of the list, apart from its level.
@@ -159,10 +171,10 @@ fn Sheet.cells(self, row: Row) -> List<Text> {
   item = row.item
   [
     "{".".repeat(if @has_dotted_levels { row.level } else { 0 })}{row.level}",
-    item.disguise.apply(item.part.number),
-    if item.description is :blank { item.disguise.apply("") } else { item.description.cell },
+    item.disguise.cell(item.part.number),
+    if item.description is :blank { item.disguise.cell("") } else { item.description.cell },
     if row.level == 0 { @instrument_quantity.text } else { item.amount.text },
-    item.disguise.apply(if item.has_upper_unit { item.part.upper_unit } else { item.part.unit }),
+    item.disguise.cell(if item.has_upper_unit { item.part.upper_unit } else { item.part.unit }),
     item.span.from.replace("#", @prefix.letters),
     item.span.to.replace("#", @prefix.letters),
     if item.on_paper { item.spelling.yes } else { item.spelling.no },
