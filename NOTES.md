@@ -23,10 +23,11 @@ SPEC.md is a short brief, so these were decided here.
 13. No QUANTITY exceeds its part's NET, so a part that only moved is never ordered.
 14. Without `--under`, a comparison or an order is of the whole unit.
 15. With `--under`, what came in with its subassembly is never something to buy, whatever the rest of the unit gains.
+16. Saving my list with LF or with CRLF never changes a comparison or an order.
 
 ## Other rules
-- Part numbers and units ignore what can't be seen: spaces around them, invisible characters, the kind of space, a no-break hyphen, and how an accent is encoded. Otherwise part numbers are compared exactly, so `10m` and `10M` are two parts. Units ignore case.
-- Serial numbers compare as numbers, so 9 is before 10, and 042 is 42. All those in a list, and the two that are typed, must have the same prefix.
+- Part numbers and units ignore what can't be seen: spaces around them, invisible characters, the kind of space, a no-break hyphen, and how an accent is encoded. Each line break (LF, CRLF or CR) inside one counts as one space. Otherwise part numbers are compared exactly, so `10m` and `10M` are two parts. Units ignore case.
+- Serial numbers compare as numbers, so 9 is before 10, and 042 is 42. All those in a list, and the two that are typed, must have the same prefix. A CRLF inside a list's prefix is read as an LF.
 - A serial number for which the list has no parts is refused, since otherwise every part would look new. The instrument's own line, at level 0, doesn't count as a part.
 - A mistake refuses the list even if it's on a line that neither unit uses. Only the first mistake is reported. Blank rows are skipped, even above the header, and however many cells they have.
 - Any other row must have as many cells as the header.

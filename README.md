@@ -90,7 +90,7 @@ It's a UTF-8 file of comma-separated values for one product, or `-` for standard
 | Column | What it holds |
 |-|-|
 | `level` | 1 for a part of the instrument, 2 for a part of that, and so on. `..2` also works. The first line may be the instrument itself, at level 0. |
-| `part` | The part number. |
+| `part` | The part number. Each line break (LF, CRLF or CR) inside it counts as one space, as it does in a unit or in PART. |
 | `description` | Any text. Each line break (LF, CRLF or CR) inside it is printed as one space. |
 | `quantity` | How much goes into one of the part above, as `4`, `0.35`, `1/3` or `2 1/2`. At level 0 it has to equal 1, or be blank, which means 1. |
 | `unit` | Such as `ea` or `m`, or blank. A part has the same unit on all of its lines. |
@@ -159,11 +159,12 @@ Checked on every call: reducing a fraction leaves no remainder.
 Only tested:
 - Which other lists are refused, and the message, line and exit code of any refusal. That includes keeping a list to one prefix and a part to one unit.
 - That part numbers which differ only invisibly are one part. A part number in plain ASCII is proved to be kept as it's written.
+- That a line break in a part number, a unit or PART is one space, and that LF and CRLF give the same comparison and order.
 - That a fraction is in lowest terms, and that a decimal is written whenever one is exact.
 - That the arguments are passed on as you typed them.
 - That every row is printed, in the right order, as a table or as CSV.
 - A row's word under CHANGE, its place, unit and description, and the counts below the table.
 
-The whole command is compared with a plain model on generated lists. They have level 0 lines, prefixes, units, descriptions, invisible characters, ignored columns, blank rows, mistakes, and serial numbers that are refused. The model covers `--under` too. Orders have a model of their own, whose lists have repeated and nested subassemblies, and lines that disagree. Comparisons, with and without `--under`, and orders are also run on lists of 200,000 lines and of 100,000 levels.
+The whole command is compared with a plain model on generated lists. They have level 0 lines, prefixes, units, descriptions, invisible characters, cells that wrap, ignored columns, blank rows, mistakes, and serial numbers that are refused. The model covers `--under` too. Orders have a model of their own, whose lists have repeated and nested subassemblies, and lines that disagree. Comparisons, with and without `--under`, and orders are also run on lists of 200,000 lines and of 100,000 levels.
 
 The list is held in memory. A million lines took about 6 seconds and 1.3 GB.

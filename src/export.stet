@@ -174,11 +174,12 @@ fn Draft.parse_range_end(edit self, text: Str) -> Nat? {
 
   if text.is_empty() { return none }
   serial = Serial.parse(text) else fail Problem.bad_serial(text)
-  if @serial_prefix is some(earlier) and earlier != serial.prefix {
+  prefix = serial.prefix.replace("\r\n", "\n")  // The file's line endings mustn't change it.
+  if @serial_prefix is some(earlier) and earlier != prefix {
     fail Problem.mixed_prefixes(text, earlier)
   }
 
-  @serial_prefix = serial.prefix
+  @serial_prefix = prefix
   serial.number
 }
 

@@ -3,7 +3,7 @@ import unicode
 import ./export { PartDetails }
 import ./notation { means }
 import ./order { Action, Entry }
-import ./report { on_one_line }
+import ./visible { on_one_line }
 
 const headings: List<Text> = ["ACTION", "PART", "QUANTITY", "NET", "INSIDE", "UNIT", "DESCRIPTION"]
 const alignments: List<unicode.Align> = [:left, :left, :right, :right, :right]

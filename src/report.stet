@@ -4,6 +4,7 @@ import ./compare { Change, Kind, Shift }
 import ./export { PartDetails }
 import ./fractions { difference, is_less }
 import ./notation { means }
+import ./visible { on_one_line }
 
 table label(kind: Kind) -> Str {
   :added             => "added"
@@ -48,10 +49,6 @@ fn net_change(change: Change) -> Text {
   extra = change.extra
   surplus = change.surplus()
   if not extra.is_zero() { "+{extra}" } else if not surplus.is_zero() { "-{surplus}" } else { "0" }
-}
-
-pub fn on_one_line(text: Str) -> Text {
-  text.replace("\r\n", " ").replace("\n", " ").replace("\r", " ")
 }
 
 fn part_row(change: Change, details: PartDetails) -> List<Text> {

@@ -6,6 +6,11 @@ fn is_hidden(char: Char) -> Bool {
   unicode.is_default_ignorable(char) or unicode.category(char) is :control | :format
 }
 
+// Each line break becomes one space, even a CRLF, which is two characters.
+pub fn on_one_line(text: Str) -> Text {
+  text.replace("\r\n", " ").replace("\n", " ").replace("\r", " ")
+}
+
 // Leaves out invisible characters and the spaces at each end, and has just one way to write a
 // space, a hyphen or an accented letter.
 pub fn form(text: Str) -> Text {
@@ -14,7 +19,7 @@ pub fn form(text: Str) -> Text {
   if text.bytes.all(byte => ' ' <= byte <= '~') { return unicode.trim(text) }
 
   var seen = ""
-  for char in text.chars {
+  for char in on_one_line(text).chars {
     if char.is_space() {
       seen.push(' ')
     } else if char is '\u{2010}' | '\u{2011}' {
