@@ -273,6 +273,27 @@ test "a camera is ordered without the board and sensor that come inside it" with
   })
 }
 
+test "a heading that was pasted with a zero-width space still names its column" with scenarios {
+  pasted = "level\u{200b},part,de\u{ad}scription,quantity,unit,from,to,phantom,whole\u{200b}\n"
+  rows = "1,BODY,Body,1,ea,,,,\n1,CAM,Camera,1,ea,2,,,yes\n2,SENS,Sensor,1,ea,,,,\n"
+  with_tool(() => {
+    for headings in [marked.replace("whole", "whole\u{200b}"), pasted] {
+      expect run_command("--order --csv - 1 2", input: headings + rows) == printed([
+        "action,part,quantity,net,inside,unit,description",
+        "buy,CAM,1,1,0,ea,Camera",
+        "included,SENS,0,1,1,ea,Sensor",
+      ])
+    }
+  })
+}
+
+test "two headings that look like whole are refused" with scenarios {
+  list = marked.replace("whole", "whole,\u{200b}Whole") + "1,BODY,Body,1,ea,,,,,\n"
+  with_tool(() => {
+    expect run_command("- 1 2", input: list) == refused(1, "line 1: two columns have the same name")
+  })
+}
+
 test "with no marks, every new subassembly is built" with scenarios {
   rows = """
     1,ARM,Arm,1,ea,,,
