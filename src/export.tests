@@ -1,4 +1,4 @@
-import ./model { Sheet, StrayQuotes }
+import ./model { Disguise, Sheet, StrayQuotes }
 
 const header = "level,part,quantity,unit,from,to,phantom\n"
 const marked_header = "level,part,quantity,unit,from,to,phantom,whole\n"
@@ -140,6 +140,23 @@ test "a header can't name a known column twice, in any case" {
     line: 1,
     problem: :not_csv(:duplicate_column),
   }
+}
+
+test "a heading that looks like a column's name is that column" (disguise: Disguise) {
+  plain = "description," + marked_header
+  name = each("level", "part", "description", "quantity", "unit", "from", "to", "phantom", "whole")
+  heading = disguise.apply(each("{name}", name.upper_ascii()))
+  rows = "Kit,1,KIT,2,ea,3,4,yes,no\nCamera,2,CAM,1,ea,,,no,yes"
+  expect parse(plain.replace(name, heading) + rows) == parse(plain + rows)
+  expect parse("{heading},{plain}") fails InvalidLine {
+    line: 1,
+    problem: :not_csv(:duplicate_column),
+  }
+}
+
+test "a heading that differs visibly is an ignored column" {
+  heading = each("whole?", "who le", "who\u{a0}le", "whole\u{301}", "wh\u{43e}le", "\"who\nle\"")
+  expect not parse(marked_header.replace("whole", heading) + "1,A,1,,,,,yes").list.lines[0].is_whole
 }
 
 test "ignored columns may have one name, or none" {

@@ -15,6 +15,10 @@ pub spec fn trimmed(text: [u8]) -> [u8] {
   if is_utf8(text) and text.size <= Size.max_items() { unicode.trim(text).bytes } else { text }
 }
 
+pub spec fn as_seen(text: [u8]) -> [u8] {
+  if is_utf8(text) and text.size <= Size.max_items() { visible.form(text).bytes } else { text }
+}
+
 pub spec fn cell_under(names: [List<u8>], cells: [List<u8>], column: [u8]) -> [u8] {
   at = names.find_where(name => name == column) else return []
   if at < cells.size { trimmed(cells[at]) } else { [] }
@@ -86,7 +90,7 @@ pub spec fn filled_rows(text: [u8]) -> [List<List<u8>>] {
 pub spec fn is_csv(text: [u8]) -> Bool { csv.is_table(text, ',', system.no_limit) }
 
 pub spec fn column_names(header: [List<u8>]) -> [List<u8>] {
-  header.map(heading => trimmed(heading).lower_ascii())
+  header.map(heading => as_seen(heading).lower_ascii())
 }
 
 // `description` and `whole` may be left out. Any other name may be there any number of times.

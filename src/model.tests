@@ -78,6 +78,8 @@ pub table Ignored | heading: Str {
   upper_note      | " NOTE "
   unnamed         | ""
   parts           | "parts"
+  doubtful        | "whole?"
+  hidden_note     | "no\u{200b}te"
 }
 
 // Each has a number that chooses its position. They're few, since a test tries every pair of
@@ -134,6 +136,7 @@ pub data Sheet {
   has_reversed_columns: Bool,
   has_whole_column: Bool,
   ignored: IgnoredColumns,
+  heading_disguises: [Disguise; 9],
 }
 
 data Row { level: Int, item: Item }
@@ -162,6 +165,10 @@ pub fn Sheet.for_every_serial(self) -> Sheet {
 const columns: List<Text> = [
   "level", "part", "description", "quantity", "unit", "from", "to", "phantom", "whole",
 ]
+
+fn Sheet.headings(self) -> List<Text> {
+  List.filled_by(columns.size, at => @heading_disguises[at].cell(columns[at]))
+}
 
 fn Sheet.is_whole(self, item: Item) -> Bool {
   @has_whole_column and item.is_marked and not item.on_paper
@@ -196,7 +203,7 @@ fn Sheet.csv_lines(self, rows: [Row]) -> Text {
   rows.map(row => @csv_line(@cells(row)) + row.item.gap_after.blank_rows).join("")
 }
 
-pub fn Sheet.as_csv(self) -> Text { @csv_line(columns) + @csv_lines(@rows()) }
+pub fn Sheet.as_csv(self) -> Text { @csv_line(@headings()) + @csv_lines(@rows()) }
 
 data Piece { level: Int, part: Part, place: Text, count: Int, real_above: List<Part> }
 
@@ -413,7 +420,7 @@ pub data Spoiled { csv: Text, refusal: Text }
 pub fn Sheet.spoiled(self, position: u8, first: Mistake, second: Mistake?) -> Spoiled {
   rows = @rows()
   at = Int(position) % rows.size
-  start = @csv_line(columns) + @csv_lines(rows[..at + 1])
+  start = @csv_line(@headings()) + @csv_lines(rows[..at + 1])
   end = second.map(mistake => @faulty_line(rows[at].item, mistake)) else ""
   Spoiled {
     csv: start + @faulty_line(rows[at].item, first) + @csv_lines(rows[at + 1..]) + end,
@@ -434,7 +441,7 @@ pub data StrayQuotes { first_row: u8, rows_later: u8, line_end: LineEnd }
 // row follows them both.
 pub fn Sheet.with_stray_quotes(self, quotes: StrayQuotes) -> List<Text> {
   rows = @rows()
-  grid = [@arranged(columns)] + (rows + rows.last_items(1)).map(row => @arranged(@cells(row)))
+  grid = [@arranged(@headings())] + (rows + rows.last_items(1)).map(row => @arranged(@cells(row)))
   first = Int(quotes.first_row) % rows.size
   second = first + 1 + Int(quotes.rows_later) % (rows.size - first)
 
