@@ -85,7 +85,7 @@ A part with a positive NET must have the same contents on all its real lines in 
 `--order --csv` writes the same cells for purchasing: a header in lower case and then the rows, each ending in LF, with no count. A cell is quoted only if it holds a comma or a quote. `--csv` needs `--order`.
 
 ## The parts list
-It's a UTF-8 file of comma-separated values for one product, or `-` for standard input. The header names each of these columns once, in any order and any case. Only `description` and `whole` may be left out. Other columns are ignored, and may share a name.
+It's a UTF-8 file of comma-separated values for one product, or `-` for standard input. The header names each of these columns once, in any order and any case. A heading ignores what can't be seen, as a part number does. Only `description` and `whole` may be left out. Other columns are ignored, even a near miss such as `whole?`, and may share a name.
 
 | Column | What it holds |
 |-|-|
@@ -116,7 +116,7 @@ The proofs cover every run that doesn't panic. They rely on Stet's libraries for
 Proved of reading:
 - If a list is accepted, all of it is valid CSV, and every row after the header that isn't blank becomes one line, in order. The line has that row's level, part, quantity, range, and phantom and whole marks, which aren't both yes. That a correct list is accepted is only tested.
 - No cell of an accepted list, even in the header or an ignored column, has both a line break and as many commas as separate the header's cells. That this stops two stray quotes from hiding a row is only tested. **It doesn't always stop more than two,** such as ditto marks in three columns (REVIEWS.md, bug 1).
-- Apart from that rule, a header is accepted exactly when it names each of the nine columns once, though `description` and `whole` may be left out. Other names make no difference, even if they repeat.
+- Apart from that rule, a header is accepted exactly when it names each of the nine columns once, though `description` and `whole` may be left out. Other names make no difference, even if they repeat. A heading is read as a part number is, apart from case.
 - An accepted list is for exactly one instrument. Only its first line can be at level 0, and that line's quantity equals 1, or is a blank that's read as 1. No other blank quantity is accepted.
 - A whole number, decimal, fraction or mixed number is read as exactly that quantity, however long it is. No other text is read as a quantity.
 - A serial number is read as a prefix and the value of all its final digits. A comparison or an order goes from the first serial number's unit to the second's.
@@ -158,7 +158,7 @@ Checked on every call: reducing a fraction leaves no remainder.
 
 Only tested:
 - Which other lists are refused, and the message, line and exit code of any refusal. That includes keeping a list to one prefix and a part to one unit.
-- That part numbers which differ only invisibly are one part. A part number in plain ASCII is proved to be kept as it's written.
+- That part numbers which differ only invisibly are one part, and such headings one column. A part number in plain ASCII is proved to be kept as it's written.
 - That a line break in a part number, a unit or PART is one space, and that LF and CRLF give the same comparison and order.
 - That a fraction is in lowest terms, and that a decimal is written whenever one is exact.
 - That the arguments are passed on as you typed them.

@@ -106,7 +106,7 @@ fn parse_header(cells: [Text]) -> List<Text> {
   claim if succeeds { cells.size > 0 and layout.column_names(cells) == result }
   claim succeeds == layout.has_each_column_once(layout.column_names(cells))
 
-  names = cells.map(heading => unicode.trim(heading).lower_ascii())
+  names = cells.map(heading => visible.form(heading).lower_ascii())
 
   // A good header gets past both tests.
   prove layout.has_each_column_once(names)

@@ -143,11 +143,12 @@ test "a header can't name a known column twice, in any case" {
 }
 
 test "a heading that looks like a column's name is that column" (disguise: Disguise) {
-  plain = "description," + marked_header
+  plain = "description,level,part,quantity,unit,from,to,phantom,whole"
   name = each("level", "part", "description", "quantity", "unit", "from", "to", "phantom", "whole")
   heading = disguise.apply(each("{name}", name.upper_ascii()))
-  rows = "Kit,1,KIT,2,ea,3,4,yes,no\nCamera,2,CAM,1,ea,,,no,yes"
-  expect parse(plain.replace(name, heading) + rows) == parse(plain + rows)
+  pasted = plain.split(',').map(each => if each == name { heading } else { "{each}" }).join(",")
+  rows = "\nKit,1,KIT,2,ea,3,4,yes,no\nCamera,2,CAM,1,ea,,,no,yes"
+  expect parse(pasted + rows) == parse(plain + rows)
   expect parse("{heading},{plain}") fails InvalidLine {
     line: 1,
     problem: :not_csv(:duplicate_column),
