@@ -128,6 +128,38 @@ test "a stray quote in the header doesn't hide the first part" with scenarios {
   })
 }
 
+fn refused_for_quotes(begins: Int, shows: Int) -> CommandResult {
+  mistake = "this row has a mistake in its quotes, which shows on line {shows}"
+  refused(1, "line {begins}: {mistake}, where there's text after a cell's closing quote")
+}
+
+test "one ditto mark is refused at its own line, and not at the next quoted cell" with scenarios {
+  rows = """
+    1,BODY,Body,1,ea,,,
+    1,S1,",2,ea,,,
+    1,LED,LED module,1,ea,2,,
+    1,WIRE,"Wire, 0.5 mm",2,m,,,
+    """
+  with_tool(() => {
+    expect run_command("- 1 2", input: described + rows) == refused_for_quotes(3, 5)
+  })
+}
+
+test "an inch mark that isn't doubled is refused at its own line" with scenarios {
+  rows = """
+    1,BODY,"Body,
+    black",1,ea,,,
+
+    1,T1,"Tube 5"",1,m,,,
+    1,LED,LED module,1,ea,2,,
+    1,WIRE,"Wire, 0.5 mm",2,m,,,
+    """
+  list = (described + rows).replace("\n", "\r\n")
+  with_tool(() => {
+    expect run_command("- 1 2", input: list) == refused_for_quotes(5, 7)
+  })
+}
+
 test "an honest description may have a line break, or many commas" with scenarios {
   rows = [
     "1,BODY,Body,1,ea,,,",
