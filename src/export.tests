@@ -260,7 +260,29 @@ test "two stray quotes are refused, whichever rows and columns they're in" (
   }
 }
 
+test "one stray quote is refused where its row begins, whichever cell it's in" (
+  sheet: Sheet,
+  position: u8,
+) {
+  for list in sheet.with_one_stray_quote(position) {
+    expect list_refusal(list.csv).starts_with("{list.line}: ")
+  }
+}
+
+test "a mistake in a row's quotes also names the later line where it shows" {
+  (last_cells, reason) = each(
+    (`"x,1,,,,`, "there's text after a cell's closing quote"),
+    (`",1",,,,`, "an unquoted cell contains a quote"),
+    (`","1,,,,`, "a quote isn't closed"),
+  )
+  (between, line_end) = (each(0, 1, 900), each("\n", "\r\n"))
+  rows = "\n1,\"A,1,,,,\n{"1,B,1,,,,\n".repeat(between)}1,{last_cells}\n1,C,1,,,,"
+  expect list_refusal((header + rows).replace("\n", line_end))
+    == "3: this row has a mistake in its quotes, which shows on line {4 + between}, where {reason}"
+}
+
 test "text that isn't CSV is refused at its line" {
   expect refusal("1,A,1,,,,\n1,\"B,1,,,,\n1,C,1,,,,") == "3: a quote isn't closed"
   expect refusal("1,A,1,,,,\r1,B,1,,,,") == "2: a CR isn't followed by an LF"
+  expect refusal("1,\"A\nB\",1,,,,\r1,B,1,,,,") == "3: a CR isn't followed by an LF"
 }

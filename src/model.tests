@@ -466,3 +466,25 @@ pub fn Sheet.with_stray_quotes(self, quotes: StrayQuotes) -> List<Text> {
 
   lists
 }
+
+pub data Misquoted { csv: Text, line: Int }
+
+// One list for each end of each cell in one row, with a quote added there. The number chooses the
+// row, counting the header, and `line` is where that row begins.
+pub fn Sheet.with_one_stray_quote(self, position: u8) -> List<Misquoted> {
+  rows = @rows()
+  at = Int(position) % (rows.size + 1)
+  start = if at == 0 { "" } else { @csv_line(@headings()) + @csv_lines(rows[..at - 1]) }
+  cells = @arranged(if at == 0 { @headings() } else { @cells(rows[at - 1]) })
+
+  var lists = List<Misquoted>()
+  for column, cell in cells {
+    for spoiled in ["\"{cell}", "{cell}\""] {
+      row = (cells[..column] + [spoiled] + cells[column + 1..]).join(",")
+      csv = "{start}{row}\n{@csv_lines(rows[at..])}"
+      lists.push(Misquoted { csv, line: start.count("\n") + 1 })
+    }
+  }
+
+  lists
+}
