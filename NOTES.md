@@ -31,7 +31,8 @@ SPEC.md is a short brief, so these were decided here.
 - A serial number for which the list has no parts is refused, since otherwise every part would look new. The instrument's own line, at level 0, doesn't count as a part.
 - A mistake refuses the list even if it's on a line that neither unit uses. Only the first mistake is reported. Blank rows are skipped, even above the header, and however many cells they have.
 - Any other row must have as many cells as the header.
-- A row of several lines that's valid CSV and UTF-8 is refused at the line where it begins. If stray quotes may have joined it, that's reported before any other mistake in it.
+- A row of several lines is refused at the line where it begins, except that a CR with no LF outside quotes, or text that isn't UTF-8, is refused at its own line. If stray quotes may have joined a row that's valid CSV, that's reported before any other mistake in it.
+- If a mistake in a row's quotes comes to light on a later line, the message names that line too. For a quote that's never closed, that's the line where it opens.
 - A level can be at most one deeper than the line before it.
 - Below level 0, a quantity of 0 leaves out the part and all that's beneath it, and a blank, negative or "as required" quantity is refused.
 - Being a paper grouping belongs to a line, so one part can be on paper in one build and real in another. It's then added or removed, and its parts have moved.

@@ -22,6 +22,7 @@ pub data InvalidLine { line: Int, problem: Problem }
 pub type Problem =
   | not_utf8
   | not_csv(csv.ErrorKind)
+  | runaway_quote(kind: csv.ErrorKind, later_line: Int)
   | joined_lines
   | missing_column(Text)
   | bad_level(Text)
@@ -42,6 +43,8 @@ pub fn Problem.message(self) -> Text {
   match self {
     :not_utf8 => "the text isn't UTF-8"
     :not_csv(kind) => "{kind.message()}"
+    :runaway_quote(kind, later_line) => "this row has a mistake in its quotes, "
+      + "which shows on line {later_line}, where {kind.message()}"
     :joined_lines => "a cell has a line break and a whole row's worth of commas, "
       + "so a stray quote may have joined several lines"
     :missing_column(name) => "the header has no column named '{name}'"
@@ -229,6 +232,15 @@ spec fn is_plain(rows: csv.Reader) -> Bool {
     and rows.max_cells == system.no_limit
 }
 
+// A stray quote takes in the lines after it, so the reader may only notice it on a good line.
+fn csv_mistake(error: csv.ParseError, row_start: Int) -> InvalidLine {
+  if error.line > row_start and error.kind is :bare_quote | :text_after_quote | :unclosed_quote {
+    InvalidLine { line: row_start, problem: :runaway_quote(error.kind, error.line) }
+  } else {
+    InvalidLine { line: error.line, problem: :not_csv(error.kind) }
+  }
+}
+
 // Moves to the next row that isn't blank, and returns false if there's none.
 fn next_filled(edit rows: csv.Reader) -> Bool {
   proved require is_plain(rows)
@@ -242,7 +254,7 @@ fn next_filled(edit rows: csv.Reader) -> Bool {
       and unread[1..] == layout.filled_rows(rows.remaining())
   }
 
-  while rows.next() {
+  while (rows.next() catch e { fail csv_mistake(e, rows.line) }) {
     invariant is_plain(rows) and layout.filled_rows(rows.remaining()) == unread
     invariant if layout.is_csv(rows.remaining()) { layout.is_csv((old rows).remaining()) }
 
@@ -284,10 +296,7 @@ fn read_rows(text: Str) -> Draft {
 pub fn parse(text: Str) -> Export {
   claim if succeeds { layout.is_whole_list(result.list.lines, text) }
 
-  Draft { lines, catalog, serial_prefix } = read_rows(text) catch csv.ParseError(e) {
-    fail InvalidLine { line: e.line, problem: :not_csv(e.kind) }
-  }
-
+  Draft { lines, catalog, serial_prefix } = read_rows(text)
   Export { list: PartsList.new(lines), catalog, serial_prefix }
 }
 
