@@ -18,8 +18,10 @@ pub fn form(text: Str) -> Text {
 
   if text.bytes.all(byte => ' ' <= byte <= '~') { return unicode.trim(text) }
 
+  // An LF is a space like any other, and few texts have a CR, so most can skip this work.
+  unwrapped: Text = if text.has('\r') { on_one_line(text) } else { text }
   var seen = ""
-  for char in on_one_line(text).chars {
+  for char in unwrapped.chars {
     if char.is_space() {
       seen.push(' ')
     } else if char is '\u{2010}' | '\u{2011}' {
