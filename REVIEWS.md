@@ -1,4 +1,5 @@
 # Reviews
+Bugs 2, 3 and 4 are fixed. So are a heading with an invisible character, and `--under` given twice. The owner has let the other points stand as they are, including bug 1.
 
 ## 2027-01-08, at d7f4c47
 Two bugs, both seen in the built program.
