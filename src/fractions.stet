@@ -217,10 +217,7 @@ pub proof fn fall_offsets_rise(
   require not (is_less(a, new_a) and is_less(whole, new_whole))
   claim not is_less(excess(b, new_b), excess(new_a, a))
 
-  if is_less(a, new_a) {
-    prove not is_less(sum(a, b), new_whole)
-    prove not is_less(sum(a, b), sum(new_a, new_b))
-  }
+  if is_less(a, new_a) { prove not is_less(sum(a, b), sum(new_a, new_b)) }
 }
 
 // If two takings leave the same, the second is at least any excess of `b` over `a`.
