@@ -102,6 +102,7 @@ A serial number is digits, after a prefix such as `GX-` if the product has one. 
 
 ## Limits
 - **A cell of several lines can't have many commas.** Two stray quotes, such as ditto or inch marks, make one cell of all the lines between them. So a cell is refused if it holds a line break (LF, CRLF or CR) and also at least as many commas as separate the header's cells (seven, for eight columns). That goes for every column, even an ignored one, and for the header. An honest cell of that shape is refused too, so take out its line breaks or some of its commas. Stray quotes can still get through if the rows that they join also have the wrong number of cells.
+- **More than two stray quotes can hide a row, with exit code 0.** That happens when two rows each end in `",","`, as they do with ditto marks in their last three columns. The second row is read as part of the first, so the answer leaves it out.
 - **Two copies of a subassembly are one place.** A place is the part number of the subassembly that holds a part. If a pin goes from the left copy to the right one, that's no difference.
 - **The NETs of several subassemblies needn't add up to the unit's, so buy from `--order`.** If two loose screws leave BODY while TIP and PLUG each gain two, the list can't say which got them, so `--under` shows +2 for both.
 - **Part numbers that differ visibly are different parts,** even by a dash for a hyphen, a doubled space, case or alphabet, such as a Cyrillic А for an A. One is shown as added, and the other as removed.
@@ -115,7 +116,7 @@ The proofs cover every run that doesn't panic. They rely on Stet's libraries for
 
 Proved of reading:
 - If a list is accepted, all of it is valid CSV, and every row after the header that isn't blank becomes one line, in order. The line has that row's level, part, quantity, range, and phantom and whole marks, which aren't both yes. That a correct list is accepted is only tested.
-- No cell of an accepted list, even in the header or an ignored column, has both a line break and as many commas as separate the header's cells. That this stops two stray quotes from hiding a row is only tested. **It doesn't always stop more than two,** such as ditto marks in three columns (REVIEWS.md, bug 1).
+- No cell of an accepted list, even in the header or an ignored column, has both a line break and as many commas as separate the header's cells. That this stops two stray quotes from hiding a row is only tested.
 - Apart from that rule, a header is accepted exactly when it names each of the nine columns once, though `description` and `whole` may be left out. Other names make no difference, even if they repeat. A heading is read as a part number is, apart from case.
 - An accepted list is for exactly one instrument. Only its first line can be at level 0, and that line's quantity equals 1, or is a blank that's read as 1. No other blank quantity is accepted.
 - A whole number, decimal, fraction or mixed number is read as exactly that quantity, however long it is. No other text is read as a quantity.
