@@ -32,6 +32,50 @@ test "the sample is compared, from a file or standard input" with scenarios {
   })
 }
 
+test "a spreadsheet's export is compared from the later serial number to the earlier"
+    with scenarios {
+  list = [
+    "\u{feff}Part,Level,Quantity,Unit,From,To,Phantom,Description",
+    "BEND,.1,2,ea,,,,Bending section",
+    "KIT,..2,3,ea,,,Y,Kit",
+    "SET,...3,1/2,ea,,,x,Set",
+    "WIRE,....4,2 1/2,m,,GX-9,,Wire",
+    "WIRE,....4,0.1,M,GX-010,,,",
+    "CLIP,..2,1,ea,GX-10,,,Clip",
+    "PIN,...3,4,ea,GX-1,,,Pin",
+    "PIN,.1,8,ea,,GX-9,,",
+  ].join("\r\n")
+  with_tool(() => {
+    expect run_command("- GX-0010 GX-9", input: list + "\r\n") == printed([
+      "CHANGE   PART          BEFORE  AFTER   NET  MOVED  UNIT  DESCRIPTION",
+      "removed  CLIP               2      0    -2         ea    Clip",
+      "           in BEND          2      0",
+      "changed  WIRE             0.3    7.5  +7.2         m     Wire",
+      "           in BEND        0.3    7.5",
+      "moved    PIN                8      8     0      8  ea    Pin",
+      "           in CLIP          8      0",
+      "           at the top       0      8",
+      "",
+      "0 added, 1 removed, 1 changed, 1 moved",
+    ])
+  })
+}
+
+test "overlapping lines add up to what a paper grouping held, and a 0 adds nothing" with scenarios {
+  rows = """
+    1,KIT,Kit,2,ea,,1,yes
+    2,PIN,Pin,3,ea,,,
+    1,PIN,Pin,4,ea,2,,
+    1,PIN,Pin,2,ea,2,5,
+    1,CAP,Cap,0,ea,2,,
+    2,SEAL,Seal,1,ea,,,
+    """
+  with_tool(() => {
+    expect run_command("- 1 2", input: described + rows)
+      == printed(["The two builds are the same."])
+  })
+}
+
 test "a subassembly that moves takes its parts with it" with scenarios {
   list = header + "1,A,1,,,,\n2,SUB,1,,,1,\n3,PIN,4,,,,\n1,B,1,,,,\n2,SUB,1,,2,,\n3,PIN,4,,,,\n"
   with_tool(() => {
@@ -71,12 +115,34 @@ test "the two serial numbers need one prefix, even if the list names none" with 
   })
 }
 
+test "an order and a subassembly need this product's serial numbers too" with scenarios {
+  prefixed = described + "1,BODY,Body,1,ea,,,\n1,PIN,Pin,2,ea,GX-2,,\n"
+  late = described + "0,GX,Gastroscope,1,ea,,,\n1,BODY,Body,1,ea,1000,,\n2,PIN,Pin,4,ea,,,\n"
+  with_tool(() => {
+    expect run_command("--order - GX-1 HX-2", input: prefixed)
+      == refused(2, "the serial number 'HX-2' doesn't have the list's prefix, 'GX-'")
+    expect run_command("--under SLIP - 1000 999", input: late)
+      == refused(2, "the list has no parts for '999'")
+  })
+}
+
 test "a mistake is refused, even on a line that neither unit uses" with scenarios {
   with_tool(() => {
     expect run_command("- 1 2", input: header + "1,A,1,,,,\n1,,1,,50,,\n")
       == refused(1, "line 3: the part number is blank")
     write_file("latin1", concat([header, "1,A,1,,,,\n1,", [0xd8], ",1,,50,,\n"]))
     expect run_command("latin1 1 2") == refused(1, "line 3: the text isn't UTF-8")
+  })
+}
+
+test "a mistake's line number counts the blank rows above it" with scenarios {
+  two_units = "1,WIRE,Wire,1,m,,,\n\n1,WIRE,Wire,500,mm,50,,\n3,PIN,Pin,1,ea,,,\n"
+  short_row = "1,BODY,Body,1,ea,,,\n,,\n1,PIN,Pin,2,ea,2,\n"
+  with_tool(() => {
+    expect run_command("- 1 2", input: described + two_units)
+      == refused(1, "line 4: WIRE has the unit 'mm' here, and 'm' on an earlier line")
+    expect run_command("- 1 2", input: described + short_row)
+      == refused(1, "line 4: a row has a different number of cells than the header")
   })
 }
 
@@ -381,6 +447,22 @@ test "lines that disagree refuse an order, but not a comparison" with scenarios 
   })
 }
 
+test "marks that disagree refuse an order as CSV, however the contents are split" with scenarios {
+  rows = """
+    1,BODY,Body,1,ea,,,,
+    1,LED,LED module,1,ea,2,,,yes
+    2,SCR,Screw,2,ea,,,,
+    1,LED,LED module,3,ea,2,,,
+    2,SCR,Screw,1,ea,,,,
+    2,SCR,Screw,1,ea,,,,
+    """
+  mistake = "line 5: LED has different marks under 'whole' here and on line 3"
+  with_tool(() => {
+    expect run_command("--order --csv - 1 2", input: marked + rows)
+      == refused(1, "{mistake}, so it can't be ordered")
+  })
+}
+
 test "an order is written as CSV" with scenarios {
   rows = [
     "1,LED,LED module,1,ea,,1,,",
@@ -450,6 +532,29 @@ test "every copy of a subassembly is compared, with quantities from the top" wit
       "           in CAP       0      2",
       "",
       "0 added, 0 removed, 2 changed, 1 moved",
+    ])
+  })
+}
+
+test "a copy inside another is compared, and a seal that moved out is removed" with scenarios {
+  rows = """
+    1,ARM,Arm,1,ea,,,
+    2,SEAL,O-ring,2,ea,,1,
+    2,ARM,Arm,2,ea,2,,
+    3,PIN,Pin,3,ea,,,
+    1,SEAL,O-ring,2,ea,2,,
+    """
+  with_tool(() => {
+    expect run_command("--under ARM - 1 2", input: described + rows) == printed([
+      "CHANGE   PART      BEFORE  AFTER  NET  MOVED  UNIT  DESCRIPTION",
+      "added    ARM            0      2   +2         ea    Arm",
+      "           in ARM       0      2",
+      "added    PIN            0      6   +6         ea    Pin",
+      "           in ARM       0      6",
+      "removed  SEAL           2      0   -2         ea    O-ring",
+      "           in ARM       2      0",
+      "",
+      "2 added, 1 removed, 0 changed, 0 moved",
     ])
   })
 }
