@@ -147,6 +147,31 @@ pub spec fn lists_each_place_once(shifts: [Shift], before: [Usage], after: [Usag
   }
 }
 
+// Whether the shifts are the places where one part's usages differ, with the right amounts.
+pub spec fn are_exact_shifts(shifts: [Shift], before: [Usage], after: [Usage]) -> Bool {
+  (every shift in shifts { is_real_shift(shift, before, after) })
+    and lists_each_place_once(shifts, before, after)
+}
+
+// Whether the change has the exact totals and places of one part's usages.
+pub spec fn is_exact(change: Change, before: [Usage], after: [Usage]) -> Bool {
+  has_totals(change, before, after) and are_exact_shifts(change.shifts, before, after)
+}
+
+// Whether each part that differs has one exact change, and no other part has any.
+pub spec fn is_comparison(changes: [Change], before: [Usage], after: [Usage]) -> Bool {
+  changes.all_distinct(change => change.part)
+    and every change in changes {
+      differ(of_part(before, change.part), of_part(after, change.part))
+        and is_exact(change, of_part(before, change.part), of_part(after, change.part))
+    }
+    and every usage in before + after {
+      if differ(of_part(before, usage.part), of_part(after, usage.part)) {
+        any change in changes { change.part == usage.part }
+      }
+    }
+}
+
 fn compare_place(group: Group<Place>) -> Shift? {
   claim (result is none) == is_equal(exact_total(group.before), exact_total(group.after))
   claim if result is some(shift) {
@@ -160,12 +185,10 @@ fn compare_place(group: Group<Place>) -> Shift? {
 }
 
 fn find_shifts(before: [Usage], after: [Usage]) -> List<Shift> {
-  claim every shift in result { is_real_shift(shift, before, after) }
+  claim are_exact_shifts(result, before, after)
   claim every shift in result {
     any usage in before + after { usage.place == shift.place }
   }
-
-  claim lists_each_place_once(result, before, after)
 
   side_by_side(before, after, usage => usage.place).filter_map(compare_place)
 }
@@ -174,10 +197,8 @@ fn compare_part(group: Group<Text>) -> Change? {
   claim (result is not none) == differ(group.before, group.after)
   claim if result is some(change) {
     change.part == group.key
-      and has_totals(change, group.before, group.after)
+      and is_exact(change, group.before, group.after)
       and is_gain_all_extra(change)
-      and every shift in change.shifts { is_real_shift(shift, group.before, group.after) }
-      and lists_each_place_once(change.shifts, group.before, group.after)
   }
 
   (before, after) = (total(group.before), total(group.after))
@@ -195,35 +216,13 @@ fn compare_part(group: Group<Text>) -> Change? {
 
 // Returns the parts that differ, in the order of their part numbers.
 pub fn compare(before: [Usage], after: [Usage]) -> List<Change> {
-  claim every change in result {
-    differ(of_part(before, change.part), of_part(after, change.part))
-      and has_totals(change, of_part(before, change.part), of_part(after, change.part))
-      and is_gain_all_extra(change)
-  }
-
-  claim every usage in before + after {
-    if differ(of_part(before, usage.part), of_part(after, usage.part)) {
-      any change in result { change.part == usage.part }
-    }
-  }
-
-  claim every change in result {
-    every shift in change.shifts {
-      is_real_shift(shift, of_part(before, change.part), of_part(after, change.part))
-    }
-  }
-
-  claim every change in result {
-    lists_each_place_once(change.shifts, of_part(before, change.part), of_part(after, change.part))
-  }
-
+  claim is_comparison(result, before, after)
+  claim every change in result { is_gain_all_extra(change) }
   claim every change in result {
     if change.moved() returns moved { is_amount_moved(moved.value(), change) }
   } by {
     moved_is_exact(of_part(before, change.part), of_part(after, change.part), change)
   }
-
-  claim result.all_distinct(change => change.part)
 
   changes = side_by_side(before, after, usage => usage.part).filter_map(compare_part)
   changes.sorted_by(change => change.part[..])

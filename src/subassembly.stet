@@ -2,9 +2,7 @@
 part proofs/subassembly
 
 import ./build { Place, Usage, is_beneath }
-import ./compare {
-  Change, Shift, differ, has_totals, is_real_shift, lists_each_place_once, of_part, total_in,
-}
+import ./compare { Change, Shift, is_comparison, is_exact, of_part, total_in }
 import ./fractions { Fraction, agree, excess, is_less, smaller, sum }
 import ./parts_list { PartsList }
 import ./quantity { Quantity }
@@ -161,14 +159,6 @@ fn without_buying_moves(
   change
 }
 
-// Whether the change has one part's exact totals and places, given its usages under the holder.
-pub spec fn is_exact(change: Change, before: [Usage], after: [Usage]) -> Bool {
-  differ(before, after)
-    and has_totals(change, before, after)
-    and every shift in change.shifts { is_real_shift(shift, before, after) }
-    and lists_each_place_once(change.shifts, before, after)
-}
-
 // Returns the parts that differ under the holder, in the order of their part numbers.
 pub fn compare_under(
   list: PartsList,
@@ -176,19 +166,7 @@ pub fn compare_under(
   after: [Usage],
   holder: Str,
 ) -> List<Change> {
-  spec first = under(list, before, holder)
-  spec second = under(list, after, holder)
-  claim every change in result {
-    is_exact(change, of_part(first, change.part), of_part(second, change.part))
-  }
-
-  claim every usage in first + second {
-    if differ(of_part(first, usage.part), of_part(second, usage.part)) {
-      any change in result { change.part == usage.part }
-    }
-  }
-
-  claim result.all_distinct(change => change.part)
+  claim is_comparison(result, under(list, before, holder), under(list, after, holder))
 
   claim every change in result {
     (had, needed) = (of_part(before, change.part), of_part(after, change.part))

@@ -72,8 +72,7 @@ proof fn same_shares_make_same_total(before: [Usage], after: [Usage]) {
 
 // What stayed is the same, whether it's counted from the first build or from the second.
 proof fn shifts_account_for_totals(shifts: [Shift], before: [Usage], after: [Usage]) {
-  require every shift in shifts { is_real_shift(shift, before, after) }
-  require lists_each_place_once(shifts, before, after)
+  require are_exact_shifts(shifts, before, after)
   decreases shifts.size
   claim fractions.leave_the_same(
     exact_total(before),
@@ -138,9 +137,7 @@ proof fn stayed_splits(
 }
 
 proof fn moved_is_exact(before: [Usage], after: [Usage], change: Change) {
-  require has_totals(change, before, after), lists_each_place_once(change.shifts, before, after)
-  require every shift in change.shifts { is_real_shift(shift, before, after) }
-  require is_gain_all_extra(change)
+  require is_exact(change, before, after), is_gain_all_extra(change)
   claim if change.moved() returns moved { is_amount_moved(moved.value(), change) }
 
   (had, has) = (change.before.value(), change.after.value())
@@ -155,8 +152,7 @@ proof fn moved_is_exact(before: [Usage], after: [Usage], change: Change) {
 
 // A total can't gain more than its places do.
 pub proof fn gain_has_arrived(before: [Usage], after: [Usage], change: Change) {
-  require has_totals(change, before, after), lists_each_place_once(change.shifts, before, after)
-  require every shift in change.shifts { is_real_shift(shift, before, after) }
+  require is_exact(change, before, after)
   claim not is_less(
     total_arrived(change.shifts),
     excess(change.after.value(), change.before.value()),
