@@ -1,5 +1,6 @@
-// Finds how two builds differ. A part's totals in the whole unit decide what kind of change it is,
-// so that where it sits can never make it look new.
+// Finds how two sets of usages differ, whether they're whole units or what's under a subassembly.
+// A part's totals and how much of it is extra decide what kind of change it is, so that where it
+// sits can never make it look new.
 part proofs/moved
 
 import ./build { Place, Usage }
@@ -12,11 +13,12 @@ pub type Kind = added | removed | changed_in_number | moved
 // How much of a part one place holds in each build.
 pub data Shift { place: Place, before: Quantity, after: Quantity }
 
+// How one part differs. The totals and places count only the usages that were compared.
 pub data Change {
   part: Text,
   before: Quantity,
   after: Quantity,
-  extra: Quantity,      // how much more the second build needs
+  extra: Quantity,      // what there is to buy, which leaves out any gain that only moved in
   shifts: List<Shift>,  // only the places that differ
 }
 

@@ -1,4 +1,7 @@
 // Narrows a comparison to what's beneath one subassembly, in all of its copies and at any depth.
+//
+// Each unit is split into what's under the subassembly and the rest. What's under it is compared
+// as whole units would be, and the rest then decides how much of each gain is something to buy.
 part proofs/subassembly
 
 import ./build { Place, Usage, is_beneath }
@@ -24,10 +27,14 @@ pub spec fn elsewhere(list: PartsList, unit: [Usage], holder: Str) -> [Usage] {
   unit.filter(usage => not is_under(list, usage.line, holder))
 }
 
+spec fn are_marks(marks: [Bool], list: PartsList, holder: Str) -> Bool {
+  marks.size == list.lines.size
+    and every at, is_marked in marks { is_marked == is_under(list, at, holder) }
+}
+
 // Says for each line of the list whether it's under the holder.
 fn mark_lines(list: PartsList, holder: Str) -> List<Bool> {
-  claim result.size == list.lines.size
-  claim every at, is_marked in result { is_marked == is_under(list, at, holder) }
+  claim are_marks(result, list, holder)
 
   var marks = List<Bool>(), end = 0
   for at, line in list.lines {
@@ -49,67 +56,166 @@ fn mark_lines(list: PartsList, holder: Str) -> List<Bool> {
   marks
 }
 
-fn usages_under(list: PartsList, unit: [Usage], holder: Str) -> List<Usage> {
-  claim identical(result, under(list, unit, holder))
+// One unit's usages, divided into those under the holder and the rest.
+data Split { under: List<Usage>, rest_by_part: Map<Text, List<Usage>> }
 
-  marks = mark_lines(list, holder)
-  unit.filter(usage => marks[usage.line])
+fn Split.rest_of(self, part: Str) -> [Usage] { @rest_by_part.get(part) else [] }
+
+spec fn is_split(sides: Split, list: PartsList, unit: [Usage], holder: Str) -> Bool {
+  identical(sides.under, under(list, unit, holder)) and every part: Text {
+    identical(sides.rest_of(part), elsewhere(list, of_part(unit, part), holder))
+  }
+}
+
+fn split(list: PartsList, unit: [Usage], holder: Str, marks: [Bool]) -> Split {
+  proved require are_marks(marks, list, holder)
+  claim is_split(result, list, unit, holder)
+
+  var sides = Split { under: [], rest_by_part: Map() }
+  for at, usage in unit {
+    invariant is_split(sides, list, unit[..at], holder)
+
+    if marks[usage.line] {
+      sides.under.push(usage)
+    } else {
+      sides.rest_by_part.get_or_insert(usage.part, []).push(usage)
+    }
+  }
+
+  sides
 }
 
 // How much of a part came in with its subassembly. For each place, that's the smaller of its rise
-// under the holder and its fall elsewhere. These usages are the part's, in the rest of each unit.
-pub spec fn total_brought_in(shifts: [Shift], before: [Usage], after: [Usage]) -> Fraction {
+// under the holder and its fall in the rest of the unit.
+pub spec fn total_brought_in(
+  shifts: [Shift],
+  rest_before: [Usage],
+  rest_after: [Usage],
+) -> Fraction {
   claim result.top >= 0 and result.bottom > 0
 
   last = shifts.last() else return Fraction { top: 0, bottom: 1 }
   rise = excess(last.after.value(), last.before.value())
-  fall = excess(total_in(before, last.place), total_in(after, last.place))
-  sum(total_brought_in(shifts[..shifts.size - 1], before, after), smaller(rise, fall))
+  fall = excess(total_in(rest_before, last.place), total_in(rest_after, last.place))
+  sum(total_brought_in(shifts[..shifts.size - 1], rest_before, rest_after), smaller(rise, fall))
 }
 
-fn add_up_brought_in(shifts: [Shift], before: [Usage], after: [Usage]) -> Quantity {
-  claim agree(result.value(), total_brought_in(shifts, before, after))
+fn add_up_brought_in(shifts: [Shift], rest_before: [Usage], rest_after: [Usage]) -> Quantity {
+  claim agree(result.value(), total_brought_in(shifts, rest_before, rest_after))
 
-  (had, has) = (before.group_by(usage => usage.place), after.group_by(usage => usage.place))
+  places_before = rest_before.group_by(usage => usage.place)
+  places_after = rest_after.group_by(usage => usage.place)
   var brought_in = Quantity.whole(0)
   for at, shift in shifts {
-    invariant agree(brought_in.value(), total_brought_in(shifts[..at], before, after))
+    invariant agree(brought_in.value(), total_brought_in(shifts[..at], rest_before, rest_after))
 
-    (was, now) = (total(had.get(shift.place) else []), total(has.get(shift.place) else []))
-    (rise, fall) = (shift.after.excess_over(shift.before), was.excess_over(now))
-    spec exact_rise = excess(shift.after.value(), shift.before.value())
-    spec exact_was = total_in(before, shift.place)
-    spec exact_now = total_in(after, shift.place)
-    prove agree(was.value(), exact_was) and agree(now.value(), exact_now)
-    proof fractions.excesses_agree(was.value(), now.value(), exact_was, exact_now)
-    proof fractions.smaller_ones_agree(
-      rise.value(),
-      fall.value(),
-      exact_rise,
-      excess(exact_was, exact_now),
-    )
-    proof fractions.sums_agree(
-      brought_in.value(),
-      smaller(rise.value(), fall.value()),
-      total_brought_in(shifts[..at], before, after),
-      smaller(exact_rise, excess(exact_was, exact_now)),
-    )
+    had = total(places_before.get(shift.place) else [])
+    has = total(places_after.get(shift.place) else [])
+    (rise, fall) = (shift.after.excess_over(shift.before), had.excess_over(has))
+    proof one_more_place(shifts, at, rest_before, rest_after, brought_in, had, has, rise, fall)
     brought_in = brought_in.plus(rise.at_most(fall))
   }
 
   brought_in
 }
 
-// Whether what's extra is what the subassembly gains besides what was brought in, or what the whole
-// unit gains if that's less. These usages are the part's, in whole units.
-pub spec fn is_smaller_gain_extra(
+// What the subassembly gains of a part, besides what came in with its subassembly.
+pub spec fn exact_own_gain(change: Change, rest_before: [Usage], rest_after: [Usage]) -> Fraction {
+  gain = excess(change.after.value(), change.before.value())
+  excess(gain, total_brought_in(change.shifts, rest_before, rest_after))
+}
+
+fn own_gain(change: Change, rest_before: [Usage], rest_after: [Usage]) -> Quantity {
+  claim agree(result.value(), exact_own_gain(change, rest_before, rest_after))
+
+  gain = change.after.excess_over(change.before)
+  brought_in = add_up_brought_in(change.shifts, rest_before, rest_after)
+  proof fractions.excesses_agree(
+    gain.value(),
+    brought_in.value(),
+    excess(change.after.value(), change.before.value()),
+    total_brought_in(change.shifts, rest_before, rest_after),
+  )
+  gain.excess_over(brought_in)
+}
+
+// What the whole unit gains of a part, under the holder and in the rest together.
+spec fn exact_unit_gain(change: Change, rest_before: [Usage], rest_after: [Usage]) -> Fraction {
+  excess(
+    sum(change.after.value(), exact_total(rest_after)),
+    sum(change.before.value(), exact_total(rest_before)),
+  )
+}
+
+fn with_rest(amount: Quantity, rest: [Usage]) -> Quantity {
+  claim agree(result.value(), sum(amount.value(), exact_total(rest)))
+
+  more = total(rest)
+  proof fractions.sums_agree(amount.value(), more.value(), amount.value(), exact_total(rest))
+  amount.plus(more)
+}
+
+fn unit_gain(change: Change, rest_before: [Usage], rest_after: [Usage]) -> Quantity {
+  claim agree(result.value(), exact_unit_gain(change, rest_before, rest_after))
+
+  (had, needed) = (with_rest(change.before, rest_before), with_rest(change.after, rest_after))
+  proof fractions.excesses_agree(
+    needed.value(),
+    had.value(),
+    sum(change.after.value(), exact_total(rest_after)),
+    sum(change.before.value(), exact_total(rest_before)),
+  )
+  needed.excess_over(had)
+}
+
+spec fn is_smaller_gain(
+  amount: Quantity,
   change: Change,
-  brought_in: Fraction,
+  rest_before: [Usage],
+  rest_after: [Usage],
+) -> Bool {
+  agree(
+    amount.value(),
+    smaller(
+      exact_own_gain(change, rest_before, rest_after),
+      exact_unit_gain(change, rest_before, rest_after),
+    ),
+  )
+}
+
+// A gain that only moved in from the rest of the unit is nothing to buy.
+fn find_extra(change: Change, rest_before: [Usage], rest_after: [Usage]) -> Quantity {
+  claim is_smaller_gain(result, change, rest_before, rest_after)
+
+  own = own_gain(change, rest_before, rest_after)
+  limit = unit_gain(change, rest_before, rest_after)
+  proof fractions.smaller_ones_agree(
+    own.value(),
+    limit.value(),
+    exact_own_gain(change, rest_before, rest_after),
+    exact_unit_gain(change, rest_before, rest_after),
+  )
+  own.at_most(limit)
+}
+
+// Whether what's extra is the subassembly's own gain, or the whole unit's gain if that's less.
+pub spec fn is_smaller_gain_extra(
+  list: PartsList,
   before: [Usage],
   after: [Usage],
+  holder: Str,
+  change: Change,
 ) -> Bool {
-  own_gain = excess(excess(change.after.value(), change.before.value()), brought_in)
-  agree(change.extra.value(), smaller(own_gain, excess(exact_total(after), exact_total(before))))
+  (part_before, part_after) = (of_part(before, change.part), of_part(after, change.part))
+  own = exact_own_gain(
+    change,
+    elsewhere(list, part_before, holder),
+    elsewhere(list, part_after, holder),
+  )
+  agree(
+    change.extra.value(),
+    smaller(own, excess(exact_total(part_after), exact_total(part_before))),
+  )
 }
 
 // Whether any place that gains a part under the holder also gains it with all its copies counted.
@@ -121,44 +227,6 @@ pub spec fn needs_more_in(shifts: [Shift], before: [Usage], after: [Usage]) -> B
   }
 }
 
-// What a subassembly gains may have moved in from elsewhere, and then it's nothing to buy.
-// These usages are the part's, in whole units.
-fn without_buying_moves(
-  take change: Change,
-  brought_in: Quantity,
-  before: [Usage],
-  after: [Usage],
-) -> Change {
-  proved require compare.is_gain_all_extra(change)
-  claim identical(result, Change { ..old change, extra: result.extra })
-  claim is_smaller_gain_extra(result, brought_in.value(), before, after)
-  claim is_less(exact_total(before), exact_total(after)) or result.extra.value().top == 0
-
-  (had, needed) = (total(before), total(after))
-  (own_gain, gain) = (change.extra.excess_over(brought_in), needed.excess_over(had))
-  spec all_gained = excess(change.after.value(), change.before.value())
-  proof fractions.excesses_agree(
-    change.extra.value(),
-    brought_in.value(),
-    all_gained,
-    brought_in.value(),
-  )
-  proof fractions.excesses_agree(
-    needed.value(),
-    had.value(),
-    exact_total(after),
-    exact_total(before),
-  )
-  proof fractions.smaller_ones_agree(
-    own_gain.value(),
-    gain.value(),
-    excess(all_gained, brought_in.value()),
-    excess(exact_total(after), exact_total(before)),
-  )
-  change.extra = own_gain.at_most(gain)
-  change
-}
-
 // Returns the parts that differ under the holder, in the order of their part numbers.
 pub fn compare_under(
   list: PartsList,
@@ -167,12 +235,8 @@ pub fn compare_under(
   holder: Str,
 ) -> List<Change> {
   claim is_comparison(result, under(list, before, holder), under(list, after, holder))
-
-  claim every change in result {
-    (had, needed) = (of_part(before, change.part), of_part(after, change.part))
-    brought_in =
-      total_brought_in(change.shifts, elsewhere(list, had, holder), elsewhere(list, needed, holder))
-    is_smaller_gain_extra(change, brought_in, had, needed)
+  claim every change in result { is_smaller_gain_extra(list, before, after, holder, change) } by {
+    sides_give_unit_gain(list, before, after, holder, change)
   }
 
   // A planner is never told to buy a part that the first unit already has enough of.
@@ -190,26 +254,9 @@ pub fn compare_under(
   }
 
   marks = mark_lines(list, holder)
-  had = before.group_by(usage => usage.part)
-  needed = after.group_by(usage => usage.part)
-  changes = compare.compare(usages_under(list, before, holder), usages_under(list, after, holder))
-  changes.map(change => {
-    (part_before, part_after) = (had.get(change.part) else [], needed.get(change.part) else [])
-    prove identical(part_before, of_part(before, change.part))
-    prove identical(part_after, of_part(after, change.part))
-    rest_before = part_before.filter(usage => not marks[usage.line])
-    rest_after = part_after.filter(usage => not marks[usage.line])
-    prove identical(rest_before, elsewhere(list, part_before, holder))
-    prove identical(rest_after, elsewhere(list, part_after, holder))
-    brought_in = add_up_brought_in(change.shifts, rest_before, rest_after)
-    narrowed = without_buying_moves(change, brought_in, part_before, part_after)
-    proof same_extra_for_same_amount(
-      narrowed,
-      brought_in.value(),
-      total_brought_in(change.shifts, rest_before, rest_after),
-      part_before,
-      part_after,
-    )
-    narrowed
+  (first, second) = (split(list, before, holder, marks), split(list, after, holder, marks))
+  compare.compare(first.under, second.under).map(change => Change {
+    ..change,
+    extra: find_extra(change, first.rest_of(change.part), second.rest_of(change.part)),
   })
 }

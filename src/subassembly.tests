@@ -8,7 +8,7 @@ fn list_of(rows: [Str]) -> PartsList {
 // Describes what's under ARM in the unit with serial number 1.
 fn in_arm(rows: [Str]) -> Text {
   list = list_of(rows)
-  usages_under(list, build.usages(list, Nat.from_u64(1)), "ARM")
+  split(list, build.usages(list, Nat.from_u64(1)), "ARM", mark_lines(list, "ARM")).under
     .map(usage => "{usage.quantity} {usage.part}")
     .join(", ")
 }

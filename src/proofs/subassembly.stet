@@ -1,21 +1,122 @@
 // Why nothing is extra if the places that gain a part under the holder lose as much elsewhere.
 part of subassembly
 
-proof fn same_extra_for_same_amount(
-  change: Change,
-  brought_in: Fraction,
-  same: Fraction,
+// The step of `add_up_brought_in`, for the shift at this position.
+proof fn one_more_place(
+  shifts: [Shift],
+  at: Int,
+  rest_before: [Usage],
+  rest_after: [Usage],
+  so_far: Quantity,
+  had: Quantity,
+  has: Quantity,
+  rise: Quantity,
+  fall: Quantity,
+) {
+  require 0 <= at < shifts.size
+
+  spec exact_had = total_in(rest_before, shifts[at].place)
+  spec exact_has = total_in(rest_after, shifts[at].place)
+  spec exact_rise = excess(shifts[at].after.value(), shifts[at].before.value())
+  spec exact_so_far = total_brought_in(shifts[..at], rest_before, rest_after)
+
+  require agree(so_far.value(), exact_so_far), agree(rise.value(), exact_rise)
+  require agree(had.value(), exact_had), agree(has.value(), exact_has)
+  require agree(fall.value(), excess(had.value(), has.value()))
+
+  claim agree(
+    sum(so_far.value(), smaller(rise.value(), fall.value())),
+    total_brought_in(shifts[..at + 1], rest_before, rest_after),
+  )
+
+  exact_fall = excess(exact_had, exact_has)
+  fractions.excesses_agree(had.value(), has.value(), exact_had, exact_has)
+  fractions.smaller_ones_agree(rise.value(), fall.value(), exact_rise, exact_fall)
+  fractions.sums_agree(
+    so_far.value(),
+    smaller(rise.value(), fall.value()),
+    exact_so_far,
+    smaller(exact_rise, exact_fall),
+  )
+}
+
+proof fn total_splits(list: PartsList, unit: [Usage], holder: Str, part: Str) {
+  decreases unit.size
+  claim agree(
+    exact_total(of_part(unit, part)),
+    sum(
+      exact_total(of_part(under(list, unit, holder), part)),
+      exact_total(elsewhere(list, of_part(unit, part), holder)),
+    ),
+  )
+
+  if unit.last() is some(last) {
+    earlier = unit[..unit.size - 1]
+    total_splits(list, earlier, holder, part)
+    fractions.add_to_either(
+      exact_total(of_part(earlier, part)),
+      exact_total(of_part(under(list, earlier, holder), part)),
+      exact_total(elsewhere(list, of_part(earlier, part), holder)),
+      last.quantity.value(),
+    )
+  }
+}
+
+proof fn total_adds_to_rest(
+  list: PartsList,
+  unit: [Usage],
+  holder: Str,
+  part: Str,
+  amount: Fraction,
+) {
+  spec inside = exact_total(of_part(under(list, unit, holder), part))
+  spec rest = exact_total(elsewhere(list, of_part(unit, part), holder))
+
+  require agree(amount, inside)
+
+  claim agree(sum(amount, rest), exact_total(of_part(unit, part)))
+
+  total_splits(list, unit, holder, part)
+  fractions.sums_agree(inside, rest, amount, rest)
+}
+
+// The code finds the unit's gain from the two sides of the split, and the claim from whole units.
+proof fn sides_give_unit_gain(
+  list: PartsList,
   before: [Usage],
   after: [Usage],
+  holder: Str,
+  change: Change,
 ) {
-  require is_smaller_gain_extra(change, brought_in, before, after), agree(brought_in, same)
-  claim is_smaller_gain_extra(change, same, before, after)
+  spec part_before = of_part(before, change.part)
+  spec part_after = of_part(after, change.part)
+  spec rest_before = elsewhere(list, part_before, holder)
+  spec rest_after = elsewhere(list, part_after, holder)
 
-  gained = excess(change.after.value(), change.before.value())
-  limit = excess(exact_total(after), exact_total(before))
-  (left, same_left) = (excess(gained, brought_in), excess(gained, same))
-  fractions.excesses_agree(gained, brought_in, gained, same)
-  fractions.smaller_ones_agree(left, limit, same_left, limit)
+  require compare.has_totals(
+    change,
+    of_part(under(list, before, holder), change.part),
+    of_part(under(list, after, holder), change.part),
+  )
+  require is_smaller_gain(change.extra, change, rest_before, rest_after)
+
+  claim is_smaller_gain_extra(list, before, after, holder, change)
+
+  own = exact_own_gain(change, rest_before, rest_after)
+  total_adds_to_rest(list, before, holder, change.part, change.before.value())
+  total_adds_to_rest(list, after, holder, change.part, change.after.value())
+  fractions.excesses_agree(
+    sum(change.after.value(), exact_total(rest_after)),
+    sum(change.before.value(), exact_total(rest_before)),
+    exact_total(part_after),
+    exact_total(part_before),
+  )
+  fractions.smaller_ones_agree(
+    own,
+    exact_unit_gain(change, rest_before, rest_after),
+    own,
+    excess(exact_total(part_after), exact_total(part_before)),
+  )
 }
 
 proof fn share_splits(list: PartsList, unit: [Usage], holder: Str, part: Str, place: Place) {
@@ -85,27 +186,27 @@ proof fn moving_in_buys_nothing(
   holder: Str,
   change: Change,
 ) {
-  spec had = of_part(before, change.part)
-  spec needed = of_part(after, change.part)
+  spec part_before = of_part(before, change.part)
+  spec part_after = of_part(after, change.part)
   spec first = of_part(under(list, before, holder), change.part)
   spec second = of_part(under(list, after, holder), change.part)
-  spec rest_before = elsewhere(list, had, holder)
-  spec rest_after = elsewhere(list, needed, holder)
-  spec brought_in = total_brought_in(change.shifts, rest_before, rest_after)
+  spec rest_before = elsewhere(list, part_before, holder)
+  spec rest_after = elsewhere(list, part_after, holder)
 
-  require is_exact(change, first, second), is_smaller_gain_extra(change, brought_in, had, needed)
+  require is_exact(change, first, second),
+    is_smaller_gain_extra(list, before, after, holder, change)
 
-  claim needs_more_in(change.shifts, had, needed) or change.extra.value().top == 0
+  claim needs_more_in(change.shifts, part_before, part_after) or change.extra.value().top == 0
 
-  if not needs_more_in(change.shifts, had, needed) {
+  if not needs_more_in(change.shifts, part_before, part_after) {
     prove every shift in change.shifts { is_offset(shift, rest_before, rest_after) } by {
       share_adds_to_rest(list, before, holder, change.part, shift.place, shift.before.value())
       share_adds_to_rest(list, after, holder, change.part, shift.place, shift.after.value())
       fractions.fall_offsets_rise(
-        total_in(had, shift.place),
+        total_in(part_before, shift.place),
         shift.before.value(),
         total_in(rest_before, shift.place),
-        total_in(needed, shift.place),
+        total_in(part_after, shift.place),
         shift.after.value(),
         total_in(rest_after, shift.place),
       )
