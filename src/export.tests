@@ -1,4 +1,4 @@
-import ./model { Disguise, Sheet, StrayQuotes }
+import ./tests/model { Disguise, Sheet, StrayQuotes }
 
 const header = "level,part,quantity,unit,from,to,phantom\n"
 const marked_header = "level,part,quantity,unit,from,to,phantom,whole\n"

@@ -1,7 +1,7 @@
 // These tests run the real main on a simulated machine.
 import server/scenarios { CommandResult, run_command, start_command, write_file }
-import ./model { Disguise, Item, Level, Mistake, Part, SerialNumber, Sheet, Typed }
-import ./order_model { Design }
+import ./tests/model { Disguise, Item, Level, Mistake, Part, SerialNumber, Sheet, Typed }
+import ./tests/order_model { Design }
 
 const sample: Str = embed "../samples/gastroscope.csv"
 const sample_report: Str = embed "../samples/gastroscope.out"
