@@ -1,15 +1,13 @@
 // Comparisons of whole units, and the serial numbers that choose those units.
-import server/scenarios { CommandResult, run_command }
+import server/scenarios { run_command }
 import ../main { printed, refused, with_tool }
 import ./lists { described, header, sample, sample_report }
 
 test "the sample is compared, from a file or standard input" with scenarios {
   with_tool(() => {
-    expect run_command("in GX-1042 GX-2310") == CommandResult { stdout: sample_report }
-    expect run_command("- GX-01042 GX-2310", input: sample)
-      == CommandResult { stdout: sample_report }
-    expect run_command("in GX-1000 GX-1499")
-      == CommandResult { stdout: "The two builds are the same.\n" }
+    expect run_command("in GX-1042 GX-2310") == printed(sample_report.lines())
+    expect run_command("- GX-01042 GX-2310", input: sample) == printed(sample_report.lines())
+    expect run_command("in GX-1000 GX-1499") == printed(["The two builds are the same."])
   })
 }
 
@@ -91,8 +89,7 @@ test "the two serial numbers need one prefix, even if the list names none" with 
   with_tool(() => {
     expect run_command("- GX1 HX2", input: list)
       == refused(2, "the serial numbers 'GX1' and 'HX2' have different prefixes")
-    expect run_command("- GX1 GX2", input: list)
-      == CommandResult { stdout: "The two builds are the same.\n" }
+    expect run_command("- GX1 GX2", input: list) == printed(["The two builds are the same."])
   })
 }
 

@@ -1,5 +1,5 @@
 // Compares the whole command with the plain models, on generated lists.
-import server/scenarios { CommandResult, run_command }
+import server/scenarios { run_command }
 import ../main { printed, refused, refused_as_absent, with_tool }
 import ./model { Disguise, Item, Level, Mistake, Part, SerialNumber, Sheet, Typed }
 import ./order_model { Design }
@@ -97,7 +97,7 @@ fn check_order(design: Design) {
   }
 
   lines = ["action,part,quantity,net,inside,unit,description"] + rows
-  expect as_csv == CommandResult { stdout: lines.join("\n") + "\n" }
+  expect as_csv == printed(lines.map(line => line[..]))
   if rows.is_empty() {
     expect table == printed(["There is nothing to order."])
     return

@@ -1,5 +1,5 @@
 // The command with --order.
-import server/scenarios { CommandResult, run_command }
+import server/scenarios { run_command }
 import ../main { printed, refused, with_tool }
 import ./lists { described, marked, moved_seals }
 
@@ -9,7 +9,7 @@ const sample_order: Str = embed "../../samples/colonoscope.out"
 test "a camera is ordered without the board and sensor that come inside it" with scenarios {
   with_tool(() => {
     expect run_command("--order - CF1500 CF2100", input: order_sample)
-      == CommandResult { stdout: sample_order }
+      == printed(sample_order.lines())
   })
 }
 

@@ -1,5 +1,5 @@
 // The command with --under.
-import server/scenarios { CommandResult, run_command }
+import server/scenarios { run_command }
 import ../main { printed, refused, refused_as_absent, with_tool }
 import ./lists { described, header, moved_led, new_led, sample_report }
 
@@ -7,7 +7,7 @@ const tip_report: Str = embed "../../samples/distal-tip.out"
 
 test "only what's beneath the distal tip is compared" with scenarios {
   with_tool(() => {
-    expect run_command("--under TIP-30 in GX-1042 GX-2310") == CommandResult { stdout: tip_report }
+    expect run_command("--under TIP-30 in GX-1042 GX-2310") == printed(tip_report.lines())
   })
 }
 
@@ -179,8 +179,7 @@ test "a line break in PART is one space" with scenarios {
 
 test "all of the parts are beneath the instrument's own line" with scenarios {
   with_tool(() => {
-    expect run_command("--under GX-200 in GX-1042 GX-2310")
-      == CommandResult { stdout: sample_report }
+    expect run_command("--under GX-200 in GX-1042 GX-2310") == printed(sample_report.lines())
   })
 }
 
