@@ -1,9 +1,8 @@
-import ./export
+import ./tests/helpers { parse_rows, unit_of }
 
 // Describes each usage as "quantity part in place".
 fn unit(rows: [Str], serial: u64) -> Text {
-  list = export.parse("level,part,quantity,unit,from,to,phantom\n" + rows.join("\n")).list
-  usages(list, Nat.from_u64(serial))
+  unit_of(parse_rows(rows).list, serial)
     .map(usage => "{usage.quantity} {usage.part} in {usage.place else "top"}")
     .join(", ")
 }

@@ -1,10 +1,9 @@
-import big { Nat }
-import ./export
+import ./tests/helpers { parse_rows, unit_of }
 
 // The contents of each real line in the unit with serial number 1.
 fn all_contents(rows: [Str]) -> List<Amounts> {
-  list = export.parse("level,part,quantity,unit,from,to,phantom\n" + rows.join("\n")).list
-  unit = build.usages(list, Nat.from_u64(1))
+  list = parse_rows(rows).list
+  unit = unit_of(list, 1)
   unit.map(holder => contents_of(list, unit, holder))
 }
 

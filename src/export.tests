@@ -1,7 +1,5 @@
+import ./tests/lists { header, marked_header }
 import ./tests/model { Disguise, Sheet, StrayQuotes }
-
-const header = "level,part,quantity,unit,from,to,phantom\n"
-const marked_header = "level,part,quantity,unit,from,to,phantom,whole\n"
 
 // The line number and the message with which this list is refused.
 fn list_refusal(list: Str) -> Text {

@@ -1,7 +1,7 @@
 // These tests run the real main on a simulated machine. Those of its arguments are here, and those
 // of each job are in tests/, and use the helpers below.
 import server/scenarios { CommandResult, run_command, start_command }
-import ./tests/lists { described, marked, moved_led, moved_seals, new_led, sample }
+import ./tests/lists { described_header, full_header, moved_led, moved_seals, new_led, sample }
 
 // The machine has the sample list in a file named `in`.
 pub fn with_tool(scene: fn()) {
@@ -27,7 +27,7 @@ test "--csv is refused without --order" with scenarios {
 
 test "--under is refused with --order" with scenarios {
   with_tool(() => {
-    ran = run_command("--order --under LED - 1 2", input: described + new_led)
+    ran = run_command("--order --under LED - 1 2", input: described_header + new_led)
     expect ran.exit_code == 2 and ran.stdout == ""
     expect ran.stderr.contains("--under can't be used with --order")
   })
@@ -41,7 +41,7 @@ test "a second --under is refused, and doesn't replace the first" with scenarios
       "--under=TIP - 1 2 --under PLUG",
       "--under '' --under=TIP --under=PLUG - 1 2",
     ] {
-      ran = run_command(arguments, input: described + moved_led)
+      ran = run_command(arguments, input: described_header + moved_led)
       expect ran.exit_code == 2 and ran.stdout == "" and ran.stderr.contains("--under")
     }
   })
@@ -49,7 +49,7 @@ test "a second --under is refused, and doesn't replace the first" with scenarios
 
 test "--order and --csv may be repeated, since nothing is lost" with scenarios {
   with_tool(() => {
-    expect run_command("--order --csv --order --csv - 1 2", input: marked + moved_seals)
+    expect run_command("--order --csv --order --csv - 1 2", input: full_header + moved_seals)
       == printed(["action,part,quantity,net,inside,unit,description"])
   })
 }

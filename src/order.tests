@@ -1,11 +1,10 @@
-import big { Nat }
-import ./export
+import ./tests/helpers { parse_rows, unit_of }
+import ./tests/lists { marked_header }
 
 // The order from serial number 1 to 2, as "action part: quantity = net - inside", or its refusal.
 fn order(rows: [Str]) -> List<Text> {
-  list = export.parse("level,part,quantity,unit,from,to,phantom,whole\n" + rows.join("\n")).list
-  (before, after) = (build.usages(list, Nat.from_u64(1)), build.usages(list, Nat.from_u64(2)))
-  entries = plan(list, before, after) catch e { return [e.message(list)] }
+  list = parse_rows(rows, marked_header).list
+  entries = plan(list, unit_of(list, 1), unit_of(list, 2)) catch e { return [e.message(list)] }
   entries
     .sorted_by(each => each.usage.part[..])
     .map(each => "{each.action} {each.usage.part}: {each.quantity} = {each.net} - {each.inside}")

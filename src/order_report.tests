@@ -1,11 +1,11 @@
 import csv
-import ./build { Usage }
 import ./quantity { Quantity }
+import ./tests/helpers { usage }
 
 fn one_bought(part: Str) -> List<Entry> {
   one = Quantity.whole(1)
-  usage = Usage { line: 0, part, place: none, quantity: one }
-  [Entry { action: :buy, usage, quantity: one, net: one, inside: Quantity.whole(0) }]
+  inside = Quantity.whole(0)
+  [Entry { action: :buy, usage: usage("1", part), quantity: one, net: one, inside }]
 }
 
 fn catalog_of(part: Str, unit: Str, description: Str) -> Map<Text, PartDetails> {

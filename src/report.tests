@@ -1,13 +1,10 @@
-import big { Nat }
-import ./build
-import ./export
+import ./tests/helpers { parse_rows, unit_of }
+import ./tests/lists { described_header }
 
 // The report from serial number 1 to 2.
 fn report(rows: [Str]) -> Text {
-  parsed = export.parse("level,part,description,quantity,unit,from,to,phantom\n" + rows.join("\n"))
-  before = build.usages(parsed.list, Nat.from_u64(1))
-  after = build.usages(parsed.list, Nat.from_u64(2))
-  render(compare.compare(before, after), parsed.catalog)
+  parsed = parse_rows(rows, described_header)
+  render(compare.compare(unit_of(parsed.list, 1), unit_of(parsed.list, 2)), parsed.catalog)
 }
 
 test "each part is followed by the places that differ" {

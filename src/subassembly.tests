@@ -1,16 +1,17 @@
-import big { Nat }
-import ./export
-
-fn list_of(rows: [Str]) -> PartsList {
-  export.parse("level,part,quantity,unit,from,to,phantom\n" + rows.join("\n")).list
-}
+import ./tests/helpers { parse_rows, summary, unit_of }
 
 // Describes what's under ARM in the unit with serial number 1.
 fn in_arm(rows: [Str]) -> Text {
-  list = list_of(rows)
-  split(list, build.usages(list, Nat.from_u64(1)), "ARM", mark_lines(list, "ARM")).under
+  list = parse_rows(rows).list
+  split(list, unit_of(list, 1), "ARM", mark_lines(list, "ARM")).under
     .map(usage => "{usage.quantity} {usage.part}")
     .join(", ")
+}
+
+// Describes what differs under ARM, from serial number 1 to 2.
+fn changes_in_arm(rows: [Str]) -> Text {
+  list = parse_rows(rows).list
+  summary(compare_under(list, unit_of(list, 1), unit_of(list, 2), "ARM"))
 }
 
 test "every copy counts, at any depth, and quantities multiply from the top" {
@@ -32,20 +33,10 @@ test "a copy inside another is beneath it, and what both hold counts once" {
     == "2 ARM, 6 PIN, 1 CAP"
 }
 
-// Describes what differs under ARM, from serial number 1 to 2.
-fn summary(rows: [Str]) -> Text {
-  list = list_of(rows)
-  (before, after) = (build.usages(list, Nat.from_u64(1)), build.usages(list, Nat.from_u64(2)))
-  compare_under(list, before, after, "ARM")
-    .map(
-      change => "{change.part} {change.kind()} +{change.extra} -{change.surplus()} ~{change.moved()}"
-    )
-    .join(", ")
-}
-
 test "what differs elsewhere isn't listed, and nor is the subassembly itself" {
-  expect summary(["1,ARM,1,,,1,", "2,PIN,2,,,,", "1,ARM,2,,2,,", "2,PIN,1,,,,", "1,PIN,1,,2,,"])
-    == ""
+  expect changes_in_arm([
+    "1,ARM,1,,,1,", "2,PIN,2,,,,", "1,ARM,2,,2,,", "2,PIN,1,,,,", "1,PIN,1,,2,,",
+  ]) == ""
 }
 
 test "only the part of a gain that didn't move in from elsewhere is extra" {
@@ -58,21 +49,21 @@ test "only the part of a gain that didn't move in from elsewhere is extra" {
     ("9", "1", "moved +0 -0 ~5"),
   )
   outside = ["1,PIN,{outside_before},,,1,", "1,PIN,{outside_after},,2,,"].join("\n")
-  expect summary(["1,ARM,1,,,,", "2,PIN,5,,2,,", outside]) == "PIN {expected}"
+  expect changes_in_arm(["1,ARM,1,,,,", "2,PIN,5,,2,,", outside]) == "PIN {expected}"
 }
 
 test "a part that moves in adds to what moved within the subassembly" {
   rows = ["1,PIN,3,,,1,", "1,ARM,1,,,,", "2,PIN,1,,,1,", "2,CAP,1,,,,", "3,PIN,4,,2,,"]
-  expect summary(rows) == "PIN moved +0 -0 ~4"
+  expect changes_in_arm(rows) == "PIN moved +0 -0 ~4"
 }
 
 test "nothing inside a subassembly that moves in is extra" {
   rows = ["1,CAP,1,,,1,", "2,PIN,4,,,,", "1,ARM,1,,,,", "2,CAP,1,,2,,", "3,PIN,4,,,,"]
-  expect summary(rows) == "CAP moved +0 -0 ~1, PIN moved +0 -0 ~4"
+  expect changes_in_arm(rows) == "CAP moved +0 -0 ~1, PIN moved +0 -0 ~4"
 }
 
 test "a part that moves out is removed from the subassembly" {
-  expect summary(["1,ARM,1,,,,", "2,PIN,2,,,1,", "1,PIN,2,,2,,"]) == "PIN removed +0 -2 ~0"
+  expect changes_in_arm(["1,ARM,1,,,,", "2,PIN,2,,,1,", "1,PIN,2,,2,,"]) == "PIN removed +0 -2 ~0"
 }
 
 test "only a module's new pins are extra when it moves in, whatever the rest of the unit gains" {
@@ -85,10 +76,11 @@ test "only a module's new pins are extra when it moves in, whatever the rest of 
     "1,PLUG,1,,,,\n2,PIN,{gained_elsewhere},,2,,",
   ]
   kind = if new == 0 { "moved" } else { "changed_in_number" }
-  expect summary(rows) == "CAP moved +0 -0 ~{moving}, PIN {kind} +{moving * new} -0 ~{moving * 2}"
+  expect changes_in_arm(rows)
+    == "CAP moved +0 -0 ~{moving}, PIN {kind} +{moving * new} -0 ~{moving * 2}"
 }
 
 test "loose parts that leave one place while two others gain them count as new in both" {
   rows = ["1,PIN,2,,,1,", "1,ARM,1,,,,", "2,PIN,2,,2,,", "1,PLUG,1,,,,", "2,PIN,2,,2,,"]
-  expect summary(rows) == "PIN added +2 -0 ~0"
+  expect changes_in_arm(rows) == "PIN added +2 -0 ~0"
 }

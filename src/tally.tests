@@ -1,16 +1,14 @@
-fn usage(part: Str, amount: Str) -> Usage {
-  Usage { line: 0, part, place: none, quantity: Quantity.parse(amount) else panic("it's valid") }
-}
+import ./tests/helpers { usage }
 
 test "thirds, decimals and whole numbers total exactly" {
   expect total([]).is_zero()
-  expect "{total([usage("A", "1/3"), usage("A", "0.5"), usage("A", "1/6"), usage("A", "2")])}"
+  expect "{total([usage("1/3", "A"), usage("0.5", "A"), usage("1/6", "A"), usage("2", "A")])}"
     == "3"
 }
 
 test "every key of either build gets one group, in order of appearance" {
-  before = [usage("C", "1"), usage("B", "2"), usage("C", "3")]
-  after = [usage("B", "5"), usage("A", "6")]
+  before = [usage("1", "C"), usage("2", "B"), usage("3", "C")]
+  after = [usage("5", "B"), usage("6", "A")]
   groups = side_by_side(before, after, each => each.part)
   expect groups.map(group => "{group.key} {total(group.before)} {total(group.after)}").join(", ")
     == "C 4 0, B 2 5, A 0 6"

@@ -1,7 +1,7 @@
 // Comparisons of whole units, and the serial numbers that choose those units.
 import server/scenarios { run_command }
 import ../main { printed, refused, with_tool }
-import ./lists { described, header, sample, sample_report }
+import ./lists { described_header, header, sample, sample_report }
 
 test "the sample is compared, from a file or standard input" with scenarios {
   with_tool(() => {
@@ -50,7 +50,7 @@ test "overlapping lines add up to what a paper grouping held, and a 0 adds nothi
     2,SEAL,Seal,1,ea,,,
     """
   with_tool(() => {
-    expect run_command("- 1 2", input: described + rows)
+    expect run_command("- 1 2", input: described_header + rows)
       == printed(["The two builds are the same."])
   })
 }
@@ -94,8 +94,8 @@ test "the two serial numbers need one prefix, even if the list names none" with 
 }
 
 test "an order and a subassembly need this product's serial numbers too" with scenarios {
-  prefixed = described + "1,BODY,Body,1,ea,,,\n1,PIN,Pin,2,ea,GX-2,,\n"
-  late = described + "0,GX,Gastroscope,1,ea,,,\n1,BODY,Body,1,ea,1000,,\n2,PIN,Pin,4,ea,,,\n"
+  prefixed = described_header + "1,BODY,Body,1,ea,,,\n1,PIN,Pin,2,ea,GX-2,,\n"
+  late = described_header + "0,GX,Gastroscope,1,ea,,,\n1,BODY,Body,1,ea,1000,,\n2,PIN,Pin,4,ea,,,\n"
   with_tool(() => {
     expect run_command("--order - GX-1 HX-2", input: prefixed)
       == refused(2, "the serial number 'HX-2' doesn't have the list's prefix, 'GX-'")

@@ -3,8 +3,9 @@ pub const sample: Str = embed "../../samples/gastroscope.csv"
 pub const sample_report: Str = embed "../../samples/gastroscope.out"
 
 pub const header = "level,part,quantity,unit,from,to,phantom\n"
-pub const described = "level,part,description,quantity,unit,from,to,phantom\n"
-pub const marked = "level,part,description,quantity,unit,from,to,phantom,whole\n"
+pub const marked_header = "level,part,quantity,unit,from,to,phantom,whole\n"
+pub const described_header = "level,part,description,quantity,unit,from,to,phantom\n"
+pub const full_header = "level,part,description,quantity,unit,from,to,phantom,whole\n"
 
 pub const moved_seals = """
   1,GUIDE,Light guide,1,ea,,1,,yes

@@ -1,7 +1,7 @@
 // The command with --order.
 import server/scenarios { run_command }
 import ../main { printed, refused, with_tool }
-import ./lists { described, marked, moved_seals }
+import ./lists { described_header, full_header, moved_seals }
 
 const order_sample: Str = embed "../../samples/colonoscope.csv"
 const sample_order: Str = embed "../../samples/colonoscope.out"
@@ -25,7 +25,7 @@ test "with no marks, every new subassembly is built" with scenarios {
     2,PIN,Pin,2,ea,,,
     """
   with_tool(() => {
-    expect run_command("--order - 1 2", input: described + rows) == printed([
+    expect run_command("--order - 1 2", input: described_header + rows) == printed([
       "ACTION  PART  QUANTITY  NET  INSIDE  UNIT  DESCRIPTION",
       "buy     CAP          1    1       0  ea    Cap",
       "buy     PIN          6    6       0  ea    Pin",
@@ -38,9 +38,9 @@ test "with no marks, every new subassembly is built" with scenarios {
 
 test "a part that moves out of a removed subassembly isn't ordered" with scenarios {
   with_tool(() => {
-    expect run_command("--order - 1 2", input: marked + moved_seals)
+    expect run_command("--order - 1 2", input: full_header + moved_seals)
       == printed(["There is nothing to order."])
-    expect run_command("--order --csv - 1 2", input: marked + moved_seals)
+    expect run_command("--order --csv - 1 2", input: full_header + moved_seals)
       == printed(["action,part,quantity,net,inside,unit,description"])
   })
 }
@@ -55,9 +55,9 @@ test "lines that disagree refuse an order, but not a comparison" with scenarios 
     2,SCR,Screw,3,ea,,,,
     """
   with_tool(() => {
-    expect run_command("--order - 1 2", input: marked + rows)
+    expect run_command("--order - 1 2", input: full_header + rows)
       == refused(1, "line 6: LED has different contents here and on line 3, so it can't be ordered")
-    expect run_command("- 1 2", input: marked + rows).exit_code == 0
+    expect run_command("- 1 2", input: full_header + rows).exit_code == 0
   })
 }
 
@@ -72,7 +72,7 @@ test "marks that disagree refuse an order as CSV, however the contents are split
     """
   mistake = "line 5: LED has different marks under 'whole' here and on line 3"
   with_tool(() => {
-    expect run_command("--order --csv - 1 2", input: marked + rows)
+    expect run_command("--order --csv - 1 2", input: full_header + rows)
       == refused(1, "{mistake}, so it can't be ordered")
   })
 }
@@ -94,7 +94,7 @@ test "an order is written as CSV" with scenarios {
     "4,SCR,,1,ea,,,,",
   ]
   with_tool(() => {
-    expect run_command("--order --csv - 1 2", input: marked + rows.join("\n")) == printed([
+    expect run_command("--order --csv - 1 2", input: full_header + rows.join("\n")) == printed([
       "action,part,quantity,net,inside,unit,description",
       "buy,LED,1,3,2,ea,LED module",
       "buy,TIP,2,2,0,ea,Tip",

@@ -1,7 +1,7 @@
 // How the command reads a list: its mistakes, its header, and cells that wrap.
 import server/scenarios { run_command, write_file }
 import ../main { printed, refused, with_tool }
-import ./lists { described, header, marked }
+import ./lists { described_header, full_header, header }
 
 test "a mistake is refused, even on a line that neither unit uses" with scenarios {
   with_tool(() => {
@@ -16,15 +16,15 @@ test "a mistake's line number counts the blank rows above it" with scenarios {
   two_units = "1,WIRE,Wire,1,m,,,\n\n1,WIRE,Wire,500,mm,50,,\n3,PIN,Pin,1,ea,,,\n"
   short_row = "1,BODY,Body,1,ea,,,\n,,\n1,PIN,Pin,2,ea,2,\n"
   with_tool(() => {
-    expect run_command("- 1 2", input: described + two_units)
+    expect run_command("- 1 2", input: described_header + two_units)
       == refused(1, "line 4: WIRE has the unit 'mm' here, and 'm' on an earlier line")
-    expect run_command("- 1 2", input: described + short_row)
+    expect run_command("- 1 2", input: described_header + short_row)
       == refused(1, "line 4: a row has a different number of cells than the header")
   })
 }
 
 test "a blank quantity at level 0 means one instrument" with scenarios {
-  list = described + "0,GX,Gastroscope,,,,,\n1,BODY,Body,1,ea,,,\n1,PIN,Pin,2,ea,2,,\n"
+  list = described_header + "0,GX,Gastroscope,,,,,\n1,BODY,Body,1,ea,,,\n1,PIN,Pin,2,ea,2,,\n"
   with_tool(() => {
     expect run_command("- 1 2", input: list) == printed([
       "CHANGE  PART     BEFORE  AFTER  NET  MOVED  UNIT  DESCRIPTION",
@@ -37,7 +37,7 @@ test "a blank quantity at level 0 means one instrument" with scenarios {
 }
 
 test "a list for five instruments is refused" with scenarios {
-  list = described + "0,GX,Gastroscope,5,ea,,,\n1,BODY,Body,1,ea,,,\n1,PIN,Pin,2,ea,2,,\n"
+  list = described_header + "0,GX,Gastroscope,5,ea,,,\n1,BODY,Body,1,ea,,,\n1,PIN,Pin,2,ea,2,,\n"
   with_tool(() => {
     expect run_command("- 1 2", input: list)
       == refused(1, "line 2: the instrument's own quantity is '5', and has to be 1 or blank")
@@ -45,7 +45,7 @@ test "a list for five instruments is refused" with scenarios {
 }
 
 test "a paper grouping that's marked whole is refused, even if neither unit has it" with scenarios {
-  list = marked + "1,BODY,Body,1,ea,,,,\n1,KIT,Kit,1,ea,5,,yes,yes\n2,SCR,Screw,2,ea,,,,\n"
+  list = full_header + "1,BODY,Body,1,ea,,,,\n1,KIT,Kit,1,ea,5,,yes,yes\n2,SCR,Screw,2,ea,,,,\n"
   with_tool(() => {
     expect run_command("- 1 2", input: list)
       == refused(1, "line 3: a paper grouping can't be bought whole")
@@ -84,7 +84,7 @@ test "a heading that was pasted with a zero-width space still names its column" 
   pasted = "level\u{200b},part,de\u{ad}scription,quantity,unit,from,to,phantom,whole\u{200b}\n"
   rows = "1,BODY,Body,1,ea,,,,\n1,CAM,Camera,1,ea,2,,,yes\n2,SENS,Sensor,1,ea,,,,\n"
   with_tool(() => {
-    for headings in [marked.replace("whole", "whole\u{200b}"), pasted] {
+    for headings in [full_header.replace("whole", "whole\u{200b}"), pasted] {
       expect run_command("--order --csv - 1 2", input: headings + rows) == printed([
         "action,part,quantity,net,inside,unit,description",
         "buy,CAM,1,1,0,ea,Camera",
@@ -95,7 +95,7 @@ test "a heading that was pasted with a zero-width space still names its column" 
 }
 
 test "two headings that look like whole are refused" with scenarios {
-  list = marked.replace("whole", "whole,\u{200b}Whole") + "1,BODY,Body,1,ea,,,,,\n"
+  list = full_header.replace("whole", "whole,\u{200b}Whole") + "1,BODY,Body,1,ea,,,,,\n"
   with_tool(() => {
     expect run_command("- 1 2", input: list) == refused(1, "line 1: two columns have the same name")
   })
@@ -109,7 +109,7 @@ test "an honest description may have a line break, or many commas" with scenario
     "1,TIP,\"Distal\ntip\",1,ea,,1,",
   ]
   with_tool(() => {
-    expect run_command("- 1 2", input: described + rows.join("\n")) == printed([
+    expect run_command("- 1 2", input: described_header + rows.join("\n")) == printed([
       "CHANGE   PART          BEFORE  AFTER  NET  MOVED  UNIT  DESCRIPTION",
       "added    CAP                0      7   +7         ea    C1,C2,C3,C4, C5,C6,C7",
       "           at the top       0      7",
@@ -134,7 +134,7 @@ test "a part number and a unit may wrap in their cells, in a list with CRLF" wit
     2,SEAL 7,Seal,2,ea,2,,
     2,OIL,Oil,1,fl oz,2,,
     """
-  list = (described + rows).replace("\n", "\r\n")
+  list = (described_header + rows).replace("\n", "\r\n")
   with_tool(() => {
     expect run_command("- 1 2", input: list) == printed([
       "CHANGE  PART    BEFORE  AFTER  NET  MOVED  UNIT   DESCRIPTION",

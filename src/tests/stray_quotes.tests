@@ -1,7 +1,7 @@
 // Ditto and inch marks that aren't escaped, which CSV takes for the ends of a quoted cell.
 import server/scenarios { CommandResult, run_command }
 import ../main { refused, with_tool }
-import ./lists { described }
+import ./lists { described_header }
 
 fn refused_as_joined(line: Int) -> CommandResult {
   cause = "a cell has a line break and a whole row's worth of commas"
@@ -21,14 +21,14 @@ test "two ditto marks don't hide the part between them" with scenarios {
     1,S2,",4,ea,,,
     """
   with_tool(() => {
-    expect run_command("- 1 2", input: described + rows) == refused_as_joined(3)
+    expect run_command("- 1 2", input: described_header + rows) == refused_as_joined(3)
   })
 }
 
 test "two ditto marks don't hide a part in rows that end in a CR" with scenarios {
   rows = "1,BODY,Body,1,ea,,,\n1,S1,\",2,ea,,,\r1,LED,LED module,1,ea,2,,\r1,S2,\",4,ea,,,\n"
   with_tool(() => {
-    expect run_command("- 1 2", input: described + rows) == refused_as_joined(3)
+    expect run_command("- 1 2", input: described_header + rows) == refused_as_joined(3)
   })
 }
 
@@ -64,7 +64,7 @@ test "one ditto mark is refused at its own line, and not at the next quoted cell
     1,WIRE,"Wire, 0.5 mm",2,m,,,
     """
   with_tool(() => {
-    expect run_command("- 1 2", input: described + rows) == refused_for_quotes(3, 5)
+    expect run_command("- 1 2", input: described_header + rows) == refused_for_quotes(3, 5)
   })
 }
 
@@ -77,7 +77,7 @@ test "an inch mark that isn't doubled is refused at its own line" with scenarios
     1,LED,LED module,1,ea,2,,
     1,WIRE,"Wire, 0.5 mm",2,m,,,
     """
-  list = (described + rows).replace("\n", "\r\n")
+  list = (described_header + rows).replace("\n", "\r\n")
   with_tool(() => {
     expect run_command("- 1 2", input: list) == refused_for_quotes(5, 7)
   })

@@ -1,7 +1,7 @@
 // The command with --under.
 import server/scenarios { run_command }
 import ../main { printed, refused, refused_as_absent, with_tool }
-import ./lists { described, header, moved_led, new_led, sample_report }
+import ./lists { described_header, header, moved_led, new_led, sample_report }
 
 const tip_report: Str = embed "../../samples/distal-tip.out"
 
@@ -29,7 +29,7 @@ test "every copy of a subassembly is compared, with quantities from the top" wit
     1,LABEL,Label,1,ea,2,,
     """
   with_tool(() => {
-    expect run_command("--under ARM - 1 2", input: described + rows) == printed([
+    expect run_command("--under ARM - 1 2", input: described_header + rows) == printed([
       "CHANGE   PART      BEFORE  AFTER   NET  MOVED  UNIT  DESCRIPTION",
       "changed  PIN            7      9    +2         ea    Pin",
       "           in ARM       7      9",
@@ -53,7 +53,7 @@ test "a copy inside another is compared, and a seal that moved out is removed" w
     1,SEAL,O-ring,2,ea,2,,
     """
   with_tool(() => {
-    expect run_command("--under ARM - 1 2", input: described + rows) == printed([
+    expect run_command("--under ARM - 1 2", input: described_header + rows) == printed([
       "CHANGE   PART      BEFORE  AFTER  NET  MOVED  UNIT  DESCRIPTION",
       "added    ARM            0      2   +2         ea    Arm",
       "           in ARM       0      2",
@@ -69,7 +69,7 @@ test "a copy inside another is compared, and a seal that moved out is removed" w
 
 test "a subassembly may be in only one of the units" with scenarios {
   with_tool(() => {
-    expect run_command("--under LED - 1 2", input: described + new_led) == printed([
+    expect run_command("--under LED - 1 2", input: described_header + new_led) == printed([
       "CHANGE  PART      BEFORE  AFTER  NET  MOVED  UNIT  DESCRIPTION",
       "added   DIODE          0      6   +6         ea    Diode",
       "          in PCB       0      6",
@@ -78,7 +78,7 @@ test "a subassembly may be in only one of the units" with scenarios {
       "",
       "2 added, 0 removed, 0 changed, 0 moved",
     ])
-    expect run_command("--under LED - 2 1", input: described + new_led).stdout
+    expect run_command("--under LED - 2 1", input: described_header + new_led).stdout
       .ends_with("0 added, 2 removed, 0 changed, 0 moved\n")
   })
 }
@@ -98,7 +98,7 @@ test "a seal that only moved into a subassembly isn't something to buy" with sce
 test "screws that came in with their module aren't bought, though the plug gains two"
     with scenarios {
   with_tool(() => {
-    expect run_command("--under TIP - 1 2", input: described + moved_led) == printed([
+    expect run_command("--under TIP - 1 2", input: described_header + moved_led) == printed([
       "CHANGE  PART      BEFORE  AFTER  NET  MOVED  UNIT  DESCRIPTION",
       "moved   LED            0      1    0      1  ea    LED module",
       "          in TIP       0      1",
@@ -107,7 +107,7 @@ test "screws that came in with their module aren't bought, though the plug gains
       "",
       "0 added, 0 removed, 0 changed, 2 moved",
     ])
-    expect run_command("--under PLUG - 1 2", input: described + moved_led).stdout
+    expect run_command("--under PLUG - 1 2", input: described_header + moved_led).stdout
       .contains("added   SCR             0      2   +2")
   })
 }
@@ -136,7 +136,7 @@ test "NET is the gain less what came in with its subassembly, and never below 0"
     2,CLIP,Clip,6,ea,2,,
     """
   with_tool(() => {
-    expect run_command("--under TIP - 1 2", input: described + rows) == printed([
+    expect run_command("--under TIP - 1 2", input: described_header + rows) == printed([
       "CHANGE   PART      BEFORE  AFTER   NET  MOVED  UNIT  DESCRIPTION",
       "changed  PIN            0      4    +1      3  ea    Pin",
       "           in LED       0      4",
@@ -194,7 +194,7 @@ test "a paper grouping, a slip or another unit's part isn't compared" with scena
 }
 
 test "a refused list or serial number is reported before the subassembly" with scenarios {
-  list = described + new_led + "\n1,GLUE,Adhesive,some,ml,,,\n"
+  list = described_header + new_led + "\n1,GLUE,Adhesive,some,ml,,,\n"
   with_tool(() => {
     for part in ["LED", "SLIP"] {
       expect run_command("--under {part} - 1 2", input: list)

@@ -1,0 +1,29 @@
+// Makes the values that the modules' own tests start from, and describes the changes they find.
+import big { Nat }
+import ../build { Usage }
+import ../compare { Change }
+import ../export { Export }
+import ../parts_list { PartsList }
+import ../quantity { Quantity }
+import ./lists
+
+pub fn parse_rows(rows: [Str], header: Str = lists.header) -> Export {
+  export.parse(header + rows.join("\n"))
+}
+
+pub fn unit_of(list: PartsList, serial: u64) -> List<Usage> {
+  build.usages(list, Nat.from_u64(serial))
+}
+
+pub fn usage(amount: Str, part: Str, place: Str? = none) -> Usage {
+  Usage { line: 0, part, place, quantity: Quantity.parse(amount) else panic("it's valid") }
+}
+
+// Describes each change as "part kind +extra -surplus ~moved".
+pub fn summary(changes: [Change]) -> Text {
+  changes
+    .map(
+      change => "{change.part} {change.kind()} +{change.extra} -{change.surplus()} ~{change.moved()}"
+    )
+    .join(", ")
+}
