@@ -1,5 +1,6 @@
 import ./tests/lists { header, marked_header }
-import ./tests/model { Disguise, Sheet, StrayQuotes }
+import ./tests/sheet { Disguise, Sheet }
+import ./tests/spoiling { StrayQuotes, with_one_stray_quote, with_stray_quotes }
 
 // The line number and the message with which this list is refused.
 fn list_refusal(list: Str) -> Text {
@@ -253,7 +254,7 @@ test "two stray quotes are refused, whichever rows and columns they're in" (
   sheet: Sheet,
   quotes: StrayQuotes,
 ) {
-  for list in sheet.for_every_serial().with_stray_quotes(quotes) {
+  for list in with_stray_quotes(sheet.for_every_serial(), quotes) {
     expect parse(list) fails InvalidLine { .. }
   }
 }
@@ -262,7 +263,7 @@ test "one stray quote is refused where its row begins, whichever cell it's in" (
   sheet: Sheet,
   position: u8,
 ) {
-  for list in sheet.with_one_stray_quote(position) {
+  for list in with_one_stray_quote(sheet, position) {
     expect list_refusal(list.csv).starts_with("{list.line}: ")
   }
 }

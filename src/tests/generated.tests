@@ -1,8 +1,10 @@
 // Compares the whole command with the plain models, on generated lists.
 import server/scenarios { run_command }
 import ../main { printed, refused, refused_as_absent, with_tool }
-import ./model { Disguise, Item, Level, Mistake, Part, SerialNumber, Sheet, Typed }
+import ./model { Typed, argument, expected_lines, expected_refusal, has_real_part }
 import ./order_model { Design }
+import ./sheet { Disguise, Item, Level, Part, SerialNumber, Sheet }
+import ./spoiling { Mistake, with_mistakes }
 
 fn without_padding(output: Str) -> List<Text> {
   output.lines().map(line => line.words().list().join(" "))
@@ -15,16 +17,16 @@ test "the report matches a plain model" (drawn: Sheet, first: SerialNumber, seco
   with_tool(() => {
     ran = run_command("- {prefix}{first} {prefix}00{second}", input: sheet.as_csv())
     expect ran.exit_code == 0 and ran.stderr == ""
-    expect without_padding(ran.stdout) == sheet.expected_lines(first, second)
+    expect without_padding(ran.stdout) == expected_lines(sheet, first, second)
   })
 }
 
 fn check_under(sheet: Sheet, part: Part, typed: Str, first: Int, second: Int) {
   prefix = sheet.prefix.letters
   ran = run_command("--under '{typed}' - {prefix}{first} {prefix}{second}", input: sheet.as_csv())
-  if sheet.has_real_part(first, part) or sheet.has_real_part(second, part) {
+  if has_real_part(sheet, first, part) or has_real_part(sheet, second, part) {
     expect ran.exit_code == 0 and ran.stderr == ""
-    expect without_padding(ran.stdout) == sheet.expected_lines(first, second, under: part)
+    expect without_padding(ran.stdout) == expected_lines(sheet, first, second, under: part)
   } else {
     expect ran == refused_as_absent(part.number)
   }
@@ -56,15 +58,15 @@ test "serial numbers are refused just when the model refuses them" (
   second: Typed,
 ) with scenarios {
   with_tool(() => {
-    arguments = "- {sheet.argument(first)} {sheet.argument(second)}"
+    arguments = "- {argument(sheet, first)} {argument(sheet, second)}"
     ran = run_command(arguments, input: sheet.as_csv())
-    if sheet.expected_refusal(first, second) is some(message) {
+    if expected_refusal(sheet, first, second) is some(message) {
       expect ran == refused(2, message)
       expect run_command("--order {arguments}", input: sheet.as_csv()) == ran
       expect run_command("--under SLIP {arguments}", input: sheet.as_csv()) == ran
     } else {
       expect ran.exit_code == 0 and ran.stderr == ""
-      expect without_padding(ran.stdout) == sheet.expected_lines(first.number, second.number)
+      expect without_padding(ran.stdout) == expected_lines(sheet, first.number, second.number)
     }
   })
 }
@@ -79,7 +81,7 @@ test "the first mistake in any list is reported, and nothing is compared" (
   with_tool(() => {
     for first in Mistake.all {
       if first is :unclear_whole and not sheet.has_whole_column { continue }
-      spoiled = sheet.spoiled(position, first, second)
+      spoiled = with_mistakes(sheet, position, first, second)
       for options in ["", "--order ", "--under SLIP "] {
         expect run_command("{options}- {prefix}9 {prefix}11", input: spoiled.csv)
           == refused(1, spoiled.refusal)

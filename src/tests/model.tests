@@ -1,209 +1,9 @@
-// A slow, plain reading of SPEC.md, which shares no code with the program. It counts in 7776ths,
-// which is exact for halves and thirds on levels 0 to 4.
+// A slow, plain reading of README.md's and NOTES.md's rules for a comparison and its serial
+// numbers, which shares no code with the program.
+import ./sheet { Part, Prefix, Row, SerialNumber, Sheet, first_unit }
+
+// The model counts in 7776ths, which is exact for halves and thirds on a sheet's levels, 0 to 4.
 const one = 6 * 6 * 6 * 6 * 6
-const deepest = 4
-
-pub type Level = Int where 1 <= it <= deepest
-pub type SerialNumber = Int where 9 <= it <= 11  // As text, these would be out of order.
-
-// These are in the order of their bytes.
-pub table Part | number: Str | unit: Str | upper_unit: Str {
-  a            | "10M"       | "ea"      | "EA"
-  b            | "10m"       | "fl oz"   | "FL OZ"
-  c            | "9"         | ""        | ""
-  d            | "Ö-2 L"     | "stück"   | "STÜCK"
-}
-
-pub table Amount | text: Str | sixths: Int {
-  single         | "1"       | 6
-  pair           | "2"       | 12
-  half           | "0.5"     | 3
-  third          | "1/3"     | 2
-  mixed          | "1 1/2"   | 9
-  nothing        | "0"       | 0
-}
-
-// The ways to write the instrument's own quantity.
-pub table One | text: Str {
-  digit       | "1"
-  blank       | ""
-  spaces      | "  "
-  decimal     | "01.000"
-  thirds      | "3/3"
-  mixed       | "0 2/2"
-}
-
-// Each # stands for the list's prefix.
-pub table Span | from: Str | to: Str | first: Int | last: Int {
-  all          | ""        | ""      | 9          | 11
-  early        | ""        | "#9"    | 9          | 9
-  late         | "#010"    | ""      | 10         | 11
-  middle       | "#10"     | "#10"   | 10         | 10
-  first_two    | "#9"      | "#10"   | 9          | 10
-}
-
-pub table Prefix | letters: Str {
-  bare           | ""
-  dashed         | "GX-"
-  with_digit     | "G2/"
-}
-
-pub table Description | cell: Str               | shown: Str {
-  blank               | ""                      | ""
-  plain               | " Lens "                | "Lens"
-  quoted              | `"Tube, 1/8"" bore"`    | `Tube, 1/8" bore`
-  two_lines           | "\"Seal\nred\""         | "Seal red"
-  crlf                | "\"1,2,3,4,\r\n5,6,7\"" | "1,2,3,4, 5,6,7"
-  cr                  | "\"Lead\rwire\""        | "Lead wire"
-}
-
-pub table Spelling | yes: Str | no: Str {
-  word             | "yes"    | ""
-  letter           | "Y"      | "n"
-  truth            | "true"   | "FALSE"
-  cross            | "x"      | "No"
-  digit            | "1"      | "0"
-}
-
-pub table Gap | blank_rows: Str {
-  nothing     | ""
-  empty       | "\n"
-  spaces      | "  \r\n"
-  commas      | ",,,,,,,\n, ,\n"
-}
-
-// Columns that the program ignores. Some are nearly the name of one that it reads.
-pub table Ignored | heading: Str {
-  note            | "note"
-  upper_note      | " NOTE "
-  unnamed         | ""
-  parts           | "parts"
-  doubtful        | "whole?"
-  hidden_note     | "no\u{200b}te"
-}
-
-// Each has a number that chooses its position. They're few, since a test tries every pair of
-// columns.
-pub type IgnoredColumns = List<(u8, Ignored)> where it.size <= 5
-
-// Ways to write a cell that a reader can't tell from the plain one.
-pub type Disguise =
-  | plain
-  | marked
-  | soft_hyphens
-  | unbroken
-  | tabs
-  | split_accents
-  | wrapped(LineEnd)
-
-pub fn Disguise.apply(self, text: Str) -> Text {
-  match self {
-    :plain => text
-    :marked => "\u{feff}\u{200e} {text} \u{200b}\u{7f}"
-    :soft_hyphens => text.char_list().map(char => "{char}\u{ad}").join("")
-    :unbroken => text.replace(" ", "\u{a0}").replace("-", "\u{2011}")
-    :tabs => text.replace(" ", "\u{2060}\t")
-    :split_accents =>
-      text.replace("Ö", "O\u{308}").replace("ü", "u\u{308}").replace("Ü", "U\u{34f}\u{308}")
-    :wrapped(line_end) => text.replace(" ", line_end.text)
-  }
-}
-
-fn Disguise.cell(self, text: Str) -> Text {
-  if self is :wrapped(_) { "\"{@apply(text)}\"" } else { @apply(text) }
-}
-
-// A line of the list, apart from its level.
-pub data Item {
-  part: Part,
-  amount: Amount,
-  span: Span,
-  on_paper: Bool,
-  is_marked: Bool = false,  // only written on a real line, in a sheet that has the column
-  description: Description = :blank,
-  spelling: Spelling = :word,
-  has_upper_unit: Bool = false,
-  gap_after: Gap = :nothing,
-  disguise: Disguise = :plain,
-}
-
-pub data Sheet {
-  instrument: Item?,         // the line at level 0
-  instrument_quantity: One,  // in place of that item's amount
-  items: List<(Level, Item)>,
-  prefix: Prefix,
-  has_dotted_levels: Bool,
-  has_reversed_columns: Bool,
-  has_whole_column: Bool,
-  ignored: IgnoredColumns,
-  heading_disguises: [Disguise; 9],
-}
-
-data Row { level: Int, item: Item }
-
-// Raises each row as far as it takes for no level to be skipped.
-fn Sheet.rows(self) -> List<Row> {
-  var rows = List<Row>()
-  if @instrument is some(item) {
-    rows.push(Row { level: 0, item: Item { ..item, amount: :single } })
-  }
-
-  for (level, item) in @items {
-    rows.push(Row { level: min(level, (rows.last()?.level else 0) + 1), item })
-  }
-
-  rows
-}
-
-// Gives every unit a part, so that no serial number is refused.
-pub fn Sheet.for_every_serial(self) -> Sheet {
-  common: (Level, Item) = (1, Item { part: :c, amount: :single, span: :all, on_paper: false })
-  instrument = @instrument.map(item => Item { ..item, span: :all })
-  Sheet { ..self, instrument, items: [common] + @items }
-}
-
-const columns: List<Text> = [
-  "level", "part", "description", "quantity", "unit", "from", "to", "phantom", "whole",
-]
-
-fn Sheet.headings(self) -> List<Text> {
-  List.filled_by(columns.size, at => @heading_disguises[at].cell(columns[at]))
-}
-
-fn Sheet.is_whole(self, item: Item) -> Bool {
-  @has_whole_column and item.is_marked and not item.on_paper
-}
-
-fn Sheet.cells(self, row: Row) -> List<Text> {
-  item = row.item
-  [
-    "{".".repeat(if @has_dotted_levels { row.level } else { 0 })}{row.level}",
-    item.disguise.cell(item.part.number),
-    if item.description is :blank { item.disguise.cell("") } else { item.description.cell },
-    if row.level == 0 { @instrument_quantity.text } else { item.amount.text },
-    item.disguise.cell(if item.has_upper_unit { item.part.upper_unit } else { item.part.unit }),
-    item.span.from.replace("#", @prefix.letters),
-    item.span.to.replace("#", @prefix.letters),
-    if item.on_paper { item.spelling.yes } else { item.spelling.no },
-    if @is_whole(item) { item.spelling.yes } else { item.spelling.no },
-  ]
-}
-
-// Puts the cells in the sheet's order. An ignored column has its own heading on every line.
-fn Sheet.arranged(self, cells: [Text]) -> List<Text> {
-  known = if @has_whole_column { cells } else { cells[..cells.size - 1] }
-  var all = if @has_reversed_columns { known.reversed() } else { copy known }
-  for (position, column) in @ignored { all.insert(Int(position) % (all.size + 1), column.heading) }
-  all
-}
-
-fn Sheet.csv_line(self, cells: [Text]) -> Text { @arranged(cells).join(",") + "\n" }
-
-fn Sheet.csv_lines(self, rows: [Row]) -> Text {
-  rows.map(row => @csv_line(@cells(row)) + row.item.gap_after.blank_rows).join("")
-}
-
-pub fn Sheet.as_csv(self) -> Text { @csv_line(@headings()) + @csv_lines(@rows()) }
 
 data Piece { level: Int, part: Part, place: Text, count: Int, real_above: List<Part> }
 
@@ -233,11 +33,6 @@ fn written(count: Int) -> Text {
   if count % one == 0 { return "{count / one}" }
   if count * 100_000 % one == 0 { return "{F64(count) / F64(one)}" }
   "{count / count.gcd(one)}/{one / count.gcd(one)}"
-}
-
-fn first_unit(rows: [Row], part: Part) -> Text {
-  first = rows.first_where(row => row.item.part == part) else panic("the part is in the list")
-  if first.item.has_upper_unit { part.upper_unit } else { part.unit }
 }
 
 // The unit and the description that end a part's line, each after a space.
@@ -306,8 +101,8 @@ fn part_lines(
 }
 
 // The lines of the report, with one space between words.
-pub fn Sheet.expected_lines(self, first: Int, second: Int, under: Part? = none) -> List<Text> {
-  rows = @rows()
+pub fn expected_lines(sheet: Sheet, first: Int, second: Int, under: Part? = none) -> List<Text> {
+  rows = sheet.rows()
   entries = Part.all
     .map(
       part => part_lines(
@@ -336,155 +131,33 @@ pub fn Sheet.expected_lines(self, first: Int, second: Int, under: Part? = none) 
   lines + ["", counts.join(", ")]
 }
 
-pub fn Sheet.has_real_part(self, serial: Int, part: Part) -> Bool {
-  pieces(@rows(), serial).any(piece => piece.part == part)
+pub fn has_real_part(sheet: Sheet, serial: Int, part: Part) -> Bool {
+  pieces(sheet.rows(), serial).any(piece => piece.part == part)
 }
 
 // A serial number as it's typed. It has the list's prefix, unless another is given.
 pub data Typed { other_prefix: Prefix?, number: SerialNumber }
 
-fn Sheet.prefix_of(self, typed: Typed) -> Prefix { typed.other_prefix else @prefix }
+fn prefix_of(sheet: Sheet, typed: Typed) -> Prefix { typed.other_prefix else sheet.prefix }
 
-pub fn Sheet.argument(self, typed: Typed) -> Text { "{@prefix_of(typed).letters}{typed.number}" }
+pub fn argument(sheet: Sheet, typed: Typed) -> Text {
+  "{prefix_of(sheet, typed).letters}{typed.number}"
+}
 
 // Why these serial numbers are refused, if they are.
-pub fn Sheet.expected_refusal(self, first: Typed, second: Typed) -> Text? {
-  names_a_serial = @rows().any(row => row.item.span is not :all)
+pub fn expected_refusal(sheet: Sheet, first: Typed, second: Typed) -> Text? {
+  names_a_serial = sheet.rows().any(row => row.item.span is not :all)
   for typed in [first, second] {
-    if names_a_serial and @prefix_of(typed) != @prefix {
-      wanted = @prefix.letters
-      return "the serial number '{@argument(typed)}' doesn't have the list's prefix, '{wanted}'"
+    if names_a_serial and prefix_of(sheet, typed) != sheet.prefix {
+      wanted = sheet.prefix.letters
+      return "the serial number '{argument(sheet, typed)}' doesn't have the list's prefix, '{wanted}'"
     }
 
-    if pieces(@rows(), typed.number).all(piece => piece.level == 0) {
-      return "the list has no parts for '{@argument(typed)}'"
-    }
-  }
-
-  if @prefix_of(first) == @prefix_of(second) { return none }
-  "the serial numbers '{@argument(first)}' and '{@argument(second)}' have different prefixes"
-}
-
-// A mistake replaces the cell in one column.
-pub table Mistake  | column: Str | cell: Str {
-  fractional_level | "level"     | "1.5"
-  no_level         | "level"     | ""
-  skipped_level    | "level"     | "6"
-  late_level_zero  | "level"     | "0"
-  no_part          | "part"      | " "
-  no_quantity      | "quantity"  | ""
-  negative         | "quantity"  | "-1"
-  as_required      | "quantity"  | "AR"
-  over_zero        | "quantity"  | "1/0"
-  decimal_comma    | "quantity"  | "1,5"
-  other_unit       | "unit"      | "kg"
-  no_digit         | "to"        | "up"
-  other_prefix     | "to"        | "ZZ11"
-  backwards        | "to"        | "#9"
-  unclear_phantom  | "phantom"   | "maybe"
-  unclear_whole    | "whole"     | "partly"
-}
-
-fn Sheet.message(self, mistake: Mistake, previous: Row) -> Text {
-  part = previous.item.part
-  match mistake {
-    :fractional_level | :no_level => "the level '{mistake.cell}' isn't a whole number"
-    :skipped_level => "level 6 skips a level: {previous.level + 1} is the deepest here"
-    :late_level_zero => "only the first line can have level 0"
-    :no_part => "the part number is blank"
-    :no_quantity | :negative | :as_required | :over_zero =>
-      "the quantity '{mistake.cell}' isn't written like 4, 0.35, 1/3 or 2 1/2"
-    :decimal_comma => "a row has a different number of cells than the header"
-    :other_unit =>
-      "{part.number} has the unit 'kg' here, and '{first_unit(@rows(), part)}' on an earlier line"
-    :no_digit => "the serial number 'up' doesn't end in a digit"
-    :other_prefix =>
-      "the serial number 'ZZ11' doesn't have the prefix of the earlier ones, '{@prefix.letters}'"
-    :backwards => "'from' is later than 'to'"
-    :unclear_phantom | :unclear_whole =>
-      "{mistake.column} is '{mistake.cell}', and has to be yes, no or blank"
-  }
-}
-
-// A line for this item at level 1, from serial number 10 on, that has just this mistake.
-fn Sheet.faulty_line(self, item: Item, mistake: Mistake) -> Text {
-  var cells = @cells(Row { level: 1, item: Item { ..item, span: :late } })
-  at = columns.find_where(name => name == mistake.column) else panic("it names a column")
-  cells[at] = mistake.cell.replace("#", @prefix.letters)
-  @csv_line(cells)
-}
-
-pub data Spoiled { csv: Text, refusal: Text }
-
-// Adds a faulty line after any one row, and perhaps a second at the end, which isn't reported.
-pub fn Sheet.spoiled(self, position: u8, first: Mistake, second: Mistake?) -> Spoiled {
-  rows = @rows()
-  at = Int(position) % rows.size
-  start = @csv_line(@headings()) + @csv_lines(rows[..at + 1])
-  end = second.map(mistake => @faulty_line(rows[at].item, mistake)) else ""
-  Spoiled {
-    csv: start + @faulty_line(rows[at].item, first) + @csv_lines(rows[at + 1..]) + end,
-    refusal: "line {start.count("\n") + 1}: {@message(first, rows[at])}",
-  }
-}
-
-pub table LineEnd | text: Str {
-  lf              | "\n"
-  crlf            | "\r\n"
-  cr              | "\r"
-}
-
-// Two rows that have a stray quote, counting the header. Each number chooses among those there.
-pub data StrayQuotes { first_row: u8, rows_later: u8, line_end: LineEnd }
-
-// One list for each cell that the first quote can start, and each that the second can end. A sound
-// row follows them both.
-pub fn Sheet.with_stray_quotes(self, quotes: StrayQuotes) -> List<Text> {
-  rows = @rows()
-  grid = [@arranged(@headings())] + (rows + rows.last_items(1)).map(row => @arranged(@cells(row)))
-  first = Int(quotes.first_row) % rows.size
-  second = first + 1 + Int(quotes.rows_later) % (rows.size - first)
-
-  // A CR with no LF is refused outside quotes, which would hide whether they were noticed.
-  outer_end: LineEnd = if quotes.line_end is :cr { :lf } else { quotes.line_end }
-
-  var lists = List<Text>()
-  for opening in 0..grid[0].size {
-    for closing in 0..grid[0].size {
-      var spoiled = copy grid
-      spoiled[first][opening].insert(0, "\"")
-      spoiled[second][closing].add("\"")
-      var list = ""
-      for at, cells in spoiled {
-        line_end = if first <= at < second { quotes.line_end } else { outer_end }
-        list.add(cells.join(",") + line_end.text)
-      }
-
-      lists.push(list)
+    if pieces(sheet.rows(), typed.number).all(piece => piece.level == 0) {
+      return "the list has no parts for '{argument(sheet, typed)}'"
     }
   }
 
-  lists
-}
-
-pub data Misquoted { csv: Text, line: Int }
-
-// One list for each end of each cell in one row, with a quote added there. The number chooses the
-// row, counting the header, and `line` is where that row begins.
-pub fn Sheet.with_one_stray_quote(self, position: u8) -> List<Misquoted> {
-  rows = @rows()
-  at = Int(position) % (rows.size + 1)
-  start = if at == 0 { "" } else { @csv_line(@headings()) + @csv_lines(rows[..at - 1]) }
-  cells = @arranged(if at == 0 { @headings() } else { @cells(rows[at - 1]) })
-
-  var lists = List<Misquoted>()
-  for column, cell in cells {
-    for spoiled in ["\"{cell}", "{cell}\""] {
-      row = (cells[..column] + [spoiled] + cells[column + 1..]).join(",")
-      csv = "{start}{row}\n{@csv_lines(rows[at..])}"
-      lists.push(Misquoted { csv, line: start.count("\n") + 1 })
-    }
-  }
-
-  lists
+  if prefix_of(sheet, first) == prefix_of(sheet, second) { return none }
+  "the serial numbers '{argument(sheet, first)}' and '{argument(sheet, second)}' have different prefixes"
 }
