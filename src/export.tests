@@ -84,7 +84,7 @@ test "other mistakes are refused with their line" {
     == "3: A has the unit 'mm' here, and 'm' on an earlier line"
   expect parse(header + "1,A,1,,,,\n1,B,1") fails InvalidLine {
     line: 3,
-    problem: :not_csv(:wrong_cell_count),
+    problem: :wrong_cell_count,
   }
 }
 
@@ -137,7 +137,7 @@ test "a header can't name a known column twice, in any case" {
   again = each("{name}", " {name.upper_ascii()} ")
   expect parse("{again},description,whole," + header) fails InvalidLine {
     line: 1,
-    problem: :not_csv(:duplicate_column),
+    problem: :repeated_column,
   }
 }
 
@@ -148,10 +148,7 @@ test "a heading that looks like a column's name is that column" (disguise: Disgu
   pasted = plain.split(',').map(each => if each == name { heading } else { "{each}" }).join(",")
   rows = "\nKit,1,KIT,2,ea,3,4,yes,no\nCamera,2,CAM,1,ea,,,no,yes"
   expect parse(pasted + rows) == parse(plain + rows)
-  expect parse("{heading},{plain}") fails InvalidLine {
-    line: 1,
-    problem: :not_csv(:duplicate_column),
-  }
+  expect parse("{heading},{plain}") fails InvalidLine { line: 1, problem: :repeated_column }
 }
 
 test "a heading that differs visibly is an ignored column" {
