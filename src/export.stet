@@ -3,6 +3,7 @@ import big { Nat }
 import csv
 import system
 import unicode
+import ./catalog { Catalog }
 import ./export/problem { InvalidLine, Problem }
 import ./layout
 import ./parts_list { Line, PartsList }
@@ -12,11 +13,9 @@ import ./visible
 
 pub data Export {
   list: PartsList,
-  catalog: Map<Text, PartDetails>,  // by part number
-  serial_prefix: Text?,             // none if no line names a serial number
+  catalog: Catalog,
+  serial_prefix: Text?,  // none if no line names a serial number
 }
-
-pub data PartDetails { description: Text, unit: Text }
 
 // Even columns that may be blank are required. If a misspelled `from` were ignored, lines would
 // silently apply to units that they don't belong to.
@@ -24,11 +23,7 @@ const required_columns: List<Text> = ["level", "part", "quantity", "unit", "from
 const known_columns: List<Text> = required_columns + ["description", "whole"]
 
 // What's been read so far.
-type Draft {
-  lines: List<Line> = [],
-  catalog: Map<Text, PartDetails> = Map(),
-  serial_prefix: Text? = none,
-}
+type Draft { lines: List<Line> = [], catalog: Catalog = Catalog(), serial_prefix: Text? = none }
   claim parts_list.is_one_instrument(@lines)
 
 // A row of the file, with the name of each cell's column.
@@ -137,17 +132,6 @@ fn Draft.parse_range_end(edit self, text: Str) -> Nat? {
   serial.number
 }
 
-fn Draft.add_details(edit self, part: Str, description: Str, unit: Str) {
-  edit details = @catalog.get_or_insert(part, PartDetails { description: "", unit })
-  if not unicode.equals_no_case(details.unit, unit) {
-    fail Problem.mixed_units(part, unit, details.unit)
-  }
-
-  if details.description.is_empty() and not visible.form(description).is_empty() {
-    details.description = description
-  }
-}
-
 fn Draft.add_row(edit self, row: Row) {
   claim if succeeds {
     @lines.last() is some(line)
@@ -172,7 +156,7 @@ fn Draft.add_row(edit self, row: Row) {
   is_whole = parse_answer(whole) else fail Problem.bad_whole(whole)
   if is_phantom and is_whole { fail Problem.whole_phantom }
 
-  @add_details(part, cell(row, "description"), visible.form(cell(row, "unit")))
+  @catalog.add(part, cell(row, "description"), visible.form(cell(row, "unit")))
   @lines.push(Line { number: row.number, level, part, quantity, serials, is_phantom, is_whole })
 }
 

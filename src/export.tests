@@ -1,14 +1,8 @@
+import ./catalog { PartDetails }
+import ./tests/helpers { list_refusal, refusal }
 import ./tests/lists { header, marked_header }
 import ./tests/sheet { Disguise, Sheet }
 import ./tests/spoiling { StrayQuotes, with_one_stray_quote, with_stray_quotes }
-
-// The line number and the message with which this list is refused.
-fn list_refusal(list: Str) -> Text {
-  _ = parse(list) catch e { return "{e.line}: {e.problem.message()}" }
-  "accepted"
-}
-
-fn refusal(rows: Str) -> Text { list_refusal(header + rows) }
 
 test "an export is read, whatever its column order, spacing and line endings" {
   export = parse(
@@ -27,7 +21,8 @@ test "an export is read, whatever its column order, spacing and line endings" {
     == "1 KIT, 1/3 WIRE, 0.5 WIRE"
   expect export.list.lines[0].serials == SerialRange { first: Nat.from_u64(10) }
   expect export.list.lines[1].serials == SerialRange { last: Nat.from_u64(20) }
-  expect export.catalog.get("WIRE") == PartDetails { description: "Wire, 0.4 mm", unit: "m" }
+  expect export.catalog.details_of("WIRE")
+    == PartDetails { description: "Wire, 0.4 mm", unit_of_measure: "m" }
   expect export.serial_prefix == "GX-"
 }
 
@@ -127,11 +122,6 @@ test "a paper grouping can only have a no under whole" {
     == "2: a paper grouping can't be bought whole"
 }
 
-test "a part's description is the first that isn't blank" {
-  rows = " ,1,A,1,,,,\nFirst,1,A,1,,,,\nSecond,1,A,1,,,,\n,1,A,1,,,,"
-  expect parse("description," + header + rows).catalog.get("A")?.description == "First"
-}
-
 test "a header can't name a known column twice, in any case" {
   name = each("level", "part", "description", "quantity", "unit", "from", "to", "phantom", "whole")
   again = each("{name}", " {name.upper_ascii()} ")
@@ -159,25 +149,6 @@ test "a heading that differs visibly is an ignored column" {
 test "ignored columns may have one name, or none" {
   extra = each("note,Note,", ",,").repeat(each(1, 250))
   expect parse(extra + header + extra + "1,A,1,,,,").list.lines.size == 1
-}
-
-test "units ignore case in any alphabet" {
-  expect refusal("1,A,1,Stück,,,\n1,A,1,STÜCK,,,\n1,B,1,шт,,,\n1,B,1,ШТ,,,") == "accepted"
-  expect refusal("1,A,1,µm,,,\n1,A,1,mm,,,")
-    == "3: A has the unit 'mm' here, and 'µm' on an earlier line"
-}
-
-test "two units that look the same are one unit" {
-  expect refusal("1,A,1,Stück,,,\n1,A,1,Stu\u{308}ck,,,") == "accepted"
-  expect refusal("1,A,1,,,,\n1,A,1,\u{200b},,,") == "accepted"
-}
-
-test "a part number or a description that can't be seen is blank" {
-  hidden = each("\u{200b}", "\u{200e}")
-  expect refusal("1,{hidden},1,,,,") == "2: the part number is blank"
-  rows = "{hidden},1,A,1,,,,\nArm,1,A,1,,,,"
-  expect parse("description," + header + rows).catalog.get("A")?.description == "Arm"
-  expect parse("description," + header + "{hidden},1,A,1,,,,").catalog.get("A")?.description == ""
 }
 
 test "text that isn't UTF-8 is only reported if it's the first mistake" {

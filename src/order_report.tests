@@ -8,8 +8,10 @@ fn one_bought(part: Str) -> List<Entry> {
   [Entry { action: :buy, usage: usage("1", part), quantity: one, net: one, inside }]
 }
 
-fn catalog_of(part: Str, unit: Str, description: Str) -> Map<Text, PartDetails> {
-  Map.of_pairs([("{part}", PartDetails { description, unit })])
+fn catalog_of(part: Str, unit_of_measure: Str, description: Str) -> Catalog {
+  var catalog = Catalog()
+  catalog.add(part, description, unit_of_measure)
+  catalog
 }
 
 test "a cell is quoted only if it holds a comma or a quote" {

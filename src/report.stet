@@ -1,7 +1,7 @@
 // Lays out a comparison for a repair planner to read.
 import unicode
+import ./catalog { Catalog, PartDetails }
 import ./compare { Change, Kind, Shift }
-import ./export { PartDetails }
 import ./fractions { difference, is_less }
 import ./notation { means }
 import ./visible { on_one_line }
@@ -72,7 +72,7 @@ fn part_row(change: Change, details: PartDetails) -> List<Text> {
     "{change.after}",
     net_change(change),
     if moved.is_zero() { "" } else { "{moved}" },
-    details.unit,
+    details.unit_of_measure,
     on_one_line(details.description),
   ]
 }
@@ -86,7 +86,7 @@ fn place_row(shift: Shift) -> List<Text> {
   ["", place, "{shift.before}", "{shift.after}"]
 }
 
-pub fn render(changes: [Change], catalog: Map<Text, PartDetails>, under: Str? = none) -> Text {
+pub fn render(changes: [Change], catalog: Catalog, under: Str? = none) -> Text {
   if changes.is_empty() {
     scope = if under is some(holder) { " under {holder}" } else { "" }
     return "The two builds are the same{scope}.\n"
@@ -97,7 +97,7 @@ pub fn render(changes: [Change], catalog: Map<Text, PartDetails>, under: Str? = 
     of_kind = changes.filter(change => change.kind() == kind)
     counts.push("{of_kind.size} {label(kind)}")
     for change in of_kind {
-      details = catalog.get(change.part) else panic("the catalog has every part of the list")
+      details = catalog.details_of(change.part)
       rows.push(part_row(change, details))
       rows.append(change.shifts.map(place_row))
     }

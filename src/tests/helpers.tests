@@ -11,6 +11,14 @@ pub fn parse_rows(rows: [Str], header: Str = lists.header) -> Export {
   export.parse(header + rows.join("\n"))
 }
 
+// The line number and the message with which this list is refused.
+pub fn list_refusal(list: Str) -> Text {
+  _ = export.parse(list) catch e { return "{e.line}: {e.problem.message()}" }
+  "accepted"
+}
+
+pub fn refusal(rows: Str) -> Text { list_refusal(lists.header + rows) }
+
 pub fn unit_of(list: PartsList, serial: u64) -> List<Usage> {
   build.usages(list, Nat.from_u64(serial))
 }
