@@ -1,10 +1,10 @@
 // Reads the CSV file that the maker exports, and refuses all of it if any line is wrong.
 import big { Nat }
 import csv
-import system
 import unicode
 import ./catalog { Catalog }
 import ./export/problem { InvalidLine, Problem }
+import ./export/rows { next_filled, refuse_joined_lines }
 import ./layout
 import ./parts_list { Line, PartsList }
 import ./quantity { Quantity }
@@ -35,20 +35,6 @@ fn cell(row: Row, column: Str) -> Str {
 
   at = row.names.find_where(name => name == column) else return ""
   unicode.trim(row.cells[at])
-}
-
-fn has_line_break(text: Str) -> Bool { text.has('\n') or text.has('\r') }
-
-// Two stray quotes are valid CSV, and make one cell of all that's between them. If the row still
-// has `width` cells, that cell has swallowed at least one row's commas.
-fn refuse_joined_lines(cells: [Text], width: Size) {
-  claim succeeds == layout.has_no_joined_lines(cells, width)
-
-  if cells.any(
-    text => has_line_break(text) and text.bytes.count(byte => byte == ',') >= width - 1
-  ) {
-    fail Problem.joined_lines
-  }
 }
 
 fn parse_header(cells: [Text]) -> List<Text> {
@@ -160,45 +146,6 @@ fn Draft.add_row(edit self, row: Row) {
   @lines.push(Line { number: row.number, level, part, quantity, serials, is_phantom, is_whole })
 }
 
-spec fn is_plain(rows: csv.Reader) -> Bool {
-  rows.separator_byte() == ','
-    and not rows.is_exact()
-    and rows.names.size == 0
-    and rows.max_cells == system.no_limit
-}
-
-// A stray quote takes in the lines after it, so the reader may only notice it on a good line.
-fn csv_mistake(error: csv.ParseError, row_start: Int) -> InvalidLine {
-  if error.line > row_start and error.kind is :bare_quote | :text_after_quote | :unclosed_quote {
-    InvalidLine { line: row_start, problem: :runaway_quote(error.kind, error.line) }
-  } else {
-    InvalidLine { line: error.line, problem: :not_csv(error.kind) }
-  }
-}
-
-// Moves to the next row that isn't blank, and returns false if there's none.
-fn next_filled(edit rows: csv.Reader) -> Bool {
-  proved require is_plain(rows)
-  spec unread = layout.filled_rows((old rows).remaining())
-  claim if succeeds { is_plain(rows) }
-  claim if succeeds and layout.is_csv(rows.remaining()) { layout.is_csv((old rows).remaining()) }
-  claim if succeeds and not result { unread.size == 0 and rows.remaining() == "" }
-  claim if succeeds and result {
-    unread.size > 0
-      and unread[0] == rows.row
-      and unread[1..] == layout.filled_rows(rows.remaining())
-  }
-
-  while (rows.next() catch e { fail csv_mistake(e, rows.line) }) {
-    invariant is_plain(rows) and layout.filled_rows(rows.remaining()) == unread
-    invariant if layout.is_csv(rows.remaining()) { layout.is_csv((old rows).remaining()) }
-
-    if not rows.row.all(each => each.is_blank()) { return true }
-  }
-
-  false
-}
-
 // csv.named_reader won't do, since it refuses a blank row that has fewer cells than the header.
 fn read_rows(text: Str) -> Draft {
   claim if succeeds { layout.is_whole_list(result.lines, text) }
@@ -206,23 +153,23 @@ fn read_rows(text: Str) -> Draft {
   spec body = csv.without_bom(text, true)
   spec filled = layout.filled_rows(body)
 
-  var rows = csv.reader(text, ',')
-  header: List<Text> = if next_filled(edit rows) { rows.row } else { [] }
+  var reader = csv.reader(text, ',')
+  header: List<Text> = if next_filled(edit reader) { reader.row } else { [] }
   names = {
     refuse_joined_lines(header, header.size)
     parse_header(header)
   } catch problem {
-    fail InvalidLine { line: rows.line, problem }
+    fail InvalidLine { line: reader.line, problem }
   }
 
   var draft = Draft {}
-  while next_filled(edit rows) {
-    invariant layout.filled_rows(rows.remaining()) == filled[draft.lines.size + 1..]
+  while next_filled(edit reader) {
+    invariant layout.filled_rows(reader.remaining()) == filled[draft.lines.size + 1..]
     invariant layout.are_read_from(draft.lines, names, filled[1..draft.lines.size + 1])
-    invariant if layout.is_csv(rows.remaining()) { layout.is_csv(body) }
+    invariant if layout.is_csv(reader.remaining()) { layout.is_csv(body) }
 
-    row = Row { number: rows.line, names, cells: rows.row }
-    draft.add_row(row) catch problem { fail InvalidLine { line: rows.line, problem } }
+    row = Row { number: reader.line, names, cells: reader.row }
+    draft.add_row(row) catch problem { fail InvalidLine { line: reader.line, problem } }
   }
 
   draft
