@@ -1,15 +1,14 @@
 // Reads the CSV file that the maker exports, and refuses all of it if any line is wrong.
-import big { Nat }
 import csv
 import unicode
 import ./catalog { Catalog }
+import ./export/cells { parse_answer, parse_level, parse_quantity, parse_range_end }
 import ./export/header { parse_header }
 import ./export/problem { InvalidLine, Problem }
 import ./export/rows { next_filled, refuse_joined_lines }
 import ./layout
 import ./parts_list { Line, PartsList }
-import ./quantity { Quantity }
-import ./serial { Serial, SerialRange }
+import ./serial { SerialRange }
 import ./visible
 
 pub data Export {
@@ -33,56 +32,6 @@ fn cell(row: Row, column: Str) -> Str {
   unicode.trim(row.cells[at])
 }
 
-// Some systems indent a level with dots, as in ..2.
-fn parse_level(text: Str, previous: Int?) -> Int {
-  claim if succeeds { layout.is_level(text, result) }
-
-  level = text[text.bytes.skip(0, ".")..].parse_digits(10) else fail Problem.bad_level(text)
-  deepest = (previous else 0) + 1
-  if level > deepest { fail Problem.skipped_level(level, deepest) }
-  if level == 0 and previous is not none { fail Problem.late_level_zero }
-  level
-}
-
-// A comparison is of one instrument with one other, so at level 0 the quantity can only be 1.
-fn parse_quantity(text: Str, level: Int) -> Quantity {
-  claim if succeeds { layout.is_quantity(text, level, result) }
-
-  if level != 0 {
-    return Quantity.parse(text) else fail Problem.bad_quantity(text)
-  }
-
-  one = Quantity.whole(1)
-  is_one = text.is_empty() or (Quantity.parse(text) is some(quantity) and quantity.equals(one))
-  if not is_one { fail Problem.not_one_instrument(text) }
-  one
-}
-
-fn parse_answer(text: Str) -> Bool? {
-  claim if result is some(is_yes) { layout.is_answer(text, is_yes) }
-
-  match text.lower_ascii() {
-    "yes" | "y" | "true" | "x" | "1" => true
-    "no" | "n" | "false" | "" | "0" => false
-    else => none
-  }
-}
-
-// Serial numbers with different prefixes have no order, so a list may only use one.
-fn Draft.parse_range_end(edit self, text: Str) -> Nat? {
-  claim if succeeds { layout.is_range_end(text, result) }
-
-  if text.is_empty() { return none }
-  serial = Serial.parse(text) else fail Problem.bad_serial(text)
-  prefix = serial.prefix.replace("\r\n", "\n")  // The file's line endings mustn't change it.
-  if @serial_prefix is some(earlier) and earlier != prefix {
-    fail Problem.mixed_prefixes(text, earlier)
-  }
-
-  @serial_prefix = prefix
-  serial.number
-}
-
 fn Draft.add_row(edit self, row: Row) {
   claim if succeeds {
     @lines.last() is some(line)
@@ -97,8 +46,8 @@ fn Draft.add_row(edit self, row: Row) {
   if part.is_empty() { fail Problem.no_part }
   quantity = parse_quantity(cell(row, "quantity"), level)
 
-  first = @parse_range_end(cell(row, "from"))
-  last = @parse_range_end(cell(row, "to"))
+  first = parse_range_end(cell(row, "from"), edit @serial_prefix)
+  last = parse_range_end(cell(row, "to"), edit @serial_prefix)
   serials = SerialRange { first, last }
   if serials.is_backwards() { fail Problem.backwards_range }
 

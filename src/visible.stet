@@ -11,6 +11,9 @@ pub fn on_one_line(text: Str) -> Text {
   text.replace("\r\n", " ").replace("\n", " ").replace("\r", " ")
 }
 
+// For text that keeps its line breaks, so that saving a list with CRLF doesn't change it.
+pub fn with_lf_line_breaks(text: Str) -> Text { text.replace("\r\n", "\n") }
+
 // Leaves out invisible characters and the spaces at each end, and has just one way to write a
 // space, a hyphen or an accented letter.
 pub fn form(text: Str) -> Text {
