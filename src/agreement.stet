@@ -1,7 +1,6 @@
 // Checks that all the lines of a needed part describe the same thing, since an order can only name
 // the part.
-import ./build { Usage, is_unit }
-import ./compare { of_part }
+import ./build { Usage, is_unit, of_part }
 import ./contents { Amounts, beneath, content, contents_of, has_contents }
 import ./fractions { agree }
 import ./parts_list { PartsList }

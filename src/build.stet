@@ -11,6 +11,10 @@ pub type Place = Text?
 // What one line of the list puts in the unit. The quantity is for the whole unit.
 pub data Usage { line: Size, part: Text, place: Place, quantity: Quantity }
 
+pub spec fn of_part(usages: [Usage], part: Str) -> [Usage] {
+  usages.filter(usage => usage.part == part)
+}
+
 // A line applies if its own range has the serial number, and the line above it applies.
 pub spec fn applies(list: PartsList, line: Int, serial: Nat) -> Bool {
   require 0 <= line < list.lines.size

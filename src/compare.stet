@@ -3,10 +3,10 @@
 // sits can never make it look new.
 part proofs/moved
 
-import ./build { Place, Usage }
-import ./fractions { Fraction, agree, difference, excess, is_equal, is_less, smaller, sum }
+import ./build { Place, Usage, of_part }
+import ./fractions { Fraction, agree, difference, excess, is_equal, is_less, smaller, sum, zero }
 import ./quantity { Quantity }
-import ./tally { Group, exact_total, side_by_side, total }
+import ./tally { Group, exact_total, side_by_side, total, total_in }
 
 pub type Kind = added | removed | changed_in_number | moved
 
@@ -60,7 +60,7 @@ pub fn Change.surplus(self) -> Quantity {
 pub spec fn total_arrived(shifts: [Shift]) -> Fraction {
   claim result.top >= 0 and result.bottom > 0
 
-  last = shifts.last() else return Fraction { top: 0, bottom: 1 }
+  last = shifts.last() else return zero()
   sum(total_arrived(shifts[..shifts.size - 1]), excess(last.after.value(), last.before.value()))
 }
 
@@ -68,7 +68,7 @@ pub spec fn total_arrived(shifts: [Shift]) -> Fraction {
 pub spec fn total_left(shifts: [Shift]) -> Fraction {
   claim result.top >= 0 and result.bottom > 0
 
-  last = shifts.last() else return Fraction { top: 0, bottom: 1 }
+  last = shifts.last() else return zero()
   sum(total_left(shifts[..shifts.size - 1]), excess(last.before.value(), last.after.value()))
 }
 
@@ -113,14 +113,6 @@ pub spec fn is_amount_moved(amount: Fraction, change: Change) -> Bool {
   is_equal(amount, smaller(total_left(change.shifts), total_arrived(change.shifts)))
     and not is_less(change.before.value(), amount)
     and not is_less(change.after.value(), amount)
-}
-
-pub spec fn of_part(usages: [Usage], part: Str) -> [Usage] {
-  usages.filter(usage => usage.part == part)
-}
-
-pub spec fn total_in(usages: [Usage], place: Place) -> Fraction {
-  exact_total(usages.filter(usage => usage.place == place))
 }
 
 // Whether one part's usages differ, in their total or in any place.

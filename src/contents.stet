@@ -1,8 +1,7 @@
 // Works out what comes inside a subassembly: the total of each real part beneath its line in one
 // unit, at any depth.
-import ./build { Usage, is_beneath, is_unit }
-import ./compare { of_part }
-import ./fractions { Fraction, agree, product, quotient, sum }
+import ./build { Usage, is_beneath, is_unit, of_part }
+import ./fractions { Fraction, agree, product, quotient, sum, zero }
 import ./parts_list { PartsList }
 import ./quantity { Quantity }
 import ./tally { exact_total }
@@ -48,7 +47,7 @@ pub fn Amounts.new() -> Amounts { Amounts { by_part: Map() } }
 pub spec fn Amounts.value(self, part: Str) -> Fraction {
   claim result.top >= 0 and result.bottom > 0
 
-  if @by_part.get(part) is some(amount) { amount.value() } else { Fraction { top: 0, bottom: 1 } }
+  if @by_part.get(part) is some(amount) { amount.value() } else { zero() }
 }
 
 pub fn Amounts.get(self, part: Str) -> Quantity {

@@ -2,6 +2,8 @@
 
 pub spec data Fraction { top: Int, bottom: Int }
 
+pub spec fn zero() -> Fraction { Fraction { top: 0, bottom: 1 } }
+
 pub spec fn is_equal(a: Fraction, b: Fraction) -> Bool { a.top * b.bottom == b.top * a.bottom }
 pub spec fn is_less(a: Fraction, b: Fraction) -> Bool { a.top * b.bottom < b.top * a.bottom }
 
@@ -25,7 +27,7 @@ pub spec fn quotient(a: Fraction, b: Fraction) -> Fraction {
 pub spec fn excess(a: Fraction, b: Fraction) -> Fraction {
   claim if a.bottom > 0 and b.bottom > 0 { result.top >= 0 and result.bottom > 0 }
 
-  if is_less(b, a) { difference(a, b) } else { Fraction { top: 0, bottom: 1 } }
+  if is_less(b, a) { difference(a, b) } else { zero() }
 }
 
 pub spec fn smaller(a: Fraction, b: Fraction) -> Fraction {

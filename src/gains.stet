@@ -3,10 +3,10 @@
 part proofs/gains
 
 import ./build { Usage }
-import ./compare { Change, Shift, total_in }
-import ./fractions { Fraction, agree, excess, smaller, sum }
+import ./compare { Change, Shift }
+import ./fractions { Fraction, agree, excess, smaller, sum, zero }
 import ./quantity { Quantity }
-import ./tally { exact_total, total }
+import ./tally { exact_total, total, total_in }
 
 // How much of a part came in with its subassembly. For each place, that's the smaller of its rise
 // under the holder and its fall in the rest of the unit.
@@ -17,7 +17,7 @@ pub spec fn total_brought_in(
 ) -> Fraction {
   claim result.top >= 0 and result.bottom > 0
 
-  last = shifts.last() else return Fraction { top: 0, bottom: 1 }
+  last = shifts.last() else return zero()
   rise = excess(last.after.value(), last.before.value())
   fall = excess(total_in(rest_before, last.place), total_in(rest_after, last.place))
   sum(total_brought_in(shifts[..shifts.size - 1], rest_before, rest_after), smaller(rise, fall))

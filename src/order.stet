@@ -2,10 +2,9 @@
 part proofs/order
 
 import ./agreement { Disagreement, disagrees, refuse_disagreements }
-import ./build { Usage, is_unit }
-import ./compare { of_part }
+import ./build { Usage, is_unit, of_part }
 import ./contents { Amounts, beneath, content, has_contents }
-import ./fractions { Fraction, agree, excess, is_less, product, sum }
+import ./fractions { Fraction, agree, excess, is_less, product, sum, zero }
 import ./parts_list { PartsList }
 import ./quantity { Quantity }
 import ./shortage { Need, are_by_last_line, exact_net, find_needs, has_all_lines }
@@ -27,7 +26,7 @@ pub spec fn brought(list: PartsList, after: [Usage], entry: Entry, part: Str) ->
   claim result.top >= 0
   claim if entry.usage.quantity.value().top > 0 { result.bottom > 0 }
 
-  if entry.action is not :buy { return Fraction { top: 0, bottom: 1 } }
+  if entry.action is not :buy { return zero() }
   product(entry.quantity.value(), content(list, after, entry.usage, part))
 }
 
@@ -37,7 +36,7 @@ pub spec fn arrives(list: PartsList, after: [Usage], entries: [Entry], part: Str
     result.top >= 0 and result.bottom > 0
   }
 
-  last = entries.last() else return Fraction { top: 0, bottom: 1 }
+  last = entries.last() else return zero()
   sum(arrives(list, after, entries[..entries.size - 1], part), brought(list, after, last, part))
 }
 
@@ -154,8 +153,7 @@ pub fn plan(list: PartsList, before: [Usage], after: [Usage]) -> List<Entry> {
 
 // How much of a part the order says to buy or build.
 pub spec fn ordered(entries: [Entry], part: Str) -> Fraction {
-  at = entries.find_where(entry => entry.usage.part == part)
-    else return Fraction { top: 0, bottom: 1 }
+  at = entries.find_where(entry => entry.usage.part == part) else return zero()
   entries[at].quantity.value()
 }
 

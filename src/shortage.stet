@@ -1,6 +1,5 @@
 // Finds the parts that the second unit needs more of than the first has.
-import ./build { Usage }
-import ./compare { of_part }
+import ./build { Usage, of_part }
 import ./fractions { Fraction, agree, excess }
 import ./quantity { Quantity }
 import ./tally { Group, exact_total, side_by_side, total }

@@ -1,14 +1,18 @@
 // Adds up the usages of two builds side by side.
-import ./build { Usage }
-import ./fractions { Fraction, is_equal, sum }
+import ./build { Place, Usage }
+import ./fractions { Fraction, is_equal, sum, zero }
 import ./quantity { Quantity }
 
 pub spec fn exact_total(usages: [Usage]) -> Fraction {
   claim result.top >= 0 and result.bottom > 0
   claim (result.top > 0) == any usage in usages { usage.quantity.value().top > 0 }
 
-  last = usages.last() else return Fraction { top: 0, bottom: 1 }
+  last = usages.last() else return zero()
   sum(exact_total(usages[..usages.size - 1]), last.quantity.value())
+}
+
+pub spec fn total_in(usages: [Usage], place: Place) -> Fraction {
+  exact_total(usages.filter(usage => usage.place == place))
 }
 
 pub fn total(usages: [Usage]) -> Quantity {

@@ -28,7 +28,7 @@ proof fn total_splits(usages: [Usage], place: Place) {
 
 proof fn other_places_stay(usages: [Usage], place: Place, other: Place) {
   claim total_in(outside(usages, place), other)
-    == if other == place { Fraction { top: 0, bottom: 1 } } else { total_in(usages, other) }
+    == if other == place { zero() } else { total_in(usages, other) }
 
   kept = outside(usages, place).filter(usage => usage.place == other)
   prove if other == place {
