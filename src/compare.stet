@@ -1,7 +1,7 @@
 // Finds how two sets of usages differ, whether they're whole units or what's under a subassembly.
 // A part's totals and how much of it is extra decide what kind of change it is, so that where it
 // sits can never make it look new.
-part proofs/moved
+part proofs/compare, proofs/moved, proofs/stayed
 
 import ./build { Place, Usage, of_part }
 import ./fractions { Fraction, agree, difference, excess, is_equal, is_less, smaller, sum, zero }
@@ -40,7 +40,7 @@ pub fn Change.kind(self) -> Kind {
       and (result is :removed) == (before.top > 0 and after.top == 0)
   }
 
-  proof if is_gain_all_extra(self) { fractions.excess_is_all(after, before, extra) }
+  proof if is_gain_all_extra(self) { gain_is_all_only_from_zero(after, before, extra) }
   if not @extra.is_zero() {
     return if @extra.equals(@after) { :added } else { :changed_in_number }
   }
@@ -251,6 +251,6 @@ pub proof fn net_is_exact(before: [Usage], after: [Usage], change: Change) {
     fractions.excesses_agree(first, second, had, needed)
     fractions.agree_through(extra.value(), excess(second, first), excess(needed, had))
     fractions.agree_through(surplus.value(), excess(first, second), excess(had, needed))
-    fractions.excesses_even_out(had, needed, extra.value(), surplus.value())
+    excesses_even_out(had, needed, extra.value(), surplus.value())
   }
 }

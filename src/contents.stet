@@ -1,5 +1,7 @@
 // Works out what comes inside a subassembly: the total of each real part beneath its line in one
 // unit, at any depth.
+part proofs/contents
+
 import ./build { Usage, is_beneath, is_unit, of_part }
 import ./fractions { Fraction, agree, product, quotient, sum, zero }
 import ./parts_list { PartsList }
@@ -94,7 +96,7 @@ fn Amounts.add_share(edit self, usages: [Usage], share: Quantity) {
     spec so_far = @value(usage.part)
     amount = usage.quantity.times(share)
     @add(usage.part, amount)
-    proof fractions.shares_add_up(
+    proof shares_add_up(
       start.value(usage.part),
       share.value(),
       exact_total(of_part(usages[..at], usage.part)),
@@ -131,7 +133,7 @@ pub fn Amounts.add_contents(
       sum((old self).value(part), product(count.value(), content(list, unit, holder, part))),
     )
   } by {
-    fractions.share_is_for_count(
+    share_is_for_count(
       (old self).value(part),
       share.value(),
       exact_total(of_part(beneath(list, unit, holder), part)),

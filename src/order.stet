@@ -183,7 +183,7 @@ pub proof fn nothing_is_short(
 
   (had, needed) = (exact_total(of_part(before, part)), exact_total(of_part(after, part)))
   ordered_is_exact(list, before, after, entries, part)
-  fractions.excess_just_covers(
+  shortfall_just_covers_need(
     had,
     needed,
     arrives(list, after, entries, part),
@@ -209,13 +209,13 @@ pub proof fn nothing_is_ordered_twice(
 
   (had, needed) = (exact_total(of_part(before, part)), exact_total(of_part(after, part)))
   ordered_is_exact(list, before, after, entries, part)
-  fractions.excess_just_covers(
+  shortfall_just_covers_need(
     had,
     needed,
     arrives(list, after, entries, part),
     ordered(entries, part),
   )
-  fractions.less_falls_short(
+  less_falls_short(
     on_hand(list, before, after, entries, part),
     ordered(entries, part),
     less,
@@ -242,7 +242,7 @@ pub proof fn moving_orders_nothing(
   }
 
   ordered_is_exact(list, before, after, entries, part)
-  fractions.excess_just_covers(
+  shortfall_just_covers_need(
     had,
     needed,
     arrives(list, after, entries, part),

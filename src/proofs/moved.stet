@@ -17,7 +17,7 @@ proof fn total_splits(usages: [Usage], place: Place) {
     rest = usages[..usages.size - 1]
     amount = last.quantity.value()
     total_splits(rest, place)
-    fractions.add_to_either(
+    fractions.adding_to_a_term_adds_to_total(
       exact_total(rest),
       exact_total(outside(rest, place)),
       total_in(rest, place),
@@ -59,7 +59,7 @@ proof fn same_shares_make_same_total(before: [Usage], after: [Usage]) {
     same_shares_make_same_total(rest_before, rest_after)
     total_splits(before, place)
     total_splits(after, place)
-    fractions.same_parts_make_same_whole(
+    totals_agree_by_terms(
       exact_total(before),
       exact_total(rest_before),
       total_in(before, place),
@@ -74,7 +74,7 @@ proof fn same_shares_make_same_total(before: [Usage], after: [Usage]) {
 proof fn shifts_account_for_totals(shifts: [Shift], before: [Usage], after: [Usage]) {
   require are_exact_shifts(shifts, before, after)
   decreases shifts.size
-  claim fractions.leave_the_same(
+  claim is_balanced(
     exact_total(before),
     total_left(shifts),
     exact_total(after),
@@ -101,7 +101,7 @@ proof fn shifts_account_for_totals(shifts: [Shift], before: [Usage], after: [Usa
     (had, has) = (last.before.value(), last.after.value())
     stayed_splits(before, place, had, has, total_left(rest))
     stayed_splits(after, place, has, had, total_arrived(rest))
-    fractions.same_parts_make_same_whole(
+    totals_agree_by_terms(
       difference(exact_total(before), total_left(shifts)),
       difference(exact_total(rest_before), total_left(rest)),
       smaller(had, has),
@@ -133,7 +133,7 @@ proof fn stayed_splits(
 
   total_splits(usages, place)
   fractions.sums_agree(elsewhere, total_in(usages, place), elsewhere, share)
-  fractions.take_from_both(exact_total(usages), elsewhere, share, gone_elsewhere, other_share)
+  place_keeps_smaller_share(exact_total(usages), elsewhere, share, gone_elsewhere, other_share)
 }
 
 proof fn moved_is_exact(before: [Usage], after: [Usage], change: Change) {
@@ -143,10 +143,10 @@ proof fn moved_is_exact(before: [Usage], after: [Usage], change: Change) {
   (had, has) = (change.before.value(), change.after.value())
   (left, arrived) = (total_left(change.shifts), total_arrived(change.shifts))
   shifts_account_for_totals(change.shifts, before, after)
-  fractions.still_leave_the_same(exact_total(before), left, exact_total(after), arrived, had, has)
+  agreeing_totals_are_balanced(exact_total(before), left, exact_total(after), arrived, had, has)
   if change.moved() returns moved {
     fractions.excesses_agree(arrived, change.extra.value(), arrived, excess(has, had))
-    fractions.smaller_taking(had, left, has, arrived, moved.value())
+    moved_is_smaller_of_left_and_arrived(had, left, has, arrived, moved.value())
   }
 }
 
@@ -161,6 +161,6 @@ pub proof fn gain_has_arrived(before: [Usage], after: [Usage], change: Change) {
   (had, has) = (change.before.value(), change.after.value())
   (left, arrived) = (total_left(change.shifts), total_arrived(change.shifts))
   shifts_account_for_totals(change.shifts, before, after)
-  fractions.still_leave_the_same(exact_total(before), left, exact_total(after), arrived, had, has)
-  fractions.taking_covers_excess(had, left, has, arrived)
+  agreeing_totals_are_balanced(exact_total(before), left, exact_total(after), arrived, had, has)
+  gain_is_at_most_arrived(had, left, has, arrived)
 }

@@ -75,3 +75,24 @@ proof fn ordered_is_exact(
     )
   }
 }
+
+// What's still missing once `had` and `more` are counted makes up just what's needed.
+proof fn shortfall_just_covers_need(
+  had: Fraction,
+  needed: Fraction,
+  more: Fraction,
+  missing: Fraction,
+) {
+  require had.bottom > 0, needed.bottom > 0, more.bottom > 0, more.top >= 0
+  require agree(missing, excess(excess(needed, had), more))
+  claim not is_less(sum(sum(had, more), missing), needed)
+  claim missing.top == 0 or agree(sum(sum(had, more), missing), needed)
+  claim not is_less(excess(needed, had), missing)
+}
+
+// If an amount makes up just what's needed, then any smaller one falls short.
+proof fn less_falls_short(start: Fraction, enough: Fraction, less: Fraction, needed: Fraction) {
+  require start.bottom > 0, enough.bottom > 0, less.bottom > 0
+  require agree(sum(start, enough), needed), is_less(less, enough)
+  claim is_less(sum(start, less), needed)
+}

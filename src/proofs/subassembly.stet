@@ -15,7 +15,7 @@ proof fn total_splits(list: PartsList, unit: [Usage], holder: Str, part: Str) {
   if unit.last() is some(last) {
     earlier = unit[..unit.size - 1]
     total_splits(list, earlier, holder, part)
-    fractions.add_to_either(
+    fractions.adding_to_a_term_adds_to_total(
       exact_total(of_part(earlier, part)),
       exact_total(of_part(under(list, earlier, holder), part)),
       exact_total(elsewhere(list, of_part(earlier, part), holder)),
@@ -94,7 +94,7 @@ proof fn share_splits(list: PartsList, unit: [Usage], holder: Str, part: Str, pl
   if unit.last() is some(last) {
     rest = unit[..unit.size - 1]
     share_splits(list, rest, holder, part, place)
-    fractions.add_to_either(
+    fractions.adding_to_a_term_adds_to_total(
       total_in(of_part(rest, part), place),
       total_in(of_part(under(list, rest, holder), part), place),
       total_in(elsewhere(list, of_part(rest, part), holder), place),
@@ -121,6 +121,23 @@ proof fn share_adds_to_rest(
 
   share_splits(list, unit, holder, part, place)
   fractions.sums_agree(inside, rest, share, rest)
+}
+
+// If a sum doesn't grow, then one of its terms falls by as much as the other rises.
+proof fn fall_offsets_rise(
+  whole: Fraction,
+  a: Fraction,
+  b: Fraction,
+  new_whole: Fraction,
+  new_a: Fraction,
+  new_b: Fraction,
+) {
+  require a.bottom > 0, b.bottom > 0, new_a.bottom > 0, new_b.bottom > 0
+  require agree(whole, sum(a, b)), agree(new_whole, sum(new_a, new_b))
+  require not (is_less(a, new_a) and is_less(whole, new_whole))
+  claim not is_less(excess(b, new_b), excess(new_a, a))
+
+  if is_less(a, new_a) { prove not is_less(sum(a, b), sum(new_a, new_b)) }
 }
 
 // Whether a place's rise under the holder is no more than its fall in these usages.
@@ -164,7 +181,7 @@ proof fn moving_in_buys_nothing(
     prove every shift in change.shifts { is_offset(shift, rest_before, rest_after) } by {
       share_adds_to_rest(list, before, holder, change.part, shift.place, shift.before.value())
       share_adds_to_rest(list, after, holder, change.part, shift.place, shift.after.value())
-      fractions.fall_offsets_rise(
+      fall_offsets_rise(
         total_in(part_before, shift.place),
         shift.before.value(),
         total_in(rest_before, shift.place),
