@@ -1,10 +1,10 @@
 // Checks that all the lines of a needed part describe the same thing, since an order can only name
 // the part.
-import ./build { Usage, is_unit, of_part }
 import ./contents { Amounts, beneath, content, contents_of, has_contents }
 import ./fractions { agree }
 import ./parts_list { PartsList }
 import ./shortage { Need, exact_net, has_all_lines }
+import ./units { Usage, is_unit, of_part }
 
 pub type Difference = contents | mark
 

@@ -3,14 +3,14 @@
 // sits can never make it look new.
 part proofs/compare, proofs/moved, proofs/stayed
 
-import ./build { Place, Usage, of_part }
 import ./fractions { Fraction, agree, difference, excess, is_equal, is_less, smaller, sum, zero }
 import ./quantity { Quantity }
 import ./tally { Group, exact_total, side_by_side, total, total_in }
+import ./units { Place, Usage, of_part }
 
 pub type Kind = added | removed | changed_in_number | moved
 
-// How much of a part one place holds in each build.
+// How much of a part one place holds in each unit.
 pub data Shift { place: Place, before: Quantity, after: Quantity }
 
 // How one part differs. The totals and places count only the usages that were compared.
@@ -49,7 +49,7 @@ pub fn Change.kind(self) -> Kind {
   if @after.is_zero() { :removed } else { :changed_in_number }
 }
 
-// How much less of the part the second build needs.
+// How much less of the part the second unit needs.
 pub fn Change.surplus(self) -> Quantity {
   claim is_equal(result.value(), excess(@before.value(), @after.value()))
 
@@ -108,7 +108,7 @@ pub fn Change.moved(self) -> Quantity {
 }
 
 // What moved both left a place and arrived in one, so it's the smaller of those two totals. It's
-// never more than either build has.
+// never more than either unit has.
 pub spec fn is_amount_moved(amount: Fraction, change: Change) -> Bool {
   is_equal(amount, smaller(total_left(change.shifts), total_arrived(change.shifts)))
     and not is_less(change.before.value(), amount)
@@ -222,7 +222,7 @@ pub fn compare(before: [Usage], after: [Usage]) -> List<Change> {
   changes.sorted_by(change => change.part[..])
 }
 
-// Wherever a part sits in each build, it's only extra if the second needs more of it in all, and
+// Wherever a part sits in each unit, it's only extra if the second needs more of it in all, and
 // it's only added if the first has none.
 pub proof fn moving_buys_nothing(before: [Usage], after: [Usage], change: Change) {
   require has_totals(change, before, after), is_gain_all_extra(change)
@@ -231,8 +231,8 @@ pub proof fn moving_buys_nothing(before: [Usage], after: [Usage], change: Change
   claim if any usage in before { usage.quantity.value().top > 0 } { change.kind() is not :added }
 }
 
-// A planner who has the first build's parts, buys what's extra and sets aside the surplus has
-// exactly what the second build needs. No part is both bought and set aside.
+// A planner who has the first unit's parts, buys what's extra and sets aside the surplus has
+// exactly what the second unit needs. No part is both bought and set aside.
 pub proof fn net_is_exact(before: [Usage], after: [Usage], change: Change) {
   require has_totals(change, before, after), is_gain_all_extra(change)
 

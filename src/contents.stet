@@ -2,11 +2,11 @@
 // unit, at any depth.
 part proofs/contents
 
-import ./build { Usage, is_beneath, is_unit, of_part }
 import ./fractions { Fraction, agree, product, quotient, sum, zero }
 import ./parts_list { PartsList }
 import ./quantity { Quantity }
 import ./tally { exact_total }
+import ./units { Usage, is_beneath, is_unit, of_part }
 
 pub spec fn beneath(list: PartsList, unit: [Usage], holder: Usage) -> [Usage] {
   unit.filter(usage => is_beneath(list, usage.line, holder.line))

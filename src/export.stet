@@ -3,10 +3,10 @@ import csv
 import unicode
 import ./catalog { Catalog }
 import ./export/cells { parse_answer, parse_level, parse_quantity, parse_range_end }
+import ./export/format
 import ./export/header { parse_header }
 import ./export/problem { InvalidLine, Problem }
 import ./export/rows { next_filled, refuse_joined_lines }
-import ./layout
 import ./parts_list { Line, PartsList }
 import ./serial { SerialRange }
 import ./visible
@@ -26,7 +26,7 @@ type Row { number: Int, names: [Text], cells: [Text] }
 
 // Returns the cell without the spaces around it. A column that was left out is blank.
 fn cell(row: Row, column: Str) -> Str {
-  claim result == layout.cell_under(row.names, row.cells, column)
+  claim result == format.cell_under(row.names, row.cells, column)
 
   at = row.names.find_where(name => name == column) else return ""
   unicode.trim(row.cells[at])
@@ -36,7 +36,7 @@ fn Draft.add_row(edit self, row: Row) {
   claim if succeeds {
     @lines.last() is some(line)
       and identical(@lines, old @lines + [line])
-      and layout.is_read_from(line, row.names, row.cells)
+      and format.is_read_from(line, row.names, row.cells)
   }
 
   refuse_joined_lines(row.cells, row.names.size)
@@ -62,10 +62,10 @@ fn Draft.add_row(edit self, row: Row) {
 
 // csv.named_reader won't do, since it refuses a blank row that has fewer cells than the header.
 fn read_rows(text: Str) -> Draft {
-  claim if succeeds { layout.is_whole_list(result.lines, text) }
+  claim if succeeds { format.has_every_row(result.lines, text) }
 
   spec body = csv.without_bom(text, true)
-  spec filled = layout.filled_rows(body)
+  spec filled = format.filled_rows(body)
 
   var reader = csv.reader(text, ',')
   header: List<Text> = if next_filled(edit reader) { reader.row } else { [] }
@@ -78,9 +78,9 @@ fn read_rows(text: Str) -> Draft {
 
   var draft = Draft {}
   while next_filled(edit reader) {
-    invariant layout.filled_rows(reader.remaining()) == filled[draft.lines.size + 1..]
-    invariant layout.are_read_from(draft.lines, names, filled[1..draft.lines.size + 1])
-    invariant if layout.is_csv(reader.remaining()) { layout.is_csv(body) }
+    invariant format.filled_rows(reader.remaining()) == filled[draft.lines.size + 1..]
+    invariant format.are_read_from(draft.lines, names, filled[1..draft.lines.size + 1])
+    invariant if format.is_csv(reader.remaining()) { format.is_csv(body) }
 
     row = Row { number: reader.line, names, cells: reader.row }
     draft.add_row(row) catch problem { fail InvalidLine { line: reader.line, problem } }
@@ -90,14 +90,14 @@ fn read_rows(text: Str) -> Draft {
 }
 
 pub fn parse(text: Str) -> Export {
-  claim if succeeds { layout.is_whole_list(result.list.lines, text) }
+  claim if succeeds { format.has_every_row(result.list.lines, text) }
 
   Draft { lines, catalog, serial_prefix } = read_rows(text)
   Export { list: PartsList.new(lines), catalog, serial_prefix }
 }
 
 pub fn parse_bytes(bytes: [u8]) -> Export {
-  claim if succeeds { layout.is_whole_list(result.list.lines, bytes) }
+  claim if succeeds { format.has_every_row(result.list.lines, bytes) }
 
   if bytes.utf8() is some(text) { return parse(text) }
   index = bytes.split('\n').list().find_where(line => line.utf8() is none)

@@ -2,11 +2,11 @@
 // part under the holder, and `rest_before` and `rest_after` are that part's other usages.
 part proofs/gains
 
-import ./build { Usage }
 import ./compare { Change, Shift }
 import ./fractions { Fraction, agree, excess, smaller, sum, zero }
 import ./quantity { Quantity }
 import ./tally { exact_total, total, total_in }
+import ./units { Usage }
 
 // How much of a part came in with its subassembly. For each place, that's the smaller of its rise
 // under the holder and its fall in the rest of the unit.

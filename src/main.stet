@@ -6,12 +6,14 @@ import cli
 import io
 import system
 import ./export { Export }
+import ./export/format
 import ./failure { Failure }
-import ./layout
 import ./order_report
 import ./report
 import ./request { find_changes, find_changes_under, find_order, find_units }
 import ./visible
+
+// The comments on this type and its fields are what --help prints.
 
 // Shows how two builds of one instrument differ. FILE is its parts list as CSV, or - for standard
 // input. BEFORE and AFTER are the serial numbers of the two units.
@@ -32,7 +34,7 @@ Options is cli.Cli {
 
 fn read_export(file: cli.FileOrDash) -> Export {
   claim if succeeds {
-    any io.Reader.read_all returned contents { layout.is_whole_list(result.list.lines, contents) }
+    any io.Reader.read_all returned contents { format.has_every_row(result.list.lines, contents) }
   }
 
   bytes = io.reader_or_stdin(file.path()).read_all() catch e { fail Failure.read_failed("{e}") }
@@ -58,9 +60,9 @@ fn run(options: Options) {
   claim never uses Stdout except [io.with_stdout]
 
   product = read_export(options.file)
-  units = find_units(product, options.before, options.after)
+  pair = find_units(product, options.before, options.after)
   output = if options.order {
-    entries = find_order(product.list, units)
+    entries = find_order(product.list, pair)
     if options.csv {
       order_report.render_csv(entries, product.catalog)
     } else {
@@ -68,10 +70,10 @@ fn run(options: Options) {
     }
   } else if options.under is some(typed) {
     holder = visible.form(typed)
-    changes = find_changes_under(product.list, units, holder)
+    changes = find_changes_under(product.list, pair, holder)
     report.render(changes, product.catalog, under: holder)
   } else {
-    report.render(find_changes(units), product.catalog)
+    report.render(find_changes(pair), product.catalog)
   }
 
   io.with_stdout(printer => printer(output)) catch e {

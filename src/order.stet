@@ -2,13 +2,13 @@
 part proofs/order
 
 import ./agreement { Disagreement, disagrees, refuse_disagreements }
-import ./build { Usage, is_unit, of_part }
 import ./contents { Amounts, beneath, content, has_contents }
 import ./fractions { Fraction, agree, excess, is_less, product, sum, zero }
 import ./parts_list { PartsList }
 import ./quantity { Quantity }
 import ./shortage { Need, are_by_last_line, exact_net, find_needs, has_all_lines }
 import ./tally { exact_total }
+import ./units { Usage, is_unit, of_part }
 
 // An order is printed in this sequence.
 pub type Action = buy | build | included

@@ -1,5 +1,4 @@
 // Finds the two units that the user asked about, and then the answer to each kind of request.
-import ./build { Usage, has_parts, has_real_line }
 import ./compare { Change }
 import ./export { Export }
 import ./failure { Failure }
@@ -7,15 +6,16 @@ import ./order { Entry }
 import ./parts_list { PartsList }
 import ./serial { Serial }
 import ./subassembly
+import ./units { Usage, has_parts, has_real_line }
 
 pub data Unit { serial: Serial, usages: List<Usage> }
 
 // Only `find_units` makes these, so every answer is for serial numbers that it accepted.
-pub type Units { pub readonly first: Unit, pub readonly second: Unit }
+pub type UnitPair { pub readonly first: Unit, pub readonly second: Unit }
 
 // Whether the usages are in the list's order, and are of just the unit's real parts.
 pub spec fn is_from(list: PartsList, unit: Unit) -> Bool {
-  build.is_unit(list, unit.usages) and every part: Text {
+  units.is_unit(list, unit.usages) and every part: Text {
     (any usage in unit.usages { usage.part == part })
       == has_real_line(list, unit.serial.number, part)
   }
@@ -39,7 +39,7 @@ fn rebuild(product: Export, typed: Str) -> Unit {
     )
   }
 
-  usages = build.usages(product.list, serial.number)
+  usages = units.usages(product.list, serial.number)
   if not usages.any(usage => product.list.lines[usage.line].level > 0) {
     fail Failure.bad_serial("the list has no parts for '{typed}'")
   }
@@ -47,7 +47,7 @@ fn rebuild(product: Export, typed: Str) -> Unit {
   Unit { serial, usages }
 }
 
-pub fn find_units(product: Export, before: Str, after: Str) -> Units {
+pub fn find_units(product: Export, before: Str, after: Str) -> UnitPair {
   claim succeeds
     == (Serial.parse(before) is some(one)
       and Serial.parse(after) is some(other)
@@ -61,7 +61,7 @@ pub fn find_units(product: Export, before: Str, after: Str) -> Units {
   // Each is made of what the list gives for its serial number.
   claim if succeeds {
     every unit in [result.first, result.second] {
-      identical(unit.usages, build.usages(product.list, unit.serial.number))
+      identical(unit.usages, units.usages(product.list, unit.serial.number))
         and is_from(product.list, unit)
     }
   }
@@ -74,45 +74,45 @@ pub fn find_units(product: Export, before: Str, after: Str) -> Units {
     fail Failure.bad_serial("the serial numbers '{before}' and '{after}' have different prefixes")
   }
 
-  Units { first, second }
+  UnitPair { first, second }
 }
 
-pub fn find_changes(units: Units) -> List<Change> {
+pub fn find_changes(pair: UnitPair) -> List<Change> {
   // Two units that were accepted are always compared.
-  claim succeeds and identical(result, compare.compare(units.first.usages, units.second.usages))
+  claim succeeds and identical(result, compare.compare(pair.first.usages, pair.second.usages))
 
-  compare.compare(units.first.usages, units.second.usages)
+  compare.compare(pair.first.usages, pair.second.usages)
 }
 
-pub fn find_changes_under(list: PartsList, units: Units, holder: Str) -> List<Change> {
-  proved require is_from(list, units.first), is_from(list, units.second)
+pub fn find_changes_under(list: PartsList, pair: UnitPair, holder: Str) -> List<Change> {
+  proved require is_from(list, pair.first), is_from(list, pair.second)
   claim if succeeds {
     identical(
       result,
-      subassembly.compare_under(list, units.first.usages, units.second.usages, holder),
+      subassembly.compare_under(list, pair.first.usages, pair.second.usages, holder),
     )
   }
 
   // It's refused exactly when neither unit has the holder.
   claim succeeds
-    == (has_real_line(list, units.first.serial.number, holder)
-      or has_real_line(list, units.second.serial.number, holder))
+    == (has_real_line(list, pair.first.serial.number, holder)
+      or has_real_line(list, pair.second.serial.number, holder))
 
-  if not units.first.usages.any(usage => usage.part == holder)
-      and not units.second.usages.any(usage => usage.part == holder) {
+  if not pair.first.usages.any(usage => usage.part == holder)
+      and not pair.second.usages.any(usage => usage.part == holder) {
     fail Failure.bad_part("neither unit has '{holder}' as a real part")
   }
 
-  subassembly.compare_under(list, units.first.usages, units.second.usages, holder)
+  subassembly.compare_under(list, pair.first.usages, pair.second.usages, holder)
 }
 
-pub fn find_order(list: PartsList, units: Units) -> List<Entry> {
-  proved require is_from(list, units.first), is_from(list, units.second)
+pub fn find_order(list: PartsList, pair: UnitPair) -> List<Entry> {
+  proved require is_from(list, pair.first), is_from(list, pair.second)
   claim if succeeds {
-    order.is_order(list, units.first.usages, units.second.usages, result)
+    order.is_order(list, pair.first.usages, pair.second.usages, result)
   }
 
-  order.plan(list, units.first.usages, units.second.usages) catch disagreement {
+  order.plan(list, pair.first.usages, pair.second.usages) catch disagreement {
     fail Failure.bad_list(disagreement.message(list))
   }
 }

@@ -1,8 +1,8 @@
 // Finds the parts that the second unit needs more of than the first has.
-import ./build { Usage, of_part }
 import ./fractions { Fraction, agree, excess }
 import ./quantity { Quantity }
 import ./tally { Group, exact_total, side_by_side, total }
+import ./units { Usage, of_part }
 
 // How much more of a part the second unit needs.
 pub spec fn exact_net(before: [Usage], after: [Usage], part: Str) -> Fraction {

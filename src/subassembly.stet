@@ -4,12 +4,12 @@
 // as whole units would be, and the rest then decides how much of each gain is something to buy.
 part proofs/subassembly
 
-import ./build { Place, Usage, is_beneath, of_part }
 import ./compare { Change, Shift, is_comparison, is_exact }
 import ./fractions { Fraction, agree, excess, is_less, smaller, sum }
 import ./gains { exact_own_gain, exact_unit_gain, find_extra, is_smaller_gain, total_brought_in }
 import ./parts_list { PartsList }
 import ./tally { exact_total, total_in }
+import ./units { Place, Usage, is_beneath, of_part }
 
 // Whether any real line above this one has the holder's part number.
 pub spec fn is_under(list: PartsList, line: Int, holder: Str) -> Bool {

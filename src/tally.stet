@@ -1,7 +1,7 @@
-// Adds up the usages of two builds side by side.
-import ./build { Place, Usage }
+// Adds up the usages of two units side by side.
 import ./fractions { Fraction, is_equal, sum, zero }
 import ./quantity { Quantity }
+import ./units { Place, Usage }
 
 pub spec fn exact_total(usages: [Usage]) -> Fraction {
   claim result.top >= 0 and result.bottom > 0
@@ -28,10 +28,10 @@ pub fn total(usages: [Usage]) -> Quantity {
   so_far
 }
 
-// The usages that have one key, in each build.
+// The usages that have one key, in each unit.
 pub data Group<K> { key: K, before: List<Usage>, after: List<Usage> }
 
-// Returns a group for each key that either build has, in the order that they first appear.
+// Returns a group for each key that either unit has, in the order that they first appear.
 pub inline fn side_by_side<K: Key + Copy + Owned>(
   before: [Usage],
   after: [Usage],

@@ -6,7 +6,7 @@ test "thirds, decimals and whole numbers total exactly" {
     == "3"
 }
 
-test "every key of either build gets one group, in order of appearance" {
+test "every key of either unit gets one group, in order of appearance" {
   before = [usage("1", "C"), usage("2", "B"), usage("3", "C")]
   after = [usage("5", "B"), usage("6", "A")]
   groups = side_by_side(before, after, each => each.part)

@@ -1,14 +1,14 @@
 // Reads the value in each kind of cell.
 import big { Nat }
-import ../layout
 import ../quantity { Quantity }
 import ../serial { Serial }
 import ../visible
+import ./format
 import ./problem { Problem }
 
 // Some systems indent a level with dots, as in ..2.
 pub fn parse_level(text: Str, previous: Int?) -> Int {
-  claim if succeeds { layout.is_level(text, result) }
+  claim if succeeds { format.is_level(text, result) }
 
   level = text[text.bytes.skip(0, ".")..].parse_digits(10) else fail Problem.bad_level(text)
   deepest = (previous else 0) + 1
@@ -19,7 +19,7 @@ pub fn parse_level(text: Str, previous: Int?) -> Int {
 
 // A comparison is of one instrument with one other, so at level 0 the quantity can only be 1.
 pub fn parse_quantity(text: Str, level: Int) -> Quantity {
-  claim if succeeds { layout.is_quantity(text, level, result) }
+  claim if succeeds { format.is_quantity(text, level, result) }
 
   if level != 0 {
     return Quantity.parse(text) else fail Problem.bad_quantity(text)
@@ -32,7 +32,7 @@ pub fn parse_quantity(text: Str, level: Int) -> Quantity {
 }
 
 pub fn parse_answer(text: Str) -> Bool? {
-  claim if result is some(is_yes) { layout.is_answer(text, is_yes) }
+  claim if result is some(is_yes) { format.is_answer(text, is_yes) }
 
   match text.lower_ascii() {
     "yes" | "y" | "true" | "x" | "1" => true
@@ -43,7 +43,7 @@ pub fn parse_answer(text: Str) -> Bool? {
 
 // Serial numbers with different prefixes have no order, so a list may only use one.
 pub fn parse_range_end(text: Str, edit list_prefix: Text?) -> Nat? {
-  claim if succeeds { layout.is_range_end(text, result) }
+  claim if succeeds { format.is_range_end(text, result) }
 
   if text.is_empty() { return none }
   serial = Serial.parse(text) else fail Problem.bad_serial(text)

@@ -1,6 +1,6 @@
 // Reads the header, which says what each column holds.
-import ../layout
 import ../visible
+import ./format
 import ./problem { Problem }
 
 // Even columns that may be blank are required. If a misspelled `from` were ignored, lines would
@@ -10,15 +10,15 @@ const known_columns: List<Text> = required_columns + ["description", "whole"]
 
 // Returns the name of each column.
 pub fn parse_header(cells: [Text]) -> List<Text> {
-  claim if succeeds { cells.size > 0 and layout.column_names(cells) == result }
-  claim succeeds == layout.has_each_column_once(layout.column_names(cells))
+  claim if succeeds { cells.size > 0 and format.column_names(cells) == result }
+  claim succeeds == format.has_each_column_once(format.column_names(cells))
 
   names = cells.map(heading => visible.form(heading).lower_ascii())
 
   // A good header gets past both tests.
-  prove layout.has_each_column_once(names)
-    == layout.has_each_column_once(layout.column_names(cells))
-  prove if layout.has_each_column_once(names) {
+  prove format.has_each_column_once(names)
+    == format.has_each_column_once(format.column_names(cells))
+  prove if format.has_each_column_once(names) {
     (every known in known_columns { names.count(name => name == known) <= 1 })
       and every name in required_columns { names.has(name) }
   }
@@ -36,6 +36,6 @@ pub fn parse_header(cells: [Text]) -> List<Text> {
     names.count(name => name == required_columns[at]) == 1
   }
 
-  prove layout.has_each_column_once(names)
+  prove format.has_each_column_once(names)
   names
 }

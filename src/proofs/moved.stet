@@ -1,5 +1,5 @@
 // Why the amounts that arrive in places and leave them account for the whole change in a total.
-// The proofs take one place at a time out of both builds.
+// The proofs take one place at a time out of both units.
 part of compare
 
 spec fn outside(usages: [Usage], place: Place) -> [Usage] {
@@ -70,7 +70,7 @@ proof fn same_shares_make_same_total(before: [Usage], after: [Usage]) {
   }
 }
 
-// What stayed is the same, whether it's counted from the first build or from the second.
+// What stayed is the same, whether it's counted from the first unit or from the second.
 proof fn shifts_account_for_totals(shifts: [Shift], before: [Usage], after: [Usage]) {
   require are_exact_shifts(shifts, before, after)
   decreases shifts.size

@@ -1,10 +1,10 @@
 // Makes the values that the modules' own tests start from, and describes the changes they find.
 import big { Nat }
-import ../build { Usage }
 import ../compare { Change }
 import ../export { Export }
 import ../parts_list { PartsList }
 import ../quantity { Quantity }
+import ../units { Usage }
 import ./lists
 
 pub fn parse_rows(rows: [Str], header: Str = lists.header) -> Export {
@@ -20,7 +20,7 @@ pub fn list_refusal(list: Str) -> Text {
 pub fn refusal(rows: Str) -> Text { list_refusal(lists.header + rows) }
 
 pub fn unit_of(list: PartsList, serial: u64) -> List<Usage> {
-  build.usages(list, Nat.from_u64(serial))
+  units.usages(list, Nat.from_u64(serial))
 }
 
 pub fn usage(amount: Str, part: Str, place: Str? = none) -> Usage {

@@ -1,14 +1,13 @@
-// What the rows of an export mean, as README.md describes them, for claims to compare the reader
-// with.
+// The format of an export, as README.md describes it, for claims to compare the reader with.
 import big { Nat }
 import csv
 import system
 import unicode
-import ./notation { is_number, number_in }
-import ./parts_list { Line }
-import ./quantity { Quantity }
-import ./serial { ends_in_digit }
-import ./visible
+import ../notation { is_number, number_in }
+import ../parts_list { Line }
+import ../quantity { Quantity }
+import ../serial { ends_in_digit }
+import ../visible
 
 // A cell is always UTF-8 and fits in memory, but a spec function has to take any bytes.
 pub spec fn trimmed(text: [u8]) -> [u8] {
@@ -112,7 +111,7 @@ pub spec fn are_read_from(lines: [Line], names: [List<u8>], rows: [List<List<u8>
 }
 
 // Of the rows that aren't blank, the first is the header, and all of the others are the lines.
-pub spec fn is_whole_list(lines: [Line], file: [u8]) -> Bool {
+pub spec fn has_every_row(lines: [Line], file: [u8]) -> Bool {
   text = csv.without_bom(file, true)
   rows = filled_rows(text)
   is_csv(text)
