@@ -1,5 +1,5 @@
 // Works out what comes inside a subassembly: the total of each real part beneath its line in one
-// unit, at any depth.
+// unit, at any depth. A holder is the usage whose contents are wanted.
 part proofs/contents
 
 import ./fractions { Fraction, agree, product, quotient, sum, zero }

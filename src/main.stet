@@ -69,9 +69,9 @@ fn run(options: Options) {
       order_report.render(entries, product.catalog)
     }
   } else if options.under is some(typed) {
-    holder = visible.form(typed)
-    changes = find_changes_under(product.list, pair, holder)
-    report.render(changes, product.catalog, under: holder)
+    subassembly = visible.form(typed)
+    changes = find_changes_under(product.list, pair, subassembly)
+    report.render(changes, product.catalog, under: subassembly)
   } else {
     report.render(find_changes(pair), product.catalog)
   }

@@ -22,7 +22,7 @@ pub data Entry {
 }
 
 // How much of a part comes inside what one entry buys.
-pub spec fn brought(list: PartsList, after: [Usage], entry: Entry, part: Str) -> Fraction {
+pub spec fn inside_entry(list: PartsList, after: [Usage], entry: Entry, part: Str) -> Fraction {
   claim result.top >= 0
   claim if entry.usage.quantity.value().top > 0 { result.bottom > 0 }
 
@@ -30,14 +30,17 @@ pub spec fn brought(list: PartsList, after: [Usage], entry: Entry, part: Str) ->
   product(entry.quantity.value(), content(list, after, entry.usage, part))
 }
 
-// How much of a part comes inside all that's bought.
-pub spec fn arrives(list: PartsList, after: [Usage], entries: [Entry], part: Str) -> Fraction {
+// How much of a part comes inside all that's bought, which is its INSIDE.
+pub spec fn exact_inside(list: PartsList, after: [Usage], entries: [Entry], part: Str) -> Fraction {
   claim if every entry in entries { entry.usage.quantity.value().top > 0 } {
     result.top >= 0 and result.bottom > 0
   }
 
   last = entries.last() else return zero()
-  sum(arrives(list, after, entries[..entries.size - 1], part), brought(list, after, last, part))
+  sum(
+    exact_inside(list, after, entries[..entries.size - 1], part),
+    inside_entry(list, after, last, part),
+  )
 }
 
 // Whether the entry's quantity and action follow from its net and what's inside.
@@ -60,7 +63,7 @@ pub spec fn is_order(list: PartsList, before: [Usage], after: [Usage], entries: 
       after.has(entry.usage)
         and entry.net.value().top > 0
         and agree(entry.net.value(), exact_net(before, after, entry.usage.part))
-        and agree(entry.inside.value(), arrives(list, after, entries, entry.usage.part))
+        and agree(entry.inside.value(), exact_inside(list, after, entries, entry.usage.part))
         and is_decided(list, after, entry)
     }
 }
@@ -87,7 +90,7 @@ fn decide_all(list: PartsList, after: [Usage], needs: [Need]) -> List<Entry> {
   }
 
   claim every entry in result {
-    agree(entry.inside.value(), arrives(list, after, result, entry.usage.part))
+    agree(entry.inside.value(), exact_inside(list, after, result, entry.usage.part))
   }
 
   var entries = List<Entry>(), arriving = Amounts()
@@ -99,18 +102,18 @@ fn decide_all(list: PartsList, after: [Usage], needs: [Need]) -> List<Entry> {
     }
 
     invariant every part: Text {
-      agree(arriving.value(part), arrives(list, after, entries, part))
+      agree(arriving.value(part), exact_inside(list, after, entries, part))
     }
 
     // Nothing that's bought later changes what's inside for an earlier entry.
     invariant every entry in entries {
-      agree(entry.inside.value(), arrives(list, after, entries, entry.usage.part))
+      agree(entry.inside.value(), exact_inside(list, after, entries, entry.usage.part))
     }
 
     prove every done in 0..=at {
       content(list, after, need.last_usage(), needs[done].last_usage().part).top == 0
     } by {
-      later_lines_bring_none(list, after, needs[done], need.last_usage())
+      later_lines_contain_none(list, after, needs[done], need.last_usage())
     }
 
     spec so_far = arriving
@@ -120,7 +123,7 @@ fn decide_all(list: PartsList, after: [Usage], needs: [Need]) -> List<Entry> {
     }
 
     prove every part: Text {
-      agree(arriving.value(part), arrives(list, after, entries + [entry], part))
+      agree(arriving.value(part), exact_inside(list, after, entries + [entry], part))
     } by {
       one_more_entry(list, after, entries, entry, part, so_far.value(part), arriving.value(part))
     }
@@ -165,7 +168,7 @@ pub spec fn on_hand(
   entries: [Entry],
   part: Str,
 ) -> Fraction {
-  sum(exact_total(of_part(before, part)), arrives(list, after, entries, part))
+  sum(exact_total(of_part(before, part)), exact_inside(list, after, entries, part))
 }
 
 // A planner who follows the order has enough of every part, whether it's listed or not.
@@ -186,7 +189,7 @@ pub proof fn nothing_is_short(
   shortfall_just_covers_need(
     had,
     needed,
-    arrives(list, after, entries, part),
+    exact_inside(list, after, entries, part),
     ordered(entries, part),
   )
 }
@@ -212,7 +215,7 @@ pub proof fn nothing_is_ordered_twice(
   shortfall_just_covers_need(
     had,
     needed,
-    arrives(list, after, entries, part),
+    exact_inside(list, after, entries, part),
     ordered(entries, part),
   )
   less_falls_short(
@@ -245,7 +248,7 @@ pub proof fn moving_orders_nothing(
   shortfall_just_covers_need(
     had,
     needed,
-    arrives(list, after, entries, part),
+    exact_inside(list, after, entries, part),
     ordered(entries, part),
   )
 }

@@ -10,7 +10,7 @@ fn order(rows: [Str]) -> List<Text> {
     .map(each => "{each.action} {each.usage.part}: {each.quantity} = {each.net} - {each.inside}")
 }
 
-test "a marked subassembly brings all that's beneath it, marked or not" {
+test "a marked subassembly comes with all that's beneath it, marked or not" {
   expect order(["1,A,2,,2,,,y", "2,B,3,,,,,{each("y", "n")}", "3,WIRE,1/7,,,,,"])
     == ["buy A: 2 = 2 - 0", "included B: 0 = 6 - 6", "included WIRE: 0 = 6/7 - 6/7"]
 }
@@ -44,7 +44,7 @@ test "the parts of a removed subassembly are reused, so more may arrive than is 
   expect order(rows) == ["buy A: 1 = 1 - 0", "included PIN: 0 = 1 - 4"]
 }
 
-test "a marked subassembly that isn't bought brings nothing" {
+test "a marked subassembly that isn't bought adds nothing to INSIDE" {
   expect order(["0,SCOPE,1,,,,,y", "1,A,1,,,,,y", "2,PIN,4,,2,,,"]) == ["buy PIN: 4 = 4 - 0"]
 }
 

@@ -82,13 +82,13 @@ fn place_row(shift: Shift) -> List<Text> {
     and means(before, shift.before.value())
     and means(after, shift.after.value())
 
-  place = if shift.place is some(holder) { "  in {holder}" } else { "  at the top" }
+  place = if shift.place is some(part) { "  in {part}" } else { "  at the top" }
   ["", place, "{shift.before}", "{shift.after}"]
 }
 
 pub fn render(changes: [Change], catalog: Catalog, under: Str? = none) -> Text {
   if changes.is_empty() {
-    scope = if under is some(holder) { " under {holder}" } else { "" }
+    scope = if under is some(subassembly) { " under {subassembly}" } else { "" }
     return "The two builds are the same{scope}.\n"
   }
 

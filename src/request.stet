@@ -5,7 +5,7 @@ import ./failure { Failure }
 import ./order { Entry }
 import ./parts_list { PartsList }
 import ./serial { Serial }
-import ./subassembly
+import ./subassembly { compare_under }
 import ./units { Usage, has_parts, has_real_line }
 
 pub data Unit { serial: Serial, usages: List<Usage> }
@@ -84,26 +84,23 @@ pub fn find_changes(pair: UnitPair) -> List<Change> {
   compare.compare(pair.first.usages, pair.second.usages)
 }
 
-pub fn find_changes_under(list: PartsList, pair: UnitPair, holder: Str) -> List<Change> {
+pub fn find_changes_under(list: PartsList, pair: UnitPair, subassembly: Str) -> List<Change> {
   proved require is_from(list, pair.first), is_from(list, pair.second)
   claim if succeeds {
-    identical(
-      result,
-      subassembly.compare_under(list, pair.first.usages, pair.second.usages, holder),
-    )
+    identical(result, compare_under(list, pair.first.usages, pair.second.usages, subassembly))
   }
 
-  // It's refused exactly when neither unit has the holder.
+  // It's refused exactly when neither unit has the subassembly.
   claim succeeds
-    == (has_real_line(list, pair.first.serial.number, holder)
-      or has_real_line(list, pair.second.serial.number, holder))
+    == (has_real_line(list, pair.first.serial.number, subassembly)
+      or has_real_line(list, pair.second.serial.number, subassembly))
 
-  if not pair.first.usages.any(usage => usage.part == holder)
-      and not pair.second.usages.any(usage => usage.part == holder) {
-    fail Failure.bad_part("neither unit has '{holder}' as a real part")
+  if not pair.first.usages.any(usage => usage.part == subassembly)
+      and not pair.second.usages.any(usage => usage.part == subassembly) {
+    fail Failure.bad_part("neither unit has '{subassembly}' as a real part")
   }
 
-  subassembly.compare_under(list, pair.first.usages, pair.second.usages, holder)
+  compare_under(list, pair.first.usages, pair.second.usages, subassembly)
 }
 
 pub fn find_order(list: PartsList, pair: UnitPair) -> List<Entry> {

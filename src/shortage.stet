@@ -52,7 +52,7 @@ fn find_need(group: Group<Text>) -> Need? {
 }
 
 // Every line of a subassembly has a line for each part inside it, so its last line is before
-// theirs. In that order, each subassembly is decided before anything that it could bring.
+// theirs. In that order, each subassembly is decided before anything that it could contain.
 pub fn find_needs(before: [Usage], after: [Usage]) -> List<Need> {
   claim every need in result { is_need(need, before, after) }
   claim every usage in after {

@@ -6,35 +6,35 @@ part proofs/subassembly
 
 import ./compare { Change, Shift, is_comparison, is_exact }
 import ./fractions { Fraction, agree, excess, is_less, smaller, sum }
-import ./gains { exact_own_gain, exact_unit_gain, find_extra, is_smaller_gain, total_brought_in }
+import ./gains { exact_own_gain, exact_unit_gain, find_extra, is_smaller_gain, total_came_in }
 import ./parts_list { PartsList }
 import ./tally { exact_total, total_in }
 import ./units { Place, Usage, is_beneath, of_part }
 
-// Whether any real line above this one has the holder's part number.
-pub spec fn is_under(list: PartsList, line: Int, holder: Str) -> Bool {
+// Whether any real line above this one has the subassembly's part number.
+pub spec fn is_under(list: PartsList, line: Int, subassembly: Str) -> Bool {
   any at, above in list.lines {
-    is_beneath(list, line, at) and above.part == holder and not above.is_phantom
+    is_beneath(list, line, at) and above.part == subassembly and not above.is_phantom
   }
 }
 
-pub spec fn under(list: PartsList, unit: [Usage], holder: Str) -> [Usage] {
-  unit.filter(usage => is_under(list, usage.line, holder))
+pub spec fn under(list: PartsList, unit: [Usage], subassembly: Str) -> [Usage] {
+  unit.filter(usage => is_under(list, usage.line, subassembly))
 }
 
-// The rest of the unit, which has the holder's own lines unless they're inside another copy.
-pub spec fn elsewhere(list: PartsList, unit: [Usage], holder: Str) -> [Usage] {
-  unit.filter(usage => not is_under(list, usage.line, holder))
+// The rest of the unit, which has the subassembly's own lines unless they're inside another copy.
+pub spec fn elsewhere(list: PartsList, unit: [Usage], subassembly: Str) -> [Usage] {
+  unit.filter(usage => not is_under(list, usage.line, subassembly))
 }
 
-spec fn are_marks(marks: [Bool], list: PartsList, holder: Str) -> Bool {
+spec fn are_marks(marks: [Bool], list: PartsList, subassembly: Str) -> Bool {
   marks.size == list.lines.size
-    and every at, is_marked in marks { is_marked == is_under(list, at, holder) }
+    and every at, is_marked in marks { is_marked == is_under(list, at, subassembly) }
 }
 
-// Says for each line of the list whether it's under the holder.
-fn mark_lines(list: PartsList, holder: Str) -> List<Bool> {
-  claim are_marks(result, list, holder)
+// Says for each line of the list whether it's under the subassembly.
+fn mark_lines(list: PartsList, subassembly: Str) -> List<Bool> {
+  claim are_marks(result, list, subassembly)
 
   var marks = List<Bool>(), end = 0
   for at, line in list.lines {
@@ -42,7 +42,7 @@ fn mark_lines(list: PartsList, holder: Str) -> List<Bool> {
     invariant every later in at..list.lines.size {
       (later < end) == any copy_at in 0..at {
         is_beneath(list, later, copy_at)
-          and list.lines[copy_at].part == holder
+          and list.lines[copy_at].part == subassembly
           and not list.lines[copy_at].is_phantom
       }
     }
@@ -50,30 +50,30 @@ fn mark_lines(list: PartsList, holder: Str) -> List<Bool> {
     marks.push(at < end)
 
     // A copy that's inside another may end before it does.
-    if line.part == holder and not line.is_phantom { end = max(end, list.ends[at]) }
+    if line.part == subassembly and not line.is_phantom { end = max(end, list.ends[at]) }
   }
 
   marks
 }
 
-// One unit's usages, divided into those under the holder and the rest.
+// One unit's usages, divided into those under the subassembly and the rest.
 data Split { under: List<Usage>, rest_by_part: Map<Text, List<Usage>> }
 
 fn Split.rest_of(self, part: Str) -> [Usage] { @rest_by_part.get(part) else [] }
 
-spec fn is_split(sides: Split, list: PartsList, unit: [Usage], holder: Str) -> Bool {
-  identical(sides.under, under(list, unit, holder)) and every part: Text {
-    identical(sides.rest_of(part), elsewhere(list, of_part(unit, part), holder))
+spec fn is_split(sides: Split, list: PartsList, unit: [Usage], subassembly: Str) -> Bool {
+  identical(sides.under, under(list, unit, subassembly)) and every part: Text {
+    identical(sides.rest_of(part), elsewhere(list, of_part(unit, part), subassembly))
   }
 }
 
-fn split(list: PartsList, unit: [Usage], holder: Str, marks: [Bool]) -> Split {
-  proved require are_marks(marks, list, holder)
-  claim is_split(result, list, unit, holder)
+fn split(list: PartsList, unit: [Usage], subassembly: Str, marks: [Bool]) -> Split {
+  proved require are_marks(marks, list, subassembly)
+  claim is_split(result, list, unit, subassembly)
 
   var sides = Split { under: [], rest_by_part: Map() }
   for at, usage in unit {
-    invariant is_split(sides, list, unit[..at], holder)
+    invariant is_split(sides, list, unit[..at], subassembly)
 
     if marks[usage.line] {
       sides.under.push(usage)
@@ -90,14 +90,14 @@ pub spec fn is_smaller_gain_extra(
   list: PartsList,
   before: [Usage],
   after: [Usage],
-  holder: Str,
+  subassembly: Str,
   change: Change,
 ) -> Bool {
   (part_before, part_after) = (of_part(before, change.part), of_part(after, change.part))
   own = exact_own_gain(
     change,
-    elsewhere(list, part_before, holder),
-    elsewhere(list, part_after, holder),
+    elsewhere(list, part_before, subassembly),
+    elsewhere(list, part_after, subassembly),
   )
   agree(
     change.extra.value(),
@@ -105,8 +105,8 @@ pub spec fn is_smaller_gain_extra(
   )
 }
 
-// Whether any place that gains a part under the holder also gains it with all its copies counted.
-// These usages are the part's, in whole units.
+// Whether any place that gains a part under the subassembly also gains it with all its copies
+// counted. These usages are the part's, in whole units.
 pub spec fn needs_more_in(shifts: [Shift], before: [Usage], after: [Usage]) -> Bool {
   any shift in shifts {
     is_less(shift.before.value(), shift.after.value())
@@ -114,16 +114,18 @@ pub spec fn needs_more_in(shifts: [Shift], before: [Usage], after: [Usage]) -> B
   }
 }
 
-// Returns the parts that differ under the holder, in the order of their part numbers.
+// Returns the parts that differ under the subassembly, in the order of their part numbers.
 pub fn compare_under(
   list: PartsList,
   before: [Usage],
   after: [Usage],
-  holder: Str,
+  subassembly: Str,
 ) -> List<Change> {
-  claim is_comparison(result, under(list, before, holder), under(list, after, holder))
-  claim every change in result { is_smaller_gain_extra(list, before, after, holder, change) } by {
-    sides_give_unit_gain(list, before, after, holder, change)
+  claim is_comparison(result, under(list, before, subassembly), under(list, after, subassembly))
+  claim every change in result {
+    is_smaller_gain_extra(list, before, after, subassembly, change)
+  } by {
+    sides_give_unit_gain(list, before, after, subassembly, change)
   }
 
   // A planner is never told to buy a part that the first unit already has enough of.
@@ -137,11 +139,12 @@ pub fn compare_under(
     needs_more_in(change.shifts, of_part(before, change.part), of_part(after, change.part))
       or (change.extra.value().top == 0 and change.kind() is not :added)
   } by {
-    moving_in_buys_nothing(list, before, after, holder, change)
+    moving_in_buys_nothing(list, before, after, subassembly, change)
   }
 
-  marks = mark_lines(list, holder)
-  (first, second) = (split(list, before, holder, marks), split(list, after, holder, marks))
+  marks = mark_lines(list, subassembly)
+  (first, second) =
+    (split(list, before, subassembly, marks), split(list, after, subassembly, marks))
   compare.compare(first.under, second.under).map(change => Change {
     ..change,
     extra: find_extra(change, first.rest_of(change.part), second.rest_of(change.part)),

@@ -1,7 +1,7 @@
 // Why adding up quantities place by place gives the exact amount that came in.
 part of gains
 
-// The step of `add_up_brought_in`, for the shift at this position.
+// The step of `add_up_came_in`, for the shift at this position.
 proof fn one_more_place(
   shifts: [Shift],
   at: Int,
@@ -18,7 +18,7 @@ proof fn one_more_place(
   spec exact_had = total_in(rest_before, shifts[at].place)
   spec exact_has = total_in(rest_after, shifts[at].place)
   spec exact_rise = excess(shifts[at].after.value(), shifts[at].before.value())
-  spec exact_so_far = total_brought_in(shifts[..at], rest_before, rest_after)
+  spec exact_so_far = total_came_in(shifts[..at], rest_before, rest_after)
 
   require agree(so_far.value(), exact_so_far), agree(rise.value(), exact_rise)
   require agree(had.value(), exact_had), agree(has.value(), exact_has)
@@ -26,7 +26,7 @@ proof fn one_more_place(
 
   claim agree(
     sum(so_far.value(), smaller(rise.value(), fall.value())),
-    total_brought_in(shifts[..at + 1], rest_before, rest_after),
+    total_came_in(shifts[..at + 1], rest_before, rest_after),
   )
 
   exact_fall = excess(exact_had, exact_has)

@@ -2,7 +2,7 @@
 part of order
 
 // Nothing of a part is beneath its own last line, or beneath any later one.
-proof fn later_lines_bring_none(list: PartsList, after: [Usage], need: Need, holder: Usage) {
+proof fn later_lines_contain_none(list: PartsList, after: [Usage], need: Need, holder: Usage) {
   require is_unit(list, after), has_all_lines(need, after), need.last_usage().line <= holder.line
   claim content(list, after, holder, need.last_usage().part).top == 0
 
@@ -20,24 +20,26 @@ proof fn one_more_entry(
   so_far: Fraction,
   now: Fraction,
 ) {
-  require entry.usage.quantity.value().top > 0, agree(so_far, arrives(list, after, entries, part))
-  require agree(now, sum(so_far, brought(list, after, entry, part)))
-  claim agree(now, arrives(list, after, entries + [entry], part))
+  require entry.usage.quantity.value().top > 0,
+    agree(so_far, exact_inside(list, after, entries, part))
+  require agree(now, sum(so_far, inside_entry(list, after, entry, part)))
+  claim agree(now, exact_inside(list, after, entries + [entry], part))
 
-  (earlier, more) = (arrives(list, after, entries, part), brought(list, after, entry, part))
+  (earlier, more) =
+    (exact_inside(list, after, entries, part), inside_entry(list, after, entry, part))
   fractions.sums_agree(so_far, more, earlier, more)
 }
 
-// An entry that brings none of the parts that are decided, or of its own, leaves them all right.
+// An entry that contains none of the parts that are decided, or of its own, leaves them all right.
 proof fn insides_stay(list: PartsList, after: [Usage], entries: [Entry], entry: Entry) {
   require entry.usage.quantity.value().top > 0
   require every each in entries + [entry] {
     content(list, after, entry.usage, each.usage.part).top == 0
-      and agree(each.inside.value(), arrives(list, after, entries, each.usage.part))
+      and agree(each.inside.value(), exact_inside(list, after, entries, each.usage.part))
   }
 
   claim every each in entries + [entry] {
-    agree(each.inside.value(), arrives(list, after, entries + [entry], each.usage.part))
+    agree(each.inside.value(), exact_inside(list, after, entries + [entry], each.usage.part))
   } by {
     one_more_entry(
       list,
@@ -61,7 +63,7 @@ proof fn ordered_is_exact(
   require is_unit(list, after), is_order(list, before, after, entries)
 
   spec net = exact_net(before, after, part)
-  spec inside = arrives(list, after, entries, part)
+  spec inside = exact_inside(list, after, entries, part)
   claim inside.top >= 0 and inside.bottom > 0
   claim agree(ordered(entries, part), excess(net, inside))
 

@@ -1,24 +1,24 @@
 // Why the two sides of a split make up the whole unit, and why nothing is extra if the places that
-// gain a part under the holder lose as much elsewhere.
+// gain a part under the subassembly lose as much elsewhere.
 part of subassembly
 
-proof fn total_splits(list: PartsList, unit: [Usage], holder: Str, part: Str) {
+proof fn total_splits(list: PartsList, unit: [Usage], subassembly: Str, part: Str) {
   decreases unit.size
   claim agree(
     exact_total(of_part(unit, part)),
     sum(
-      exact_total(of_part(under(list, unit, holder), part)),
-      exact_total(elsewhere(list, of_part(unit, part), holder)),
+      exact_total(of_part(under(list, unit, subassembly), part)),
+      exact_total(elsewhere(list, of_part(unit, part), subassembly)),
     ),
   )
 
   if unit.last() is some(last) {
     earlier = unit[..unit.size - 1]
-    total_splits(list, earlier, holder, part)
+    total_splits(list, earlier, subassembly, part)
     fractions.adding_to_a_term_adds_to_total(
       exact_total(of_part(earlier, part)),
-      exact_total(of_part(under(list, earlier, holder), part)),
-      exact_total(elsewhere(list, of_part(earlier, part), holder)),
+      exact_total(of_part(under(list, earlier, subassembly), part)),
+      exact_total(elsewhere(list, of_part(earlier, part), subassembly)),
       last.quantity.value(),
     )
   }
@@ -27,18 +27,18 @@ proof fn total_splits(list: PartsList, unit: [Usage], holder: Str, part: Str) {
 proof fn total_adds_to_rest(
   list: PartsList,
   unit: [Usage],
-  holder: Str,
+  subassembly: Str,
   part: Str,
   amount: Fraction,
 ) {
-  spec inside = exact_total(of_part(under(list, unit, holder), part))
-  spec rest = exact_total(elsewhere(list, of_part(unit, part), holder))
+  spec inside = exact_total(of_part(under(list, unit, subassembly), part))
+  spec rest = exact_total(elsewhere(list, of_part(unit, part), subassembly))
 
   require agree(amount, inside)
 
   claim agree(sum(amount, rest), exact_total(of_part(unit, part)))
 
-  total_splits(list, unit, holder, part)
+  total_splits(list, unit, subassembly, part)
   fractions.sums_agree(inside, rest, amount, rest)
 }
 
@@ -47,26 +47,26 @@ proof fn sides_give_unit_gain(
   list: PartsList,
   before: [Usage],
   after: [Usage],
-  holder: Str,
+  subassembly: Str,
   change: Change,
 ) {
   spec part_before = of_part(before, change.part)
   spec part_after = of_part(after, change.part)
-  spec rest_before = elsewhere(list, part_before, holder)
-  spec rest_after = elsewhere(list, part_after, holder)
+  spec rest_before = elsewhere(list, part_before, subassembly)
+  spec rest_after = elsewhere(list, part_after, subassembly)
 
   require compare.has_totals(
     change,
-    of_part(under(list, before, holder), change.part),
-    of_part(under(list, after, holder), change.part),
+    of_part(under(list, before, subassembly), change.part),
+    of_part(under(list, after, subassembly), change.part),
   )
   require is_smaller_gain(change.extra, change, rest_before, rest_after)
 
-  claim is_smaller_gain_extra(list, before, after, holder, change)
+  claim is_smaller_gain_extra(list, before, after, subassembly, change)
 
   own = exact_own_gain(change, rest_before, rest_after)
-  total_adds_to_rest(list, before, holder, change.part, change.before.value())
-  total_adds_to_rest(list, after, holder, change.part, change.after.value())
+  total_adds_to_rest(list, before, subassembly, change.part, change.before.value())
+  total_adds_to_rest(list, after, subassembly, change.part, change.after.value())
   fractions.excesses_agree(
     sum(change.after.value(), exact_total(rest_after)),
     sum(change.before.value(), exact_total(rest_before)),
@@ -81,23 +81,23 @@ proof fn sides_give_unit_gain(
   )
 }
 
-proof fn share_splits(list: PartsList, unit: [Usage], holder: Str, part: Str, place: Place) {
+proof fn share_splits(list: PartsList, unit: [Usage], subassembly: Str, part: Str, place: Place) {
   decreases unit.size
   claim agree(
     total_in(of_part(unit, part), place),
     sum(
-      total_in(of_part(under(list, unit, holder), part), place),
-      total_in(elsewhere(list, of_part(unit, part), holder), place),
+      total_in(of_part(under(list, unit, subassembly), part), place),
+      total_in(elsewhere(list, of_part(unit, part), subassembly), place),
     ),
   )
 
   if unit.last() is some(last) {
     rest = unit[..unit.size - 1]
-    share_splits(list, rest, holder, part, place)
+    share_splits(list, rest, subassembly, part, place)
     fractions.adding_to_a_term_adds_to_total(
       total_in(of_part(rest, part), place),
-      total_in(of_part(under(list, rest, holder), part), place),
-      total_in(elsewhere(list, of_part(rest, part), holder), place),
+      total_in(of_part(under(list, rest, subassembly), part), place),
+      total_in(elsewhere(list, of_part(rest, part), subassembly), place),
       last.quantity.value(),
     )
   }
@@ -106,20 +106,20 @@ proof fn share_splits(list: PartsList, unit: [Usage], holder: Str, part: Str, pl
 proof fn share_adds_to_rest(
   list: PartsList,
   unit: [Usage],
-  holder: Str,
+  subassembly: Str,
   part: Str,
   place: Place,
   share: Fraction,
 ) {
   spec whole = total_in(of_part(unit, part), place)
-  spec inside = total_in(of_part(under(list, unit, holder), part), place)
-  spec rest = total_in(elsewhere(list, of_part(unit, part), holder), place)
+  spec inside = total_in(of_part(under(list, unit, subassembly), part), place)
+  spec rest = total_in(elsewhere(list, of_part(unit, part), subassembly), place)
 
   require agree(share, inside)
 
   claim agree(whole, sum(share, rest))
 
-  share_splits(list, unit, holder, part, place)
+  share_splits(list, unit, subassembly, part, place)
   fractions.sums_agree(inside, rest, share, rest)
 }
 
@@ -140,7 +140,7 @@ proof fn fall_offsets_rise(
   if is_less(a, new_a) { prove not is_less(sum(a, b), sum(new_a, new_b)) }
 }
 
-// Whether a place's rise under the holder is no more than its fall in these usages.
+// Whether a place's rise under the subassembly is no more than its fall in these usages.
 spec fn is_offset(shift: Shift, before: [Usage], after: [Usage]) -> Bool {
   not is_less(
     excess(total_in(before, shift.place), total_in(after, shift.place)),
@@ -148,13 +148,13 @@ spec fn is_offset(shift: Shift, before: [Usage], after: [Usage]) -> Bool {
   )
 }
 
-proof fn all_arrivals_are_brought_in(shifts: [Shift], before: [Usage], after: [Usage]) {
+proof fn all_arrivals_came_in(shifts: [Shift], before: [Usage], after: [Usage]) {
   require every shift in shifts { is_offset(shift, before, after) }
   decreases shifts.size
-  claim total_brought_in(shifts, before, after) == compare.total_arrived(shifts)
+  claim total_came_in(shifts, before, after) == compare.total_arrived(shifts)
 
   if shifts.size > 0 {
-    all_arrivals_are_brought_in(shifts[..shifts.size - 1], before, after)
+    all_arrivals_came_in(shifts[..shifts.size - 1], before, after)
   }
 }
 
@@ -162,25 +162,25 @@ proof fn moving_in_buys_nothing(
   list: PartsList,
   before: [Usage],
   after: [Usage],
-  holder: Str,
+  subassembly: Str,
   change: Change,
 ) {
   spec part_before = of_part(before, change.part)
   spec part_after = of_part(after, change.part)
-  spec first = of_part(under(list, before, holder), change.part)
-  spec second = of_part(under(list, after, holder), change.part)
-  spec rest_before = elsewhere(list, part_before, holder)
-  spec rest_after = elsewhere(list, part_after, holder)
+  spec first = of_part(under(list, before, subassembly), change.part)
+  spec second = of_part(under(list, after, subassembly), change.part)
+  spec rest_before = elsewhere(list, part_before, subassembly)
+  spec rest_after = elsewhere(list, part_after, subassembly)
 
   require is_exact(change, first, second),
-    is_smaller_gain_extra(list, before, after, holder, change)
+    is_smaller_gain_extra(list, before, after, subassembly, change)
 
   claim needs_more_in(change.shifts, part_before, part_after) or change.extra.value().top == 0
 
   if not needs_more_in(change.shifts, part_before, part_after) {
     prove every shift in change.shifts { is_offset(shift, rest_before, rest_after) } by {
-      share_adds_to_rest(list, before, holder, change.part, shift.place, shift.before.value())
-      share_adds_to_rest(list, after, holder, change.part, shift.place, shift.after.value())
+      share_adds_to_rest(list, before, subassembly, change.part, shift.place, shift.before.value())
+      share_adds_to_rest(list, after, subassembly, change.part, shift.place, shift.after.value())
       fall_offsets_rise(
         total_in(part_before, shift.place),
         shift.before.value(),
@@ -191,7 +191,7 @@ proof fn moving_in_buys_nothing(
       )
     }
 
-    all_arrivals_are_brought_in(change.shifts, rest_before, rest_after)
+    all_arrivals_came_in(change.shifts, rest_before, rest_after)
     compare.gain_has_arrived(first, second, change)
   }
 }

@@ -20,8 +20,8 @@ fn pieces(rows: [Row], serial: Int) -> List<Piece> {
     for link in chain { count = count * link.item.amount.sixths / 6 }
     if row.item.on_paper or count == 0 { continue }
     if not chain.all(link => link.item.span.first <= serial <= link.item.span.last) { continue }
-    holder = chain[1..].first_where(link => not link.item.on_paper)
-    place = if holder is some(link) { "in {link.item.part.number}" } else { "at the top" }
+    nearest = chain[1..].first_where(link => not link.item.on_paper)
+    place = if nearest is some(link) { "in {link.item.part.number}" } else { "at the top" }
     real_above = chain[1..].filter(link => not link.item.on_paper).map(link => link.item.part)
     found.push(Piece { level: row.level, part: row.item.part, place, count, real_above })
   }
@@ -44,7 +44,7 @@ fn details(rows: [Row], part: Part) -> Text {
 }
 
 fn Piece.is_compared(self, under: Part?) -> Bool {
-  if under is some(holder) { @real_above.has(holder) } else { true }
+  if under is some(subassembly) { @real_above.has(subassembly) } else { true }
 }
 
 fn count_in(found: [Piece], place: Str) -> Int {
@@ -114,8 +114,8 @@ pub fn expected_lines(sheet: Sheet, first: Int, second: Int, under: Part? = none
       )
     )
     .filter(entry => not entry.is_empty())
-  if entries.is_empty() and under is some(holder) {
-    return ["The two builds are the same under {holder.number}."]
+  if entries.is_empty() and under is some(subassembly) {
+    return ["The two builds are the same under {subassembly.number}."]
   }
 
   if entries.is_empty() { return ["The two builds are the same."] }
