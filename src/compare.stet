@@ -1,5 +1,5 @@
 // Finds how two sets of usages differ, whether they're whole units or what's under a subassembly.
-// A part's totals and how much of it is extra decide what kind of change it is, so that where it
+// A part's totals and how much of it is to buy decide what kind of change it is, so that where it
 // sits can never make it look new.
 part proofs/compare, proofs/moved, proofs/stayed
 
@@ -18,31 +18,31 @@ pub data Change {
   part: Text,
   before: Quantity,
   after: Quantity,
-  extra: Quantity,      // what there is to buy, which leaves out any gain that only moved in
+  to_buy: Quantity,     // the gain in the total, less any that only moved into the subassembly
   shifts: List<Shift>,  // only the places that differ
 }
 
-// Whether all that the total gains is extra, as it is when whole units are compared.
-pub spec fn is_gain_all_extra(change: Change) -> Bool {
-  is_equal(change.extra.value(), excess(change.after.value(), change.before.value()))
+// Whether all that the total gains is something to buy, as it is when whole units are compared.
+pub spec fn buys_all_gain(change: Change) -> Bool {
+  is_equal(change.to_buy.value(), excess(change.after.value(), change.before.value()))
 }
 
 pub fn Change.kind(self) -> Kind {
   spec before = @before.value()
   spec after = @after.value()
-  spec extra = @extra.value()
-  claim (result is :moved) == (extra.top == 0 and not is_less(after, before))
-  claim (result is :added) == (extra.top > 0 and is_equal(extra, after))
-  claim (result is :removed) == (extra.top == 0 and before.top > 0 and after.top == 0)
-  claim if is_gain_all_extra(self) {
+  spec to_buy = @to_buy.value()
+  claim (result is :moved) == (to_buy.top == 0 and not is_less(after, before))
+  claim (result is :added) == (to_buy.top > 0 and is_equal(to_buy, after))
+  claim (result is :removed) == (to_buy.top == 0 and before.top > 0 and after.top == 0)
+  claim if buys_all_gain(self) {
     (result is :moved) == is_equal(before, after)
       and (result is :added) == (before.top == 0 and after.top > 0)
       and (result is :removed) == (before.top > 0 and after.top == 0)
   }
 
-  proof if is_gain_all_extra(self) { gain_is_all_only_from_zero(after, before, extra) }
-  if not @extra.is_zero() {
-    return if @extra.equals(@after) { :added } else { :changed_in_number }
+  proof if buys_all_gain(self) { gain_is_all_only_from_zero(after, before, to_buy) }
+  if not @to_buy.is_zero() {
+    return if @to_buy.equals(@after) { :added } else { :changed_in_number }
   }
 
   if not @before.exceeds(@after) { return :moved }
@@ -94,15 +94,15 @@ fn add_up_arrivals(shifts: [Shift]) -> Quantity {
 
 // How much left one place and turned up in another.
 pub fn Change.moved(self) -> Quantity {
-  claim is_equal(result.value(), excess(total_arrived(@shifts), @extra.value()))
+  claim is_equal(result.value(), excess(total_arrived(@shifts), @to_buy.value()))
 
   arrived = add_up_arrivals(@shifts)
-  moved = arrived.excess_over(@extra)
+  moved = arrived.excess_over(@to_buy)
   proof fractions.excesses_agree(
     arrived.value(),
-    @extra.value(),
+    @to_buy.value(),
     total_arrived(@shifts),
-    @extra.value(),
+    @to_buy.value(),
   )
   moved
 }
@@ -192,7 +192,7 @@ fn compare_part(group: Group<Text>) -> Change? {
   claim if result is some(change) {
     change.part == group.key
       and is_exact(change, group.before, group.after)
-      and is_gain_all_extra(change)
+      and buys_all_gain(change)
   }
 
   (before, after) = (total(group.before), total(group.after))
@@ -200,7 +200,7 @@ fn compare_part(group: Group<Text>) -> Change? {
     part: group.key,
     before,
     after,
-    extra: after.excess_over(before),
+    to_buy: after.excess_over(before),
     shifts: find_shifts(group.before, group.after),
   }
 
@@ -211,7 +211,7 @@ fn compare_part(group: Group<Text>) -> Change? {
 // Returns the parts that differ, in the order of their part numbers.
 pub fn compare(before: [Usage], after: [Usage]) -> List<Change> {
   claim is_comparison(result, before, after)
-  claim every change in result { is_gain_all_extra(change) }
+  claim every change in result { buys_all_gain(change) }
   claim every change in result {
     if change.moved() returns moved { is_amount_moved(moved.value(), change) }
   } by {
@@ -222,26 +222,26 @@ pub fn compare(before: [Usage], after: [Usage]) -> List<Change> {
   changes.sorted_by(change => change.part[..])
 }
 
-// Wherever a part sits in each unit, it's only extra if the second needs more of it in all, and
+// Wherever a part sits in each unit, it's only to buy if the second needs more of it in all, and
 // it's only added if the first has none.
 pub proof fn moving_buys_nothing(before: [Usage], after: [Usage], change: Change) {
-  require has_totals(change, before, after), is_gain_all_extra(change)
-  claim (change.extra.value().top > 0) == is_less(exact_total(before), exact_total(after))
+  require has_totals(change, before, after), buys_all_gain(change)
+  claim (change.to_buy.value().top > 0) == is_less(exact_total(before), exact_total(after))
   claim (change.kind() is :moved) == is_equal(exact_total(before), exact_total(after))
   claim if any usage in before { usage.quantity.value().top > 0 } { change.kind() is not :added }
 }
 
-// A planner who has the first unit's parts, buys what's extra and sets aside the surplus has
-// exactly what the second unit needs. No part is both bought and set aside.
+// A planner who has the first unit's parts, buys what there is to buy and sets aside the surplus
+// has exactly what the second unit needs. No part is both bought and set aside.
 pub proof fn net_is_exact(before: [Usage], after: [Usage], change: Change) {
-  require has_totals(change, before, after), is_gain_all_extra(change)
+  require has_totals(change, before, after), buys_all_gain(change)
 
   spec had = exact_total(before)
   spec needed = exact_total(after)
-  spec extra = change.extra
+  spec to_buy = change.to_buy
   claim if change.surplus() returns surplus {
-    is_equal(sum(had, extra.value()), sum(needed, surplus.value()))
-      and (extra.value().top == 0 or surplus.value().top == 0)
+    is_equal(sum(had, to_buy.value()), sum(needed, surplus.value()))
+      and (to_buy.value().top == 0 or surplus.value().top == 0)
   }
 
   // Each amount is the excess of one exact total over the other, and those two even out.
@@ -249,8 +249,8 @@ pub proof fn net_is_exact(before: [Usage], after: [Usage], change: Change) {
     (first, second) = (change.before.value(), change.after.value())
     fractions.excesses_agree(second, first, needed, had)
     fractions.excesses_agree(first, second, had, needed)
-    fractions.agree_through(extra.value(), excess(second, first), excess(needed, had))
+    fractions.agree_through(to_buy.value(), excess(second, first), excess(needed, had))
     fractions.agree_through(surplus.value(), excess(first, second), excess(had, needed))
-    excesses_even_out(had, needed, extra.value(), surplus.value())
+    excesses_even_out(had, needed, to_buy.value(), surplus.value())
   }
 }

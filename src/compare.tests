@@ -7,7 +7,7 @@ test "parts are added, removed or changed in number" {
     == "NEW added +2 -0 ~0, OLD removed +0 -1 ~0, SCREW changed_in_number +2 -0 ~0"
 }
 
-test "a part that only moves is nothing extra, even if it's split up" {
+test "a part that only moves is nothing to buy, even if it's split up" {
   before = [usage("0.3", "WIRE", "A")]
   after = [usage("0.1", "WIRE", "A"), usage("0.2", "WIRE", "B")]
   expect summary(compare(before, after)) == "WIRE moved +0 -0 ~0.2"

@@ -103,7 +103,7 @@ pub spec fn is_smaller_gain(
 }
 
 // A gain that only moved in from the rest of the unit is nothing to buy.
-pub fn find_extra(change: Change, rest_before: [Usage], rest_after: [Usage]) -> Quantity {
+pub fn amount_to_buy(change: Change, rest_before: [Usage], rest_after: [Usage]) -> Quantity {
   claim is_smaller_gain(result, change, rest_before, rest_after)
 
   own = own_gain(change, rest_before, rest_after)

@@ -31,10 +31,10 @@ spec fn is_net(text: [u8], change: Change) -> Bool {
   }
 }
 
-// Whether the text is what's extra if anything is, and otherwise any fall in the total.
-spec fn shows_extra(text: [u8], change: Change) -> Bool {
-  if change.extra.value().top > 0 {
-    text.first() == '+' and means(text[1..], change.extra.value())
+// Whether the text is what there is to buy if there's any, and otherwise any fall in the total.
+spec fn shows_to_buy(text: [u8], change: Change) -> Bool {
+  if change.to_buy.value().top > 0 {
+    text.first() == '+' and means(text[1..], change.to_buy.value())
   } else if is_less(change.after.value(), change.before.value()) {
     is_net(text, change)
   } else {
@@ -43,12 +43,18 @@ spec fn shows_extra(text: [u8], change: Change) -> Bool {
 }
 
 fn net_change(change: Change) -> Text {
-  claim shows_extra(result, change)
-  claim if compare.is_gain_all_extra(change) { is_net(result, change) }
+  claim shows_to_buy(result, change)
+  claim if compare.buys_all_gain(change) { is_net(result, change) }
 
-  extra = change.extra
+  to_buy = change.to_buy
   surplus = change.surplus()
-  if not extra.is_zero() { "+{extra}" } else if not surplus.is_zero() { "-{surplus}" } else { "0" }
+  if not to_buy.is_zero() {
+    "+{to_buy}"
+  } else if not surplus.is_zero() {
+    "-{surplus}"
+  } else {
+    "0"
+  }
 }
 
 fn part_row(change: Change, details: PartDetails) -> List<Text> {
@@ -57,8 +63,8 @@ fn part_row(change: Change, details: PartDetails) -> List<Text> {
     and part == change.part
     and means(before, change.before.value())
     and means(after, change.after.value())
-    and shows_extra(net, change)
-    and if compare.is_gain_all_extra(change) { is_net(net, change) }
+    and shows_to_buy(net, change)
+    and if compare.buys_all_gain(change) { is_net(net, change) }
   claim result is [_, _, _, _, _, cell, _, _]
     and if change.moved() returns amount {
       if amount.value().top == 0 { cell == "" } else { means(cell, amount.value()) }

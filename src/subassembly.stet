@@ -6,7 +6,7 @@ part proofs/subassembly
 
 import ./compare { Change, Shift, is_comparison, is_exact }
 import ./fractions { Fraction, agree, excess, is_less, smaller, sum }
-import ./gains { exact_own_gain, exact_unit_gain, find_extra, is_smaller_gain, total_came_in }
+import ./gains { amount_to_buy, exact_own_gain, exact_unit_gain, is_smaller_gain, total_came_in }
 import ./parts_list { PartsList }
 import ./tally { exact_total, total_in }
 import ./units { Place, Usage, is_beneath, of_part }
@@ -85,8 +85,9 @@ fn split(list: PartsList, unit: [Usage], subassembly: Str, marks: [Bool]) -> Spl
   sides
 }
 
-// Whether what's extra is the subassembly's own gain, or the whole unit's gain if that's less.
-pub spec fn is_smaller_gain_extra(
+// Whether what there is to buy is the subassembly's own gain, or the whole unit's gain if that's
+// less.
+pub spec fn buys_smaller_gain(
   list: PartsList,
   before: [Usage],
   after: [Usage],
@@ -100,7 +101,7 @@ pub spec fn is_smaller_gain_extra(
     elsewhere(list, part_after, subassembly),
   )
   agree(
-    change.extra.value(),
+    change.to_buy.value(),
     smaller(own, excess(exact_total(part_after), exact_total(part_before))),
   )
 }
@@ -122,22 +123,20 @@ pub fn compare_under(
   subassembly: Str,
 ) -> List<Change> {
   claim is_comparison(result, under(list, before, subassembly), under(list, after, subassembly))
-  claim every change in result {
-    is_smaller_gain_extra(list, before, after, subassembly, change)
-  } by {
+  claim every change in result { buys_smaller_gain(list, before, after, subassembly, change) } by {
     sides_give_unit_gain(list, before, after, subassembly, change)
   }
 
   // A planner is never told to buy a part that the first unit already has enough of.
   claim every change in result {
     is_less(exact_total(of_part(before, change.part)), exact_total(of_part(after, change.part)))
-      or (change.extra.value().top == 0 and change.kind() is not :added)
+      or (change.to_buy.value().top == 0 and change.kind() is not :added)
   }
 
   // Nor for places that hold no more of it than they did, whatever the unit's other places gain.
   claim every change in result {
     needs_more_in(change.shifts, of_part(before, change.part), of_part(after, change.part))
-      or (change.extra.value().top == 0 and change.kind() is not :added)
+      or (change.to_buy.value().top == 0 and change.kind() is not :added)
   } by {
     moving_in_buys_nothing(list, before, after, subassembly, change)
   }
@@ -147,6 +146,6 @@ pub fn compare_under(
     (split(list, before, subassembly, marks), split(list, after, subassembly, marks))
   compare.compare(first.under, second.under).map(change => Change {
     ..change,
-    extra: find_extra(change, first.rest_of(change.part), second.rest_of(change.part)),
+    to_buy: amount_to_buy(change, first.rest_of(change.part), second.rest_of(change.part)),
   })
 }

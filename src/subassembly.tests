@@ -39,7 +39,7 @@ test "what differs elsewhere isn't listed, and nor is the subassembly itself" {
   ]) == ""
 }
 
-test "only the part of a gain that didn't move in from elsewhere is extra" {
+test "only the part of a gain that didn't move in from elsewhere is something to buy" {
   (outside_before, outside_after, expected) = each(
     ("4", "4", "added +5 -0 ~0"),
     ("4", "9", "added +5 -0 ~0"),
@@ -57,7 +57,7 @@ test "a part that moves in adds to what moved within the subassembly" {
   expect changes_in_arm(rows) == "PIN moved +0 -0 ~4"
 }
 
-test "nothing inside a subassembly that moves in is extra" {
+test "nothing inside a subassembly that moves in is something to buy" {
   rows = ["1,CAP,1,,,1,", "2,PIN,4,,,,", "1,ARM,1,,,,", "2,CAP,1,,2,,", "3,PIN,4,,,,"]
   expect changes_in_arm(rows) == "CAP moved +0 -0 ~1, PIN moved +0 -0 ~4"
 }
@@ -66,7 +66,7 @@ test "a part that moves out is removed from the subassembly" {
   expect changes_in_arm(["1,ARM,1,,,,", "2,PIN,2,,,1,", "1,PIN,2,,2,,"]) == "PIN removed +0 -2 ~0"
 }
 
-test "only a module's new pins are extra when it moves in, whatever the rest of the unit gains" {
+test "only a module's new pins are bought when it moves in, whatever the rest of the unit gains" {
   (moving, staying, new, gained_elsewhere) = (each(1..3), each(0..2), each(0..3), each(0..4))
   caps = moving + staying
   rows = [

@@ -137,7 +137,7 @@ proof fn stayed_splits(
 }
 
 proof fn moved_is_exact(before: [Usage], after: [Usage], change: Change) {
-  require is_exact(change, before, after), is_gain_all_extra(change)
+  require is_exact(change, before, after), buys_all_gain(change)
   claim if change.moved() returns moved { is_amount_moved(moved.value(), change) }
 
   (had, has) = (change.before.value(), change.after.value())
@@ -145,7 +145,7 @@ proof fn moved_is_exact(before: [Usage], after: [Usage], change: Change) {
   shifts_account_for_totals(change.shifts, before, after)
   agreeing_totals_are_balanced(exact_total(before), left, exact_total(after), arrived, had, has)
   if change.moved() returns moved {
-    fractions.excesses_agree(arrived, change.extra.value(), arrived, excess(has, had))
+    fractions.excesses_agree(arrived, change.to_buy.value(), arrived, excess(has, had))
     moved_is_smaller_of_left_and_arrived(had, left, has, arrived, moved.value())
   }
 }

@@ -1,4 +1,4 @@
-// Why the two sides of a split make up the whole unit, and why nothing is extra if the places that
+// Why the two sides of a split make up the whole unit, and why nothing is bought if the places that
 // gain a part under the subassembly lose as much elsewhere.
 part of subassembly
 
@@ -60,9 +60,9 @@ proof fn sides_give_unit_gain(
     of_part(under(list, before, subassembly), change.part),
     of_part(under(list, after, subassembly), change.part),
   )
-  require is_smaller_gain(change.extra, change, rest_before, rest_after)
+  require is_smaller_gain(change.to_buy, change, rest_before, rest_after)
 
-  claim is_smaller_gain_extra(list, before, after, subassembly, change)
+  claim buys_smaller_gain(list, before, after, subassembly, change)
 
   own = exact_own_gain(change, rest_before, rest_after)
   total_adds_to_rest(list, before, subassembly, change.part, change.before.value())
@@ -173,9 +173,9 @@ proof fn moving_in_buys_nothing(
   spec rest_after = elsewhere(list, part_after, subassembly)
 
   require is_exact(change, first, second),
-    is_smaller_gain_extra(list, before, after, subassembly, change)
+    buys_smaller_gain(list, before, after, subassembly, change)
 
-  claim needs_more_in(change.shifts, part_before, part_after) or change.extra.value().top == 0
+  claim needs_more_in(change.shifts, part_before, part_after) or change.to_buy.value().top == 0
 
   if not needs_more_in(change.shifts, part_before, part_after) {
     prove every shift in change.shifts { is_offset(shift, rest_before, rest_after) } by {

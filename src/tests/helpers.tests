@@ -27,11 +27,9 @@ pub fn usage(amount: Str, part: Str, place: Str? = none) -> Usage {
   Usage { line: 0, part, place, quantity: Quantity.parse(amount) else panic("it's valid") }
 }
 
-// Describes each change as "part kind +extra -surplus ~moved".
+// Describes each change as "part kind +to_buy -surplus ~moved".
 pub fn summary(changes: [Change]) -> Text {
   changes
-    .map(
-      change => "{change.part} {change.kind()} +{change.extra} -{change.surplus()} ~{change.moved()}"
-    )
+    .map(each => "{each.part} {each.kind()} +{each.to_buy} -{each.surplus()} ~{each.moved()}")
     .join(", ")
 }

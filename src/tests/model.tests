@@ -148,16 +148,18 @@ pub fn argument(sheet: Sheet, typed: Typed) -> Text {
 pub fn expected_refusal(sheet: Sheet, first: Typed, second: Typed) -> Text? {
   names_a_serial = sheet.rows().any(row => row.item.span is not :all)
   for typed in [first, second] {
+    written_serial = argument(sheet, typed)
     if names_a_serial and prefix_of(sheet, typed) != sheet.prefix {
       wanted = sheet.prefix.letters
-      return "the serial number '{argument(sheet, typed)}' doesn't have the list's prefix, '{wanted}'"
+      return "the serial number '{written_serial}' doesn't have the list's prefix, '{wanted}'"
     }
 
     if pieces(sheet.rows(), typed.number).all(piece => piece.level == 0) {
-      return "the list has no parts for '{argument(sheet, typed)}'"
+      return "the list has no parts for '{written_serial}'"
     }
   }
 
   if prefix_of(sheet, first) == prefix_of(sheet, second) { return none }
-  "the serial numbers '{argument(sheet, first)}' and '{argument(sheet, second)}' have different prefixes"
+  (before, after) = (argument(sheet, first), argument(sheet, second))
+  "the serial numbers '{before}' and '{after}' have different prefixes"
 }

@@ -22,7 +22,8 @@ pub table Mistake  | column: Str | cell: Str {
 }
 
 fn message(sheet: Sheet, mistake: Mistake, previous: Row) -> Text {
-  part = previous.item.part
+  (part, prefix) = (previous.item.part, sheet.prefix.letters)
+  unit = first_unit(sheet.rows(), part)
   match mistake {
     :fractional_level | :no_level => "the level '{mistake.cell}' isn't a whole number"
     :skipped_level => "level 6 skips a level: {previous.level + 1} is the deepest here"
@@ -31,9 +32,10 @@ fn message(sheet: Sheet, mistake: Mistake, previous: Row) -> Text {
     :no_quantity | :negative | :as_required | :over_zero =>
       "the quantity '{mistake.cell}' isn't written like 4, 0.35, 1/3 or 2 1/2"
     :decimal_comma => "a row has a different number of cells than the header"
-    :other_unit => "{part.number} has the unit 'kg' here, and '{first_unit(sheet.rows(), part)}' on an earlier line"
+    :other_unit => "{part.number} has the unit 'kg' here, and '{unit}' on an earlier line"
     :no_digit => "the serial number 'up' doesn't end in a digit"
-    :other_prefix => "the serial number 'ZZ11' doesn't have the prefix of the earlier ones, '{sheet.prefix.letters}'"
+    :other_prefix =>
+      "the serial number 'ZZ11' doesn't have the prefix of the earlier ones, '{prefix}'"
     :backwards => "'from' is later than 'to'"
     :unclear_phantom | :unclear_whole =>
       "{mistake.column} is '{mistake.cell}', and has to be yes, no or blank"
