@@ -1,6 +1,6 @@
 // Finds how two sets of usages differ, whether they're whole units or what's under a subassembly.
-// A part's totals and how much of it is to buy decide what kind of change it is, so that where it
-// sits can never make it look new.
+// A part's totals and the amount to buy decide what kind of change it is, so that where it sits can
+// never make it look new.
 part proofs/compare, proofs/moved, proofs/stayed
 
 import ./fractions { Fraction, agree, difference, excess, is_equal, is_less, smaller, sum, zero }
@@ -222,7 +222,7 @@ pub fn compare(before: [Usage], after: [Usage]) -> List<Change> {
   changes.sorted_by(change => change.part[..])
 }
 
-// Wherever a part sits in each unit, it's only to buy if the second needs more of it in all, and
+// Wherever a part sits in each unit, it's only bought if the second needs more of it in all, and
 // it's only added if the first has none.
 pub proof fn moving_buys_nothing(before: [Usage], after: [Usage], change: Change) {
   require has_totals(change, before, after), buys_all_gain(change)

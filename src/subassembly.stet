@@ -85,8 +85,7 @@ fn split(list: PartsList, unit: [Usage], subassembly: Str, marks: [Bool]) -> Spl
   sides
 }
 
-// Whether what there is to buy is the subassembly's own gain, or the whole unit's gain if that's
-// less.
+// Whether what there is to buy is the smaller of the subassembly's own gain and the unit's.
 pub spec fn buys_smaller_gain(
   list: PartsList,
   before: [Usage],
@@ -142,8 +141,8 @@ pub fn compare_under(
   }
 
   marks = mark_lines(list, subassembly)
-  (first, second) =
-    (split(list, before, subassembly, marks), split(list, after, subassembly, marks))
+  first = split(list, before, subassembly, marks)
+  second = split(list, after, subassembly, marks)
   compare.compare(first.under, second.under).map(change => Change {
     ..change,
     to_buy: amount_to_buy(change, first.rest_of(change.part), second.rest_of(change.part)),
