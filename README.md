@@ -1,8 +1,43 @@
 # partsdiff
 
-Shows how two builds of one instrument differ. Given a level-numbered parts list and two serial numbers, it rebuilds each unit, dissolves the groupings that exist only on paper, multiplies quantities down the levels, and lists the parts that were added, removed, changed in number or moved. It can also compare just one subassembly, or print an order for what's needed.
+partsdiff tells a repair planner how two instruments of the same product differ. It reads the product's parts list and takes two serial numbers. Then it lists the parts that were added, removed, changed in number or moved. It can also compare just one subassembly, or print an order for what's needed to turn one instrument into the other.
+
+This page uses four words in a particular way.
+- A **unit** is one assembled instrument, which a serial number identifies. The list's `unit` column and the answer's UNIT column are different, and hold a unit of measure, such as `ea` or `m`.
+- A **paper grouping** is a line that only gathers other lines, such as a kit, and that nobody can hold in their hand. The list has a yes for it under `phantom`. It's never shown, but the parts in it count, multiplied by its quantity.
+- A line, part or subassembly is **real** if it isn't a paper grouping.
+- A part's **place** is the part number of the nearest real subassembly above it. If there's none, the part is "at the top".
+
+## Comparing two units
+Run these commands in the project's folder, to build the program and see a sample list.
 
     stet build -o tmp/partsdiff
+    cat samples/gastroscope.csv
+
+The sample is the parts list of a gastroscope.
+
+    level,part,description,quantity,unit,from,to,phantom
+    0,GX-200,Video gastroscope,1,ea,GX-1000,,
+    1,BODY-10,Control body,1,ea,,,
+    2,KIT-ANG,Angulation kit,2,ea,,,yes
+    3,WIRE-05,"Pull wire, 0.5 mm",2.35,m,,GX-1499,
+    3,WIRE-05,"Pull wire, 0.5 mm",2 1/3,m,GX-1500,,
+    3,SCR-M1,Screw M1 x 3,2,ea,,,
+    2,SEAL-7,O-ring,2,ea,,GX-1499,
+    1,TIP-30,Distal tip,1,ea,,,
+    2,LENS-140,Objective lens,1,ea,,,
+    2,GUIDE-2,Light guide,2,ea,,GX-1999,
+    3,FIBER-1,Fiber bundle,1.6,m,,,
+    3,SCR-M1,Screw M1 x 3,1,ea,,,
+    2,LED-4,LED module,2,ea,GX-2000,,
+    3,SCR-M1,Screw M1 x 3,2,ea,,,
+    1,PLUG-20,Connector,1,ea,,,
+    2,SEAL-7,O-ring,2,ea,GX-1500,,
+
+Each line belongs under the nearest earlier line with a lower level, and its quantity is for one of that line. So the two light guides hold 3.2 m of fiber between them. A line applies only to the serial numbers between its `from` and its `to`, and when it doesn't apply, nothing beneath it does either.
+
+To compare two units, give the list and their serial numbers.
+
     tmp/partsdiff samples/gastroscope.csv GX-1042 GX-2310
 
 That prints:
@@ -25,7 +60,13 @@ That prints:
 
     1 added, 2 removed, 2 changed, 1 moved
 
-BEFORE and AFTER are totals for the whole unit, in the order that you gave the serial numbers. A positive NET is how much more the second unit needs, so only those parts are ever something to buy. MOVED is how much left one subassembly and turned up in another. Under each part are the subassemblies whose share of it differs.
+The later unit has LED modules instead of light guides, and its O-rings have moved to the connector. KIT-ANG is a paper grouping, so the place of its wire is BODY-10.
+- BEFORE and AFTER are the part's totals for the whole unit, in the order that you gave the serial numbers.
+- NET is AFTER minus BEFORE. Only a part with a positive NET is ever something to buy.
+- MOVED is how much of the part left one place and turned up in another.
+- The rows under each part are the places whose share of it differs.
+
+If nothing differs, the only output is `The two builds are the same.`
 
 The exit code is 0 after a comparison or an order, 1 for a mistake in the list, 2 for a wrong argument or a file that can't be read, and 3 if the output couldn't be written.
 
@@ -58,7 +99,7 @@ A positive NET is also never more than the whole unit's, so under PLUG-20 the sa
 The exit code is 2 if neither unit has PART as a real part, if `--order` is given too, or if `--under` is given more than once, even with the same PART.
 
 ## An order
-Buying every positive NET would get a camera, and then the board and sensor that came inside it. `--order` prints what to get to turn the first unit into the second, with nothing bought twice. **All of the first unit's parts count as reusable,** even those inside a removed subassembly.
+If you bought every positive NET, you might buy a camera, and then buy the board and sensor that came inside it. `--order` prints what to get to turn the first unit into the second, with nothing bought twice. **All of the first unit's parts count as reusable,** even those inside a removed subassembly.
 
     tmp/partsdiff --order samples/colonoscope.csv CF1500 CF2100
 
@@ -85,15 +126,15 @@ A part with a positive NET must have the same contents on all its real lines in 
 `--order --csv` writes the same cells for purchasing: a header in lower case and then the rows, each ending in LF, with no count. A cell is quoted only if it holds a comma or a quote. `--csv` needs `--order`.
 
 ## The parts list
-It's a UTF-8 file of comma-separated values for one product, or `-` for standard input. The header names each of these columns once, in any order and any case. A heading ignores what can't be seen, as a part number does. Only `description` and `whole` may be left out. Other columns are ignored, even a near miss such as `whole?`, and may share a name.
+The list is a UTF-8 file of comma-separated values for one product. To read it from standard input, give `-` as its name. The header names each of these columns once, in any order and any case. A heading ignores what can't be seen, as a part number does. Only `description` and `whole` may be left out. Other columns are ignored, even a near miss such as `whole?`, and may share a name.
 
 | Column | What it holds |
 |-|-|
 | `level` | 1 for a part of the instrument, 2 for a part of that, and so on. `..2` also works. The first line may be the instrument itself, at level 0. |
-| `part` | The part number. Each line break (LF, CRLF or CR) inside it counts as one space, as it does in a unit or in PART. |
+| `part` | The part number. Each line break (LF, CRLF or CR) inside it counts as one space, as it does in a unit of measure or in PART. |
 | `description` | Any text. Each line break (LF, CRLF or CR) inside it is printed as one space. |
 | `quantity` | How much goes into one of the part above, as `4`, `0.35`, `1/3` or `2 1/2`. At level 0 it has to equal 1, or be blank, which means 1. |
-| `unit` | Such as `ea` or `m`, or blank. A part has the same unit on all of its lines. |
+| `unit` | The unit of measure, such as `ea` or `m`, or blank. A part has the same one on all of its lines. |
 | `from`, `to` | The first and last serial numbers that the line applies to. A blank leaves that end open. |
 | `phantom` | `yes` (or `y`, `true`, `x`, `1`) for a paper grouping. Otherwise blank (or `no`, `n`, `false`, `0`). |
 | `whole` | Yes for a part that's bought ready-made, with everything beneath it, in the same words as `phantom`. A paper grouping can't be whole. The mark never changes a comparison. |
@@ -103,12 +144,13 @@ A serial number is digits, after a prefix such as `GX-` if the product has one. 
 ## Limits
 - **A cell of several lines can't have many commas.** Two stray quotes, such as ditto or inch marks, make one cell of all the lines between them. So a cell is refused if it holds a line break (LF, CRLF or CR) and also at least as many commas as separate the header's cells (seven, for eight columns). That goes for every column, even an ignored one, and for the header. An honest cell of that shape is refused too, so take out its line breaks or some of its commas. Stray quotes can still get through if the rows that they join also have the wrong number of cells.
 - **More than two stray quotes can hide a row, with exit code 0.** That happens when two rows each end in `",","`, as they do with ditto marks in their last three columns. The second row is read as part of the first, so the answer leaves it out.
-- **Two copies of a subassembly are one place.** A place is the part number of the subassembly that holds a part. If a pin goes from the left copy to the right one, that's no difference.
+- **Two copies of a subassembly are one place.** A place is only a part number, so if a pin goes from the left copy to the right one, that's no difference.
 - **The NETs of several subassemblies needn't add up to the unit's, so buy from `--order`.** If two loose screws leave BODY while TIP and PLUG each gain two, the list can't say which got them, so `--under` shows +2 for both.
 - **Part numbers that differ visibly are different parts,** even by a dash for a hyphen, a doubled space, case or alphabet, such as a Cyrillic А for an A. One is shown as added, and the other as removed.
 - **A file that's cut off after a row can't be detected.** The rows that are there are compared.
 - **A serial number that was never built can't be detected.** It's compared like any other, if the list has parts for it.
 - **An order is slow if a needed subassembly is both repeated and thousands of levels deep,** since each copy's contents are added up at every level. 200,000 lines of copies took half a second at 10 levels, and 3 seconds at 100. Two copies of 5,000 levels took 4 seconds.
+- **The list is held in memory.** A million lines took about 6 seconds and 1.3 GB.
 - **`--csv` doesn't guard against formulas.** A spreadsheet may run a part number or a description that starts with `=`, so import those columns as text.
 
 ## What's proved, and what's tested
@@ -167,5 +209,3 @@ Only tested:
 - A row's word under CHANGE, its place, unit and description, and the counts below the table.
 
 The whole command is compared with a plain model on generated lists. They have level 0 lines, prefixes, units, descriptions, invisible characters, cells that wrap, ignored columns, blank rows, mistakes, and serial numbers that are refused. The model covers `--under` too. Orders have a model of their own, whose lists have repeated and nested subassemblies, and lines that disagree. Comparisons, with and without `--under`, and orders are also run on lists of 200,000 lines and of 100,000 levels.
-
-The list is held in memory. A million lines took about 6 seconds and 1.3 GB.
