@@ -154,58 +154,78 @@ A serial number is digits, after a prefix such as `GX-` if the product has one. 
 - **`--csv` doesn't guard against formulas.** A spreadsheet may run a part number or a description that starts with `=`, so import those columns as text.
 
 ## What's proved, and what's tested
-The proofs cover every run that doesn't panic. They rely on Stet's libraries for big numbers, CSV and trimming spaces.
+The arithmetic is proved: which lines are in a unit, their exact totals, what differs, and what there is to buy. The messages, the layout of the answer and most reasons for refusing a list are only tested. The sections below give the details for each step.
 
-Proved of reading:
-- If a list is accepted, all of it is valid CSV, and every row after the header that isn't blank becomes one line, in order. The line has that row's level, part, quantity, range, and phantom and whole marks, which aren't both yes. That a correct list is accepted is only tested.
-- No cell of an accepted list, even in the header or an ignored column, has both a line break and as many commas as separate the header's cells. That this stops two stray quotes from hiding a row is only tested.
-- Apart from that rule, a header is accepted exactly when it names each of the nine columns once, though `description` and `whole` may be left out. Other names make no difference, even if they repeat. A heading is read as a part number is, apart from case.
-- An accepted list is for exactly one instrument. Only its first line can be at level 0, and that line's quantity equals 1, or is a blank that's read as 1. No other blank quantity is accepted.
-- A whole number, decimal, fraction or mixed number is read as exactly that quantity, however long it is. No other text is read as a quantity.
-- A serial number is read as a prefix and the value of all its final digits. A comparison or an order goes from the first serial number's unit to the second's.
-- Whole units are compared exactly when both serial numbers have the right prefix, and both units have a part besides the instrument itself. Finding the list's prefix is only tested. So are the prefix check with `--under`, and both checks with `--order`.
-- No comparison or order is printed if the list, a serial number, PART or the order was refused.
+A proof covers every input, on any run that doesn't crash with a panic. The proofs rely on Stet's libraries for big numbers, CSV and trimming spaces.
 
-Proved of comparing whole units:
-- A line belongs under the nearest earlier line with a lower level.
-- When a line doesn't apply to a serial number, nothing beneath it does.
-- Each real line that applies is counted once, unless its quantity comes to zero. A paper grouping is never counted as a part.
-- A line's place is the part number of the nearest real subassembly above it.
-- Quantities multiply down the levels and total exactly, for the whole unit and for each place that's listed.
-- Every part whose total or amount in some place differs is listed once, and no other part is. Each place where it differs is listed once, and no other place is.
-- A part whose total is the same counts as moved, with nothing to buy. A part that the first unit has anywhere never counts as added.
-- If you have the first unit's parts, buy each positive NET and set aside each negative one, you have exactly what the second needs. No part is both bought and set aside.
-- MOVED is the smaller of all that left a part's places and all that arrived in them. It's never more than either unit has.
+### Reading the list
+These are proved:
+- **No row of CSV is skipped.** An accepted list is all valid CSV, and each row after the header that isn't blank becomes one line, in order. The line has that row's level, part, quantity, range, and phantom and whole marks, which aren't both yes.
+- **No cell looks like joined rows.** No cell of an accepted list, even in the header or an ignored column, has both a line break and as many commas as separate the header's cells.
+- **The header has the right columns.** Apart from the rule above, it's accepted exactly when it names each of the nine columns once, though `description` and `whole` may be left out. Other names make no difference, even if they repeat. A heading is read as a part number is, apart from case.
+- **The list is for one instrument.** Only its first line can be at level 0, and that line's quantity equals 1, or is a blank that's read as 1. No other blank quantity is accepted.
+- **Quantities are read exactly.** That holds for a whole number, decimal, fraction or mixed number of any length. No other text is read as a quantity.
+- **A part number in plain ASCII is kept** as it's written, apart from the spaces around it.
 
-Proved of `--under`:
-- The lines that are compared are exactly those of each unit that have a real line of PART above them, with their quantities from the top.
-- Every part that differs beneath PART is listed once, and no other part is. Its totals are exact, and its places are listed as for whole units.
-- What there is to buy is the subassembly's gain less all that came in with its subassembly, or the whole unit's gain if that's smaller. It's never below 0.
-- A part is neither something to buy nor added if the whole unit needs no more of it. Nor is it if each place that gains it beneath PART holds no more of it in the whole unit, whatever other places gain.
-- MOVED is all that arrived in a part's places, less what there is to buy.
-- Once two units are accepted, PART is refused exactly when neither has it as a real part. Ignoring spaces and invisible characters in the PART that you typed is only tested.
+These are only tested:
+- A correct list is accepted, and a list with any other mistake is refused, such as two prefixes, or two units of measure for one part.
+- The rule on joined rows stops two stray quotes from hiding a row. Limits, above, says when it doesn't.
+- Part numbers that differ only invisibly are one part, and such headings are one column.
+- A line break in a part number or a unit of measure is one space, and LF and CRLF give the same comparison and order.
 
-Proved of ordering:
-- Each part with a positive NET is in the order once, and no other part is. Its NET, INSIDE, QUANTITY and ACTION are exactly as described above.
-- The first unit's parts, with what's bought, what arrives inside it and what's built, cover all that the second unit needs.
-- Making any one QUANTITY smaller would leave you short of that part.
-- No QUANTITY exceeds its part's NET, and a part whose total doesn't grow isn't listed.
-- Once two units are accepted, their order is refused exactly when a line of a part with a positive NET disagrees with that part's first line. The earliest such line is the one at fault. The message, with its line number, is only tested.
+### Finding the two units
+These are proved, for comparisons, `--under` and orders alike:
+- **They're the units that you named,** in that order. A serial number is read as a prefix and the value of all its final digits.
+- **Wrong serial numbers are refused.** The two are accepted exactly when they have the same prefix, which is the list's if it has one, and each unit has a part besides the instrument itself.
+- **The levels make the structure.** A line belongs under the nearest earlier line with a lower level, and its place is the nearest real subassembly above it.
+- **The right lines count.** When a line doesn't apply to a serial number, nothing beneath it does. Each real line that applies is counted once, unless its quantity comes to zero. A paper grouping is never counted as a part.
+- **Quantities multiply exactly** down the levels.
 
-Proved of writing:
-- A quantity is written without rounding, and reads back as the same amount.
-- The BEFORE, AFTER and MOVED cells of a row hold those exact amounts, and for whole units NET is AFTER minus BEFORE, with its sign. With `--under`, NET is what there is to buy. If that's nothing, NET is the fall from BEFORE to AFTER, or 0 if there's no fall.
-- The ACTION, PART, QUANTITY, NET and INSIDE cells of an order's row hold exactly what was worked out.
+Finding the list's prefix is only tested. So is passing on the arguments as you typed them.
 
-Checked on every call: reducing a fraction leaves no remainder.
+### Comparing whole units
+These are proved:
+- **Every difference is listed once, and nothing else is.** That goes for each part whose total or amount in some place differs, and for each place where it differs. The totals and those amounts are exact.
+- **Moving a part buys nothing.** A listed part whose total is the same counts as moved, with nothing to buy. A part that the first unit has anywhere never counts as added.
+- **NET is exactly what you need.** If you have the first unit's parts, buy each positive NET and set aside each negative one, you have just what the second needs. No part is both bought and set aside.
+- **MOVED is what both left and arrived.** It's the smaller of all that left a part's places and all that arrived in them, and is never more than either unit has.
 
-Only tested:
-- Which other lists are refused, and the message, line and exit code of any refusal. That includes keeping a list to one prefix and a part to one unit.
-- That part numbers which differ only invisibly are one part, and such headings one column. A part number in plain ASCII is proved to be kept as it's written.
-- That a line break in a part number, a unit or PART is one space, and that LF and CRLF give the same comparison and order.
-- That a fraction is in lowest terms, and that a decimal is written whenever one is exact.
-- That the arguments are passed on as you typed them.
-- That every row is printed, in the right order, as a table or as CSV.
-- A row's word under CHANGE, its place, unit and description, and the counts below the table.
+### Comparing one subassembly
+These are proved:
+- **The right lines are compared.** They're exactly those of each unit that have a real line of PART above them, with their quantities from the top.
+- **Every difference beneath PART is listed once, and nothing else is,** with exact totals and places, as for whole units.
+- **What there is to buy follows the rule.** It's the subassembly's gain less all that came in with its subassembly, or the whole unit's gain if that's smaller, and never below 0. MOVED is all that arrived in the part's places, less that amount.
+- **Moving a part in buys nothing.** A part is neither something to buy nor added if the whole unit needs no more of it. Nor is it if each place that gains it beneath PART holds no more of it in the whole unit, whatever other places gain.
+- **A missing PART is refused.** Once two units are accepted, that happens exactly when neither has it as a real part.
 
-The whole command is compared with a plain model on generated lists. They have level 0 lines, prefixes, units, descriptions, invisible characters, cells that wrap, ignored columns, blank rows, mistakes, and serial numbers that are refused. The model covers `--under` too. Orders have a model of their own, whose lists have repeated and nested subassemblies, and lines that disagree. Comparisons, with and without `--under`, and orders are also run on lists of 200,000 lines and of 100,000 levels.
+How spaces, line breaks and invisible characters are handled in the PART that you typed is only tested.
+
+### Ordering
+These are proved:
+- **The order follows the rules above.** Each part with a positive NET is in it once, with exactly that NET, INSIDE, QUANTITY and ACTION, and no other part is.
+- **You're never short.** The first unit's parts, with what's bought, what arrives inside it and what's built, cover all that the second unit needs.
+- **Nothing is bought twice.** Making any one QUANTITY smaller would leave you short of that part, and no QUANTITY exceeds its part's NET.
+- **Lines that disagree are refused.** Once two units are accepted, their order is refused exactly when a line of a part with a positive NET disagrees with that part's first line. The earliest such line is the one at fault.
+
+### Printing the answer
+These are proved:
+- **A refusal prints no answer,** whether it's of the list, a serial number, PART or the order.
+- **Nothing is rounded.** A quantity that's written reads back as the same amount.
+- **A comparison's row has the exact amounts** under BEFORE, AFTER and MOVED. For whole units, NET is AFTER minus BEFORE, with its sign. With `--under`, it's what there is to buy, or else any fall from BEFORE to AFTER, or else 0.
+- **An order's row has exactly what was worked out** under ACTION, PART, QUANTITY, NET and INSIDE.
+
+That reducing a fraction leaves no remainder is checked on every call.
+
+These are only tested:
+- Every row is printed, in the right order, as a table or as CSV.
+- A row has the right word under CHANGE, place, unit of measure and description, and the counts below the table are right.
+- A fraction is in lowest terms, and a decimal is written whenever one is exact.
+- Each refusal has the right message, line number and exit code.
+
+### How it's tested
+Besides examples that are written by hand, the tests compare the whole command with a plain model on generated lists, with and without `--under`. Those lists have level 0 lines, prefixes, units of measure, descriptions, invisible characters, cells that wrap, ignored columns, blank rows, mistakes, and serial numbers that are refused. Orders have a model of their own, whose lists have repeated and nested subassemblies, and lines that disagree. All three jobs are also run on lists of 200,000 lines and of 100,000 levels.
+
+To run the proofs and then all of the tests, use these commands.
+
+    stet prove --thorough
+    stet test --thorough --scripts
