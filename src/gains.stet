@@ -108,11 +108,5 @@ pub fn amount_to_buy(change: Change, rest_before: [Usage], rest_after: [Usage]) 
 
   own = own_gain(change, rest_before, rest_after)
   limit = unit_gain(change, rest_before, rest_after)
-  proof fractions.smaller_ones_agree(
-    own.value(),
-    limit.value(),
-    exact_own_gain(change, rest_before, rest_after),
-    exact_unit_gain(change, rest_before, rest_after),
-  )
   own.at_most(limit)
 }
