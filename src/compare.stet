@@ -127,7 +127,7 @@ pub spec fn has_totals(change: Change, before: [Usage], after: [Usage]) -> Bool 
     and is_equal(change.after.value(), exact_total(after))
 }
 
-pub spec fn is_real_shift(shift: Shift, before: [Usage], after: [Usage]) -> Bool {
+pub spec fn is_exact_shift(shift: Shift, before: [Usage], after: [Usage]) -> Bool {
   not is_equal(total_in(before, shift.place), total_in(after, shift.place))
     and is_equal(shift.before.value(), total_in(before, shift.place))
     and is_equal(shift.after.value(), total_in(after, shift.place))
@@ -143,7 +143,7 @@ pub spec fn lists_each_place_once(shifts: [Shift], before: [Usage], after: [Usag
 
 // Whether the shifts are the places where one part's usages differ, with the right amounts.
 pub spec fn are_exact_shifts(shifts: [Shift], before: [Usage], after: [Usage]) -> Bool {
-  (every shift in shifts { is_real_shift(shift, before, after) })
+  (every shift in shifts { is_exact_shift(shift, before, after) })
     and lists_each_place_once(shifts, before, after)
 }
 
@@ -204,7 +204,7 @@ fn compare_part(group: Group<Text>) -> Change? {
     shifts: find_shifts(group.before, group.after),
   }
 
-  prove if change.shifts.size > 0 { is_real_shift(change.shifts[0], group.before, group.after) }
+  prove if change.shifts.size > 0 { is_exact_shift(change.shifts[0], group.before, group.after) }
   if change.before.equals(change.after) and change.shifts.is_empty() { none } else { change }
 }
 

@@ -84,7 +84,7 @@ proof fn shifts_account_for_totals(shifts: [Shift], before: [Usage], after: [Usa
   if shifts.last() is some(last) {
     (rest, place) = (shifts[..shifts.size - 1], last.place)
     (rest_before, rest_after) = (outside(before, place), outside(after, place))
-    prove every shift in rest { is_real_shift(shift, rest_before, rest_after) } by {
+    prove every shift in rest { is_exact_shift(shift, rest_before, rest_after) } by {
       other_places_stay(before, place, shift.place)
       other_places_stay(after, place, shift.place)
     }
