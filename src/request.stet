@@ -10,7 +10,8 @@ import ./units { Usage, has_parts, has_real_line }
 
 pub data Unit { serial: Serial, usages: List<Usage> }
 
-// Only `find_units` makes these, so every answer is for serial numbers that it accepted.
+// Only `find_units` makes these, so every answer is for serial numbers that it accepted. Each
+// answer takes the pair, so that its memory is free before the report is laid out.
 pub type UnitPair { pub readonly first: Unit, pub readonly second: Unit }
 
 // Whether the usages are in the list's order, and are of just the unit's real parts.
@@ -77,14 +78,14 @@ pub fn find_units(product: Export, before: Str, after: Str) -> UnitPair {
   UnitPair { first, second }
 }
 
-pub fn find_changes(pair: UnitPair) -> List<Change> {
+pub fn find_changes(take pair: UnitPair) -> List<Change> {
   // Two units that were accepted are always compared.
   claim succeeds and identical(result, compare.compare(pair.first.usages, pair.second.usages))
 
   compare.compare(pair.first.usages, pair.second.usages)
 }
 
-pub fn find_changes_under(list: PartsList, pair: UnitPair, subassembly: Str) -> List<Change> {
+pub fn find_changes_under(list: PartsList, take pair: UnitPair, subassembly: Str) -> List<Change> {
   proved require is_from(list, pair.first), is_from(list, pair.second)
   claim if succeeds {
     identical(result, compare_under(list, pair.first.usages, pair.second.usages, subassembly))
@@ -103,7 +104,7 @@ pub fn find_changes_under(list: PartsList, pair: UnitPair, subassembly: Str) -> 
   compare_under(list, pair.first.usages, pair.second.usages, subassembly)
 }
 
-pub fn find_order(list: PartsList, pair: UnitPair) -> List<Entry> {
+pub fn find_order(list: PartsList, take pair: UnitPair) -> List<Entry> {
   proved require is_from(list, pair.first), is_from(list, pair.second)
   claim if succeeds {
     order.is_order(list, pair.first.usages, pair.second.usages, result)
